@@ -1,0 +1,15 @@
+// Heights and thicknesses are whole thousandths of the site's unit, so that they add up exactly.
+
+// A million units is far beyond any real height, and keeps the product of two thicknesses in range.
+pub const max_height = 1_000_000_000
+
+pub type Height = Int where -max_height <= it <= max_height
+pub type Thickness = Int where 0 <= it <= 2 * max_height
+
+type Units = Decimal(3)
+
+// Prints every digit, so that the numbers on the screen add up as well.
+pub fn text(thousandths: Int) -> Text { Units.units(thousandths).text() }
+
+expect text(12_050) == "12.050"
+expect text(-5) == "-0.005"
