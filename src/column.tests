@@ -1,10 +1,4 @@
-import ./fixtures { day, june }
-
-// Builds a column on a liner at 1000, from yearly surveys that begin in 2010.
-fn yearly(heights: [Height?], digs: [Period] = []) -> Column {
-  readings = List.filled_by(heights.size, i => Reading { date: june(2010 + i), height: heights[i] })
-  Column.new(1000, readings, digs)
-}
+import ./fixtures { day, yearly }
 
 fn dig(from: Str, to: Str) -> Period { Period { from: day(from), to: day(to) } }
 

@@ -1,0 +1,71 @@
+// What a drill would pass through at one spot, from the surface down.
+import time { Date }
+import ./column { Column }
+import ./length { Thickness }
+
+// `top` and `bottom` are depths below the surface. The waste was placed after one survey and by
+// another, and `missed` counts the surveys between those two, which didn't see the spot. No survey
+// comes before the first, so its layer has no `after`.
+pub data Layer { top: Thickness, bottom: Thickness, after: Date?, by: Date, missed: Size }
+
+pub fn Layer.thickness(self) -> Int { @bottom - @top }
+
+pub fn layers(column: Column) -> List<Layer> {
+  claim result.sum(layer => layer.bottom - layer.top) == column.depth
+  claim reach(result, column.depth)
+  claim every layer in result {
+    any at in 0..column.visits.size { is_layer_of(layer, column, at) }
+  }
+
+  var found = List<Layer>(), top: Thickness = 0
+  for at, thickness in reverse column.thicknesses {
+    invariant top == column.thicknesses[at..].sum()
+    invariant reach(found, top)
+
+    if thickness == 0 { continue }
+    visit = column.visits[at]
+    previous = column.visits.get(at - 1)
+    missed = visit.survey - if previous is some(last) { last.survey + 1 } else { 0 }
+    found.push(Layer {
+      top,
+      bottom: top + thickness,
+      after: previous?.date,
+      by: visit.date,
+      missed,
+    })
+
+    prove is_layer_of(found[found.size - 1], column, at)
+    top += thickness
+  }
+
+  found
+}
+
+// The layers run from the surface to `depth`, with no gap or overlap.
+spec fn reach(found: [Layer], depth: Int) -> Bool {
+  depth == (found.last()?.bottom else 0) and every i in 0..found.size {
+    found[i].top < found[i].bottom and found[i].top == if i > 0 { found[i - 1].bottom } else { 0 }
+  }
+}
+
+// The layer lies where the column has the waste that this visit found, and has its dates.
+spec fn is_layer_of(layer: Layer, column: Column, at: Int) -> Bool {
+  0 <= at < column.visits.size
+    and layer.bottom == column.thicknesses[at..].sum()
+    and layer.bottom - layer.top == column.thicknesses[at]
+    and layer.by == column.visits[at].date
+    and layer.after == if at > 0 { some(column.visits[at - 1].date) } else { none }
+}
+
+// Returns the position of the layer at this depth. A boundary belongs to the layer below it.
+pub fn find(found: [Layer], depth: Int) -> Size? {
+  claim if result is some(at) {
+    at < found.size and found[at].top <= depth < found[at].bottom
+  }
+
+  claim if result is none {
+    every layer in found { depth < layer.top or depth >= layer.bottom }
+  }
+
+  found.find_where(layer => layer.top <= depth < layer.bottom)
+}
