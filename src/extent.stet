@@ -1,0 +1,49 @@
+// Where a grid of square cells lies, in the site's coordinates.
+
+// Counted from the south-west corner.
+pub data Cell { column: Int, row: Int }
+
+pub data Point { east: F64, north: F64 }
+
+pub type Count = Size where it >= 1
+
+// `corner` is the south-west corner of the south-west cell.
+pub data Extent { columns: Count, rows: Count, corner: Point, cell_size: F64 }
+
+pub table Mismatch | message: Str {
+  cell_size        | "its cells aren't the same size as the liner's"
+  alignment        | "its cells don't line up with the liner's"
+  elsewhere        | "it doesn't overlap the liner"
+}
+
+// Exported coordinates are rounded, so two grids may disagree by this fraction of a cell.
+const tolerance = 0.01
+
+pub fn Extent.has(self, cell: Cell) -> Bool {
+  0 <= cell.column < @columns and 0 <= cell.row < @rows
+}
+
+pub fn Extent.center_of(self, cell: Cell) -> Point {
+  Point {
+    east: @corner.east + (F64(cell.column) + 0.5) * @cell_size,
+    north: @corner.north + (F64(cell.row) + 0.5) * @cell_size,
+  }
+}
+
+// Returns the cell of `liner` on which this extent's south-west cell lies, which may be outside it.
+pub fn Extent.offset_in(self, liner: Extent) -> Cell {
+  drift = (@cell_size - liner.cell_size).abs() * F64(max(@columns, @rows))
+  if drift > tolerance * liner.cell_size { fail Mismatch.cell_size }
+
+  Cell {
+    column: whole_cells(@corner.east - liner.corner.east, liner.cell_size, @columns, liner.columns),
+    row: whole_cells(@corner.north - liner.corner.north, liner.cell_size, @rows, liner.rows),
+  }
+}
+
+fn whole_cells(distance: F64, cell_size: F64, count: Count, liner_count: Count) -> Int {
+  cells = distance / cell_size
+  whole = cells.round().to_int(1 - count, liner_count - 1) else fail Mismatch.elsewhere
+  if (cells - F64(whole)).abs() > tolerance { fail Mismatch.alignment }
+  whole
+}

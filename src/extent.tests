@@ -1,0 +1,18 @@
+fn square(east: F64, north: F64, cell_size: F64 = 10.0) -> Extent {
+  Extent { columns: 4, rows: 4, corner: Point { east, north }, cell_size }
+}
+
+fn offset(survey: Extent) -> Cell { survey.offset_in(square(100.0, 200.0)) }
+
+test "a survey may be shifted by whole cells" {
+  expect offset(square(100.0, 200.0)) == Cell { column: 0, row: 0 }
+  expect offset(square(130.0, 170.0)) == Cell { column: 3, row: -3 }
+  expect offset(square(99.999, 210.001, 10.0001)) == Cell { column: 0, row: 1 }
+}
+
+test "a survey that doesn't line up is refused" {
+  expect offset(square(105.0, 200.0)) fails :alignment
+  expect offset(square(100.0, 200.5)) fails :alignment
+  expect offset(square(100.0, 200.0, each(5.0, 10.05))) fails :cell_size
+  expect offset(square(each(140.0, 60.0, 1e300), 200.0)) fails :elsewhere
+}
