@@ -1,0 +1,35 @@
+const header = "from,to,west,south,east,north,note\n"
+
+fn refusal(text: Str) -> Text {
+  _ = parse(text) catch e { return "{e}" }
+  "accepted"
+}
+
+test "a record covers its rectangle, edges included" {
+  dig = parse("{header}2015-03-01,2015-04-10,100,200,150,260.5,\"Fire, cell 2\"\n")[0]
+  expect dig.title() == "Fire, cell 2, 2015-03-01 to 2015-04-10"
+  expect dig.covers(Point { east: each(100.0, 150.0), north: each(200.0, 260.5) })
+  expect not dig.covers(Point { east: each(99.9, 150.1), north: 230.0 })
+  expect not dig.covers(Point { east: 120.0, north: each(199.9, 260.6) })
+}
+
+test "a note may be blank, and there may be no records" {
+  digs = parse("{header}2015-03-01,2015-03-01,0,0,1,1,\n")
+  expect digs.map(dig => dig.title()) == ["2015-03-01"]
+  expect parse(header).is_empty()
+}
+
+test "a record that makes no sense is refused, with its line" {
+  expect refusal("{header}2015-03-02,2015-03-01,0,0,1,1,\n")
+    == "the digging ends before it starts, on line 2"
+  expect refusal("{header}2015-03-01,2015-03-01,2,0,1,1,\n")
+    == "west has to be less than east, on line 2"
+  expect refusal("{header}2015-03-01,2015-03-01,0,2,1,1,\n")
+    == "south has to be less than north, on line 2"
+  expect refusal("{header}2015-02-30,2015-03-01,0,0,1,1,\n")
+    == "from: must be a date, such as 2026-01-02, on line 2"
+}
+
+test "a record isn't mistaken for the header" {
+  expect refusal("2015-03-01,2015-03-02,1,2,3,4,Fire\n").starts_with("from: there's no column")
+}
