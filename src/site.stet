@@ -1,0 +1,92 @@
+// A whole landfill: its liner, its surveys and its records.
+import time { Date }
+import ./column { Column, Reading }
+import ./digging { Dig }
+import ./extent { Cell, Extent }
+import ./grid { Grid }
+import ./length { Height, Thickness }
+
+// `offset` is the liner's cell on which the survey's south-west cell lies.
+pub type Survey { pub readonly date: Date, grid: Grid, offset: Cell }
+
+pub fn Survey.new(date: Date, take grid: Grid, liner: Extent) -> Survey {
+  Survey { date, offset: grid.extent.offset_in(liner), grid }
+}
+
+fn Survey.at(self, cell: Cell) -> Height? {
+  @grid.at(Cell { column: cell.column - @offset.column, row: cell.row - @offset.row })
+}
+
+// The lowest liner, the highest surface and the deepest waste, which set the pictures' scales.
+pub data Relief { lowest: Height, highest: Height, deepest: Thickness }
+
+pub type Site {
+  pub readonly liner: Grid,
+  pub readonly surveys: List<Survey>,  // oldest first
+  pub readonly digs: List<Dig>,
+  pub readonly relief: Relief,
+} where not surveys.is_empty()
+
+pub type Unusable = no_liner | no_surveys | surveyed_twice(Date)
+
+pub fn Site.new(take liner: Grid, take surveys: List<Survey>, take digs: List<Dig>) -> Site {
+  if surveys.is_empty() { fail Unusable.no_surveys }
+  surveys.sort_by(survey => survey.date)
+  for i in 1..surveys.size {
+    if surveys[i].date == surveys[i - 1].date { fail Unusable.surveyed_twice(surveys[i].date) }
+  }
+
+  relief = measure(liner, surveys) else fail Unusable.no_liner
+  Site { liner, surveys, digs, relief }
+}
+
+fn measure(liner: Grid, surveys: [Survey]) -> Relief? {
+  var relief: Relief? = none
+  for row in 0..liner.extent.rows {
+    for column in 0..liner.extent.columns {
+      cell = Cell { column, row }
+      base = liner.at(cell) else continue
+      top = max(latest_height(surveys, cell) else base, base)
+      so_far = relief else Relief { lowest: base, highest: top, deepest: 0 }
+      relief = Relief {
+        lowest: min(so_far.lowest, base),
+        highest: max(so_far.highest, top),
+        deepest: max(so_far.deepest, top - base),
+      }
+    }
+  }
+
+  relief
+}
+
+fn latest_height(surveys: [Survey], cell: Cell) -> Height? {
+  for survey in reverse surveys {
+    if survey.at(cell) is some(height) { return height }
+  }
+
+  none
+}
+
+pub fn Site.extent(self) -> Extent { @liner.extent }
+
+// A cell was dug if its center was.
+pub fn Site.digs_at(self, cell: Cell) -> List<Dig> {
+  center = @extent().center_of(cell)
+  @digs.filter(dig => dig.covers(center))
+}
+
+// Returns none where there's no liner. A column is cheap, so it's built each time that it's shown.
+pub fn Site.column(self, cell: Cell) -> Column? {
+  base = try @liner.at(cell)
+  readings = @surveys.map(survey => Reading { date: survey.date, height: survey.at(cell) })
+  Column.new(base, readings, @digs_at(cell).map(dig => dig.period()))
+}
+
+// Whether the record covers any cell. One that doesn't probably has the wrong coordinates.
+pub fn Site.is_touched_by(self, dig: Dig) -> Bool {
+  extent = @extent()
+  easts = List.filled_by(extent.columns, column => extent.center_of(Cell { column, row: 0 }).east)
+  norths = List.filled_by(extent.rows, row => extent.center_of(Cell { column: 0, row }).north)
+  easts.any(east => dig.west <= east <= dig.east)
+    and norths.any(north => dig.south <= north <= dig.north)
+}
