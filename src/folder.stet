@@ -1,0 +1,76 @@
+// Loads a site from its folder: liner.asc, surveys/YYYY-MM-DD.asc and digging.csv.
+import io
+import time { Date }
+import ./digging { Dig }
+import ./extent { Extent }
+import ./grid { Grid }
+import ./site { Site, Survey }
+
+// `file` is relative to the site's folder.
+pub data Refusal { file: Text, reason: Text }
+
+// The notices tell the user about anything that was accepted, but may not be what she meant.
+pub data Loaded { site: Site, notices: List<Text> }
+
+// Mapping software writes these beside a grid.
+const sidecar_endings = [".prj", ".xml", ".ovr"]
+
+pub fn load(folder: Path) -> Loaded {
+  var notices = List<Text>()
+  liner = read_grid("{folder}/liner.asc", "liner.asc")
+  surveys = read_surveys("{folder}/surveys", liner.extent, edit notices)
+  digs = read_digs("{folder}/digging.csv", edit notices)
+  site = Site.new(liner, surveys, digs) catch e {
+    fail match e {
+      :no_liner => Refusal { file: "liner.asc", reason: "every height is missing" }
+      :no_surveys => Refusal { file: "surveys", reason: "it has no file such as 2019-06-30.asc" }
+      :surveyed_twice(date) => Refusal { file: "surveys", reason: "it has two files for {date}" }
+    }
+  }
+
+  for dig in site.digs {
+    if not site.is_touched_by(dig) {
+      notices.push("This digging record covers no cell of the site: {dig.title()}.")
+    }
+  }
+
+  Loaded { site, notices }
+}
+
+fn read_grid(path: Path, file: Str) -> Grid {
+  text = io.read_text(path) catch e { fail unreadable(file, e) }
+  grid.parse(text) catch e { fail Refusal { file, reason: e.reason } }
+}
+
+fn read_surveys(folder: Path, liner: Extent, edit notices: List<Text>) -> List<Survey> {
+  names = io.list_names(folder) catch e { fail unreadable("surveys", e) }
+  var surveys = List<Survey>()
+  for name in names {
+    (file, lower) = ("surveys/{name}", name.lower_ascii())
+    if name.starts_with(".") or sidecar_endings.any(ending => lower.ends_with(ending)) { continue }
+    stem = lower.strip_suffix(".asc") else {
+      notices.push("{file} was left out, because it isn't an .asc file.")
+      continue
+    }
+
+    date = Date.parse(stem)
+      else fail Refusal { file, reason: "its name isn't a date such as 2019-06-30" }
+    heights = read_grid("{folder}/{name}", file)
+    survey = Survey.new(date, heights, liner) catch e { fail Refusal { file, reason: e.message } }
+    surveys.push(survey)
+  }
+
+  surveys
+}
+
+fn read_digs(path: Path, edit notices: List<Text>) -> List<Dig> {
+  text = io.read_text(path) catch e {
+    if e.reason is not :missing { fail unreadable("digging.csv", e) }
+    notices.push("There's no digging.csv, so every drop in height is taken as settling.")
+    return []
+  }
+
+  digging.parse(text) catch e { fail Refusal { file: "digging.csv", reason: "{e}" } }
+}
+
+fn unreadable(file: Str, error: io.Error) -> Refusal { Refusal { file, reason: "{error.reason}" } }

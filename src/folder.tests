@@ -1,0 +1,69 @@
+import system { FakeDisk }
+import ./extent { Cell }
+import ./fixtures { asc, records_header }
+
+fn disk_with_site() -> FakeDisk {
+  var disk = FakeDisk.new()
+  disk.files["site/liner.asc"] = copy asc(["10 10"]).bytes
+  disk.files["site/surveys/2010-06-01.asc"] = copy asc(["14 14"]).bytes
+  disk.files["site/surveys/2011-06-01.ASC"] = copy asc(["12 13"]).bytes
+  disk.files["site/digging.csv"] =
+    concat([records_header, "2011-01-01,2011-01-09,100,200,110,210,"])
+  disk
+}
+
+with Fs, Disk, FileInfo, FileControl = disk_with_site()
+
+fn write(file: Str, text: Str) { Fs.files["site/{file}"] = copy text.bytes }
+
+fn refusal() -> Text {
+  _ = load("site") catch e { return "{e.file}: {e.reason}" }
+  "accepted"
+}
+
+test "a folder is loaded, without its hidden files and sidecars" {
+  write(each("surveys/.DS_Store", "surveys/2010-06-01.prj", "surveys/2010-06-01.asc.aux.xml"), "?")
+  loaded = load("site")
+  expect loaded.notices.is_empty() and loaded.site.surveys.size == 2
+  expect loaded.site.column(Cell { column: 0, row: 0 })?.visits[1].change == :dug
+}
+
+test "there's a notice if there are no records" {
+  io.remove("site/digging.csv")
+  expect load("site").notices
+    == ["There's no digging.csv, so every drop in height is taken as settling."]
+}
+
+test "there's a notice for a survey or a record that has no effect" {
+  write("surveys/2012-06-01.tif", "?")
+  write("digging.csv", "{records_header}2011-01-01,2011-01-01,0,0,5,5,Pit")
+  expect load("site").notices == [
+    "surveys/2012-06-01.tif was left out, because it isn't an .asc file.",
+    "This digging record covers no cell of the site: Pit, 2011-01-01.",
+  ]
+}
+
+test "a survey that can't be used is refused" {
+  (name, text, reason) = each(
+    ("june.asc", asc(["1 1"]), "its name isn't a date such as 2019-06-30"),
+    ("2012-06-01.asc", asc(["1 x"]), "line 6: \"x\" isn't a number"),
+    ("2012-06-01.asc", asc(["1 1"], 105), "its cells don't line up with the liner's"),
+  )
+  write("surveys/{name}", text)
+  expect refusal() == "surveys/{name}: {reason}"
+}
+
+test "two surveys on one day are refused" {
+  write("surveys/2011-06-01.asc", asc(["1 1"]))
+  expect refusal() == "surveys: it has two files for 2011-06-01"
+}
+
+test "records that can't be read aren't taken for no records" {
+  Fs.denied = ["site/digging.csv"]
+  expect refusal() == "digging.csv: access is denied"
+}
+
+test "a missing liner is refused" {
+  io.remove("site/liner.asc")
+  expect refusal() == "liner.asc: no such file or folder"
+}
