@@ -5,6 +5,12 @@ pub data Cell { column: Int, row: Int }
 
 pub data Point { east: F64, north: F64 }
 
+pub fn Point.text(self) -> Text { "E {coordinate_text(@east)}, N {coordinate_text(@north)}" }
+
+pub fn coordinate_text(coordinate: F64) -> Text {
+  coordinate.to_fixed(3).trim_suffix("0").trim_suffix("0").trim_suffix(".0")
+}
+
 pub type Count = Size where it >= 1
 
 // `corner` is the south-west corner of the south-west cell.

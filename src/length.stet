@@ -6,6 +6,9 @@ pub const max_height = 1_000_000_000
 pub type Height = Int where -max_height <= it <= max_height
 pub type Thickness = Int where 0 <= it <= 2 * max_height
 
+// The unit is only a label, since every file of a site uses the same one.
+pub type Unit = m | ft
+
 type Units = Decimal(3)
 
 // Prints every digit, so that the numbers on the screen add up as well.
