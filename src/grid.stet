@@ -1,6 +1,6 @@
 // A grid of heights, and the ESRI ASCII format (.asc) that survey software exports it in.
 import ./extent { Cell, Count, Extent, Point }
-import ./length { Height, max_height }
+import ./length { Height }
 
 // The heights are in the file's order, with the northern row first. A site may have tens of
 // millions, so each takes four bytes, with `no_height` for a missing one.
@@ -9,6 +9,19 @@ pub type Grid { pub readonly extent: Extent, heights: List<i32> }
 const no_height = i32.min_value()
 
 pub data Invalid { reason: Text }
+
+pub fn Grid.filled_by(extent: Extent, height_at: fn(Cell) -> Height?) -> Grid {
+  var heights = List<i32>()
+  for row in reverse 0..extent.rows {
+    for column in 0..extent.columns {
+      heights.push(
+        if height_at(Cell { column, row }) is some(height) { i32(height) } else { no_height }
+      )
+    }
+  }
+
+  Grid { extent, heights }
+}
 
 // Returns none if the cell has no height, or is outside the grid.
 pub fn Grid.at(self, cell: Cell) -> Height? {
@@ -45,7 +58,7 @@ pub fn parse(text: Str) -> Grid {
       if number == no_data or number.is_nan() {
         heights.push(no_height)
       } else {
-        height = (number * 1000.0).round().to_int(-max_height, max_height)
+        height = length.from_units(number)
           else fail on_line(at, "{excerpt(word)} is out of range for a height")
         heights.push(i32(height))
       }

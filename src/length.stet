@@ -1,10 +1,13 @@
 // Heights and thicknesses are whole thousandths of the site's unit, so that they add up exactly.
 
 // A million units is far beyond any real height, and keeps the product of two thicknesses in range.
-pub const max_height = 1_000_000_000
+const max_height = 1_000_000_000
 
 pub type Height = Int where -max_height <= it <= max_height
 pub type Thickness = Int where 0 <= it <= 2 * max_height
+
+// Rounds to the nearest thousandth. Returns none if that's out of range.
+pub fn from_units(height: F64) -> Height? { Height.of(try (height * 1000.0).round().to_int()) }
 
 // The unit is only a label, since every file of a site uses the same one.
 pub type Unit = m | ft

@@ -8,16 +8,18 @@ import system
 import terminal
 import extra/term_ui as ui
 import ./app { App }
-import ./folder
+import ./demo
+import ./folder { Loaded }
 import ./length { Unit }
 import ./site { Site }
 import ./view
 
 // Shows a landfill's layers by date. SITE holds liner.asc, surveys/YYYY-MM-DD.asc and digging.csv.
 data Options {
-  site: cli.File,
+  site: cli.File?,
+  demo: Bool,       // show a made-up site
   unit: Unit = :m,  // the unit that the files use
-}
+} where demo == (site is none), "give either a SITE folder or --demo"
 
 Options is cli.Cli { site as "SITE", unit as "--unit" }
 
@@ -38,9 +40,17 @@ fn run_on_screen(site: Site, unit: Unit) -> ui.Ending {
   ending
 }
 
+fn load(options: Options) -> Loaded {
+  if options.site is some(site) {
+    folder.load(site.path())
+  } else {
+    Loaded { site: demo.site(), notices: [] }
+  }
+}
+
 fn main() -> u8 {
   options = cli.read<Options>("landfill") catch e { return cli.report(e) }
-  loaded = folder.load(options.site.path()) catch e {
+  loaded = load(options) catch e {
     return io.report(1, system.unquoted_line("landfill: {e.file}: {e.reason}"))
   }
 

@@ -51,3 +51,8 @@ test "a damaged file is named, and nothing is drawn" {
   expect main() == 1 and Stdout.out.is_empty()
   expect Log.lines == ["landfill: surveys/2010-06-01.asc: line 6: expected a name and a number"]
 }
+
+test "it needs either a site or the demo" {
+  Env.arguments = if each(true, false) { [] } else { ["site", "--demo"] }
+  expect main() == 2 and Log.lines.any(line => line.contains("either a SITE folder or --demo"))
+}
