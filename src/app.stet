@@ -1,8 +1,11 @@
 // Where the user is looking, and how she moves. This module knows nothing about the screen.
 import ./borehole { Layer }
 import ./column { Column }
-import ./extent { Cell, Extent }
+import ./extent { Cell, Count, Extent }
 import ./site { Site }
+import ./span { Span }
+
+const min_margin = 100
 
 // The section runs through the cursor, along a row or a column of the grid.
 pub table Heading | title: Str       | left: Str | right: Str {
@@ -69,4 +72,50 @@ pub fn App.descend(edit self, column: Column, count: Int) {
   current = @selected(column, layers) else return
   target = layers[(current + count).clamp(0, layers.size - 1)]
   @height = column.surface() - (target.top + target.bottom) / 2
+}
+
+pub fn App.cursor_height(self, site: Site) -> Int {
+  column = site.column(@cell) else return @height
+  column.surface() - @depth_in(column)
+}
+
+// The cursor's position along the section.
+fn App.position(self) -> Int {
+  if @heading is :eastward { @cell.column } else { @cell.row }
+}
+
+// The positions along the section that are on the screen.
+pub fn App.visible_cells(self) -> Span {
+  Span { start: 0, size: if @heading is :eastward { @extent.columns } else { @extent.rows } }
+}
+
+// The scale is the whole site's, so that the picture holds still as the section slides. The margin
+// leaves room to draw the liner.
+pub fn App.visible_heights(self, site: Site) -> Span {
+  range = site.relief.highest - site.relief.lowest
+  margin = max(range / 10, min_margin)
+  Span { start: site.relief.lowest - margin, size: range + 2 * margin }
+}
+
+// Returns the cursor's column in a picture of this width.
+pub fn App.cursor_x(self, width: Count) -> Int {
+  claim 0 <= result < width
+
+  @visible_cells().slot_of(@position(), width)
+}
+
+// Returns the cell that a column of the picture shows. If several cells share the cursor's column,
+// it shows the cursor's.
+pub fn App.cell_at(self, x: Int, width: Count) -> Cell {
+  require 0 <= x < width
+  claim @extent.has(result)
+  claim if x == @cursor_x(width) { result == @cell }
+
+  if x == @cursor_x(width) { return @cell }
+  position = @visible_cells().value_at(x, width)
+  if @heading is :eastward {
+    Cell { ..@cell, column: position }
+  } else {
+    Cell { ..@cell, row: position }
+  }
 }

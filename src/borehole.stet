@@ -4,9 +4,16 @@ import ./column { Column }
 import ./length { Thickness }
 
 // `top` and `bottom` are depths below the surface. The waste was placed after one survey and by
-// another, and `missed` counts the surveys between those two, which didn't see the spot. No survey
-// comes before the first, so its layer has no `after`.
-pub data Layer { top: Thickness, bottom: Thickness, after: Date?, by: Date, missed: Size }
+// another, whose position is `survey`. `missed` counts the surveys between those two, which didn't
+// see the spot. The layer that the spot's first survey found has no `after`.
+pub data Layer {
+  top: Thickness,
+  bottom: Thickness,
+  after: Date?,
+  by: Date,
+  survey: Size,
+  missed: Size,
+}
 
 pub fn Layer.thickness(self) -> Int { @bottom - @top }
 
@@ -31,6 +38,7 @@ pub fn layers(column: Column) -> List<Layer> {
       bottom: top + thickness,
       after: previous?.date,
       by: visit.date,
+      survey: visit.survey,
       missed,
     })
 

@@ -5,28 +5,36 @@ import ./app { App }
 import ./borehole { Layer }
 import ./column { Column }
 import ./extent { Count }
-import ./length { Unit }
+import ./paint { Look }
 import ./site { Site }
 import ./span { Span }
+import ./length
 
-pub fn show(site: Site, app: App, unit: Unit) {
+pub fn show(site: Site, app: App, look: Look) {
   column = site.column(app.cell) else return ui.label("There's no liner here.")
   if column.visits.is_empty() { return ui.label("No survey covers this spot.") }
 
   (surface, liner) = (length.text(column.surface()), length.text(column.liner))
-  depth = "{length.text(column.depth)} {unit.name}"
+  depth = "{length.text(column.depth)} {look.unit.name}"
   ui.label("{depth} of waste: surface {surface}, liner {liner}", style: Style { bold: true })
 
   layers = borehole.layers(column)
   selected = app.selected(column, layers) else return
-  ui.canvas((edit frame) => draw_table(edit frame, column, layers, selected))
+  ui.canvas((edit frame) => draw_table(edit frame, site, look, column, layers, selected))
 }
 
-fn draw_table(edit frame: Frame, column: Column, layers: [Layer], selected: Size) {
+fn draw_table(
+  edit frame: Frame,
+  site: Site,
+  look: Look,
+  column: Column,
+  layers: [Layer],
+  selected: Size,
+) {
   width = max(length.text(column.depth).size, 6)
   heading =
     "{numbers(["From", "To", "Thick"], width)}  Placed, layer {selected + 1} of {layers.size}"
-  frame.put(1, 0, heading, Style { dim: true })
+  frame.put(3, 0, heading, Style { dim: true })
 
   rows = Count.of(frame.rows - 1) else return
   shown = Span { start: 0, size: layers.size }.around(selected, rows)
@@ -43,7 +51,17 @@ fn draw_table(edit frame: Frame, column: Column, layers: [Layer], selected: Size
     }
 
     frame.put(0, row + 1, mark, Style {})
-    frame.put(1, row + 1, describe(layers[at], width), Style { reverse: at == selected })
+    draw_swatch(edit frame, row + 1, site, look, layers[at], at == selected)
+    frame.put(3, row + 1, describe(layers[at], width), Style { reverse: at == selected })
+  }
+}
+
+fn draw_swatch(edit frame: Frame, y: Int, site: Site, look: Look, layer: Layer, is_selected: Bool) {
+  if not look.has_color { return frame.put(2, y, paint.layer_glyph(layer), Style {}) }
+  for x in 1..3 {
+    upper = paint.layer_color(site, layer, is_selected, x, 0)
+    lower = paint.layer_color(site, layer, is_selected, x, 1)
+    paint.put_pixels(edit frame, x, y, upper, lower)
   }
 }
 

@@ -11,6 +11,7 @@ import ./app { App }
 import ./demo
 import ./folder { Loaded }
 import ./length { Unit }
+import ./paint { Look }
 import ./site { Site }
 import ./view
 
@@ -30,8 +31,9 @@ const time_to_stop = 5s
 fn run_on_screen(site: Site, unit: Unit) -> ui.Ending {
   var app = App.new(site)
   (ending, received) = terminal.full_screen(time_to_stop, screen => with ScreenIo = screen.io() {
+    look = Look { unit, has_color: ScreenIo.palette() is :ansi256 | :true_color }
     ui.run(edit app, (edit draft, edit provider) => with ui.View = edit provider {
-      view.show(site, unit, edit draft)
+      view.show(site, look, edit draft)
     })
   })
 

@@ -82,6 +82,11 @@ pub fn Site.column(self, cell: Cell) -> Column? {
   Column.new(base, readings, @digs_at(cell).map(dig => dig.period()))
 }
 
+// Whether the latest survey saw this column.
+pub fn Site.is_current(self, column: Column) -> Bool {
+  column.visits.last()?.survey == @surveys.size - 1
+}
+
 // Whether the record covers any cell. One that doesn't probably has the wrong coordinates.
 pub fn Site.is_touched_by(self, dig: Dig) -> Bool {
   extent = @extent()

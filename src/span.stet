@@ -21,3 +21,26 @@ test "a part is centered on its focus, but stays inside the whole" {
   expect [10, 20, 29].map(focus => whole.around(focus, 5).start) == [10, 18, 25]
   expect whole.around(12, 99) == whole
 }
+
+// Spreads the span over `slots` columns or rows, and returns the one that has this value's middle.
+pub fn Span.slot_of(self, value: Int, slots: Count) -> Int {
+  require @has(value)
+  claim 0 <= result < slots
+
+  (2 * (value - @start) + 1) * slots / (2 * @size)
+}
+
+// Returns the value at the middle of a slot.
+pub fn Span.value_at(self, slot: Int, slots: Count) -> Int {
+  require 0 <= slot < slots
+  claim @start <= result < @start + @size
+
+  @start + (2 * slot + 1) * @size / (2 * slots)
+}
+
+test "a span is stretched or squeezed evenly" {
+  span = Span { start: 10, size: 3 }
+  expect List.filled_by(6, slot => span.value_at(slot, 6)) == [10, 10, 11, 11, 12, 12]
+  expect [10, 11, 12].map(value => span.slot_of(value, 9)) == [1, 4, 7]
+  expect List.filled_by(3, slot => Span { start: 0, size: 30 }.value_at(slot, 3)) == [5, 15, 25]
+}

@@ -3,13 +3,15 @@ import extra/term_ui as ui
 import extra/tui { Key, Style }
 import ./app { App }
 import ./drill_log
-import ./length { Unit }
+import ./paint { Look }
+import ./section
 import ./site { Site }
 
 // This runs again after every key, so the state may only change inside a handler.
-pub fn show(site: Site, unit: Unit, edit app: App) {
+pub fn show(site: Site, look: Look, edit app: App) {
   title_bar(app)
-  ui.column(height: :fill, () => drill_log.show(site, app, unit))
+  ui.canvas((edit frame) => section.draw(edit frame, site, app, look))
+  ui.column(height: :percent(40), () => drill_log.show(site, app, look))
   ui.label("←→ move  ↑↓ layer  w/s slide  t turn  q quit", style: Style { dim: true })
   handle_keys(site, edit app)
 }

@@ -1,6 +1,7 @@
 // A Session runs the view with no terminal.
 import ./fixtures { asc, site_of, small_site }
 
+const look = Look { unit: :m, has_color: true }
 const up = "\x1b[A"
 const down = "\x1b[B"
 const right = "\x1b[C"
@@ -9,7 +10,7 @@ const left = "\x1b[D"
 fn frame_after(keys: Str, site: Site, size: (Int, Int) = (80, 24)) -> tui.Frame {
   var app = App.new(site), session = ui.Session.new(size)
   session.send_keys(keys)
-  session.render((edit provider) => with ui.View = edit provider { show(site, :m, edit app) })
+  session.render((edit provider) => with ui.View = edit provider { show(site, look, edit app) })
 }
 
 fn screen_after(keys: Str) -> Text { frame_after(keys, small_site()).text() }
@@ -17,7 +18,7 @@ fn screen_after(keys: Str) -> Text { frame_after(keys, small_site()).text() }
 // The words of the selected row of the drill log.
 fn reading_after(keys: Str, site: Site = small_site()) -> Text {
   (_, rest) = frame_after(keys, site).text().cut_text("▶")
-  (rest else panic("a layer is selected")).lines()[0].words().list().join(" ")
+  (rest else panic("a layer is selected")).lines()[0].replace("▀", "").words().list().join(" ")
 }
 
 test "the log gives each layer's depths and dates" {
