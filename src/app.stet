@@ -6,6 +6,12 @@ import ./site { Site }
 import ./span { Span }
 
 const min_margin = 100
+const min_visible_cells = 12
+const steps_per_screen = 100
+const max_zoom = 256
+
+// How many times the section is magnified.
+pub type Zoom = Int where 1 <= it <= max_zoom
 
 // The section runs through the cursor, along a row or a column of the grid.
 pub table Heading | title: Str       | left: Str | right: Str {
@@ -20,34 +26,50 @@ pub type App {
   pub readonly cell: Cell,
   pub readonly height: Int,
   pub readonly heading: Heading = :eastward,
+  pub readonly zoom: Zoom = 1,
 }
   claim @extent.has(@cell)
 
 pub fn App.new(site: Site) -> App {
   extent = site.extent()
-  App {
+  var app = App {
     extent,
     cell: Cell { column: extent.columns / 2, row: extent.rows / 2 },
     height: (site.relief.lowest + site.relief.highest) / 2,
   }
+
+  if site.column(app.cell) is some(column) { app.descend(column, 0) }
+  app
 }
 
 // Moves the cursor along the section, as far as the edge of the site.
-pub fn App.move(edit self, cells: Int) {
-  if @heading is :eastward { @shift(cells, 0) } else { @shift(0, cells) }
+pub fn App.move(edit self, steps: Int) {
+  if @heading is :eastward { @shift(steps, 0) } else { @shift(0, steps) }
 }
 
-// Slides the section across the site: northward or eastward if `cells` is positive.
-pub fn App.slide(edit self, cells: Int) {
-  if @heading is :eastward { @shift(0, cells) } else { @shift(cells, 0) }
+// Slides the section across the site: northward or eastward if `steps` is positive.
+pub fn App.slide(edit self, steps: Int) {
+  if @heading is :eastward { @shift(0, steps) } else { @shift(steps, 0) }
 }
 
 fn App.shift(edit self, east: Int, north: Int) {
   @cell = Cell {
-    column: (@cell.column + east).clamp(0, @extent.columns - 1),
-    row: (@cell.row + north).clamp(0, @extent.rows - 1),
+    column: (@cell.column + east * @stride(@extent.columns)).clamp(0, @extent.columns - 1),
+    row: (@cell.row + north * @stride(@extent.rows)).clamp(0, @extent.rows - 1),
   }
 }
+
+// How many cells a step is, on a side of the site that has this many. A step on a large site has to
+// be big enough to see, so reaching a particular cell may take zooming in.
+fn App.stride(self, count: Count) -> Int {
+  if @zoom == max_zoom { 1 } else { max(count / @zoom / steps_per_screen, 1) }
+}
+
+pub fn App.zoom_in(edit self) { @zoom = min(@zoom * 2, max_zoom) }
+
+pub fn App.zoom_out(edit self) { @zoom = max(@zoom / 2, 1) }
+
+pub fn App.show_all(edit self) { @zoom = 1 }
 
 pub fn App.turn(edit self) {
   @heading = if @heading is :eastward { :northward } else { :eastward }
@@ -86,7 +108,8 @@ fn App.position(self) -> Int {
 
 // The positions along the section that are on the screen.
 pub fn App.visible_cells(self) -> Span {
-  Span { start: 0, size: if @heading is :eastward { @extent.columns } else { @extent.rows } }
+  count = if @heading is :eastward { @extent.columns } else { @extent.rows }
+  Span { start: 0, size: count }.around(@position(), max(count / @zoom, min_visible_cells))
 }
 
 // The scale is the whole site's, so that the picture holds still as the section slides. The margin
@@ -94,7 +117,8 @@ pub fn App.visible_cells(self) -> Span {
 pub fn App.visible_heights(self, site: Site) -> Span {
   range = site.relief.highest - site.relief.lowest
   margin = max(range / 10, min_margin)
-  Span { start: site.relief.lowest - margin, size: range + 2 * margin }
+  whole = Span { start: site.relief.lowest - margin, size: range + 2 * margin }
+  whole.around(@cursor_height(site), whole.size.ceil_div(@zoom))
 }
 
 // Returns the cursor's column in a picture of this width.

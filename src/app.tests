@@ -1,4 +1,4 @@
-import ./fixtures { small_site, yearly }
+import ./fixtures { asc, site_of, small_site, yearly }
 import ./length { Height }
 
 test "the cursor moves along the section, and the section slides across it" {
@@ -24,4 +24,29 @@ test "going down visits every layer in turn, however thin" (heights: List<Height
   }
 
   expect app.selected(column, layers) == layers.size - 1
+}
+
+fn wide_site() -> Site {
+  site_of(asc(["0 ".repeat(1000)]), [asc(["80 ".repeat(1000)])])
+}
+
+test "zooming in halves what's shown, around the cursor" {
+  site = wide_site()
+  var app = App.new(site)
+  expect app.visible_cells() == Span { start: 0, size: 1000 }
+  expect app.visible_heights(site) == Span { start: -8000, size: 96_000 }
+
+  app.zoom_in()
+  expect app.visible_cells() == Span { start: 250, size: 500 }
+  expect app.visible_heights(site) == Span { start: 16_000, size: 48_000 }
+}
+
+test "steps get shorter as she zooms in, down to one cell" {
+  var app = App.new(wide_site())
+  app.move(1)
+  expect app.cell.column == 510
+
+  for _ in 0..20 { app.zoom_in() }
+  app.move(1)
+  expect app.cell.column == 511 and app.zoom == max_zoom
 }

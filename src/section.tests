@@ -15,9 +15,9 @@ test "the picture shows filling, settling and digging" {
     "    │",
     "    │",
     "    │",
-    "222 ◆",
+    "222 │",
     "1111│1111",
-    "0001│1000",
+    "0001◆1000",
     "0001│1000",
     "0000│0000",
     "0000│0000",
@@ -32,8 +32,8 @@ test "the picture shows no liner, a gap and an old surface" {
     "    │ ???",
     "    │ 111",
     "   ~│~111",
-    "   ~◆~111",
     "   ~│~111",
+    "   ~◆~111",
     "   0│0000",
     "   0│0000",
     "   ======",

@@ -82,6 +82,12 @@ pub fn Site.column(self, cell: Cell) -> Column? {
   Column.new(base, readings, @digs_at(cell).map(dig => dig.period()))
 }
 
+// The same as the column's depth, without working out its layers.
+pub fn Site.depth(self, cell: Cell) -> Thickness? {
+  base = try @liner.at(cell)
+  max((latest_height(@surveys, cell) else base) - base, 0)
+}
+
 // Whether the latest survey saw this column.
 pub fn Site.is_current(self, column: Column) -> Bool {
   column.visits.last()?.survey == @surveys.size - 1

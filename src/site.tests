@@ -45,3 +45,8 @@ test "a record has to cover the center of a cell to touch the site" {
   site = site_of(asc(["1"]), [asc(["1"])], records)
   expect site.digs.map(dig => site.is_touched_by(dig)) == [true, false]
 }
+
+test "the map's depth is the column's" {
+  cell = Cell { column: each(0..3), row: each(0..2) }
+  expect small_site().depth(cell) == small_site().column(cell)?.depth
+}

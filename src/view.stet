@@ -1,31 +1,61 @@
 // What the screen shows, and what each key does.
 import extra/term_ui as ui
-import extra/tui { Key, Style }
+import extra/tui { Style }
 import ./app { App }
+import ./chart
 import ./drill_log
 import ./paint { Look }
-import ./section
+import ./plan
 import ./site { Site }
+
+const long_step = 10
+
+// The map gets the width that the drill log doesn't need, and is left out if that's too little.
+const log_width = 58
+const min_map_width = 12
 
 // This runs again after every key, so the state may only change inside a handler.
 pub fn show(site: Site, look: Look, edit app: App) {
   title_bar(app)
-  ui.canvas((edit frame) => section.draw(edit frame, site, app, look))
-  ui.column(height: :percent(40), () => drill_log.show(site, app, look))
-  ui.label("←→ move  ↑↓ layer  w/s slide  t turn  q quit", style: Style { dim: true })
+  ui.canvas((edit frame) => chart.draw(edit frame, site, app, look))
+  ui.with_size(
+    height: :percent(40),
+    (columns, rows) => lower_panels(site, look, app, columns, rows),
+  )
+  ui.label("←→ move  ↑↓ layer  w/s slide  +/- zoom  t turn  q quit", style: Style { dim: true })
   handle_keys(site, edit app)
 }
 
 fn title_bar(app: App) {
   spot = app.extent.center_of(app.cell)
-  ui.label(" {app.heading.title} through {spot.text()}", style: Style { bold: true })
+  ui.label(" {app.heading.title} through {spot.text()}, zoom {app.zoom}x", style: Style {
+    bold: true,
+  })
+}
+
+fn lower_panels(site: Site, look: Look, app: App, columns: Size, rows: Size) {
+  map_width = min(columns - log_width, 4 * rows)
+  ui.row(height: :fill, gap: 2, () => {
+    if map_width >= min_map_width {
+      ui.canvas(width: :fixed(map_width), (edit frame) => plan.draw(edit frame, site, app, look))
+    }
+
+    ui.column(width: :fill, () => drill_log.show(site, app, look))
+  })
 }
 
 fn handle_keys(site: Site, edit app: App) {
-  if ui.is_pressed(:left) { app.move(-1) }
-  if ui.is_pressed(:right) { app.move(1) }
+  if ui.is_pressed(:left) or ui.is_pressed(:char('a')) { app.move(-1) }
+  if ui.is_pressed(:right) or ui.is_pressed(:char('d')) { app.move(1) }
+  if ui.is_pressed(:left, mods: :shift) or ui.is_pressed(:char('A')) { app.move(-long_step) }
+  if ui.is_pressed(:right, mods: :shift) or ui.is_pressed(:char('D')) { app.move(long_step) }
   if ui.is_pressed(:char('w')) { app.slide(1) }
   if ui.is_pressed(:char('s')) { app.slide(-1) }
+  if ui.is_pressed(:char('W')) { app.slide(long_step) }
+  if ui.is_pressed(:char('S')) { app.slide(-long_step) }
+  if ui.is_pressed(:char('+')) or ui.is_pressed(:char('=')) { app.zoom_in() }
+  if ui.is_pressed(:char('-')) { app.zoom_out() }
+  if ui.is_pressed(:char('0')) { app.show_all() }
   if ui.is_pressed(:up) and site.column(app.cell) is some(column) { app.descend(column, -1) }
   if ui.is_pressed(:down) and site.column(app.cell) is some(column) { app.descend(column, 1) }
   if ui.is_pressed(:char('t')) { app.turn() }

@@ -29,8 +29,9 @@ test "the log gives each layer's depths and dates" {
 }
 
 test "moving and sliding read other spots" {
-  expect reading_after(each(right, "tw")) == "0.000 1.000 1.000 2010-06-01 to 2011-06-01"
-  expect reading_after(each("s", "t{left}")) == "0.000 4.000 4.000 2010-06-01 to 2012-06-01 gap"
+  expect reading_after(each(right, "tw")) == "1.000 5.000 4.000 by 2010-06-01"
+  expect reading_after(each("s", "t{left}") + up)
+    == "0.000 4.000 4.000 2010-06-01 to 2012-06-01 gap"
 }
 
 test "a spot with no liner, no survey or no waste says so" {
@@ -44,4 +45,9 @@ test "a long log scrolls to the selected layer" {
   site = site_of(asc(["0"]), List.filled_by(60, i => asc(["{i + 1}"])))
   expect reading_after(up.repeat(60), site) == "0.000 1.000 1.000 2068-06-01 to 2069-06-01"
   expect reading_after(down.repeat(60), site) == "59.000 60.000 1.000 by 2010-06-01"
+}
+
+test "zooming doesn't change what's read" {
+  expect screen_after("++=-").contains("zoom 4x") and screen_after("++0").contains("zoom 1x")
+  expect reading_after(down + "+".repeat(each(0..10))) == reading_after(down)
 }
