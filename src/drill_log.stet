@@ -8,6 +8,7 @@ import ./extent { Count }
 import ./paint { Look }
 import ./site { Site }
 import ./span { Span }
+import ./history
 import ./length
 
 pub fn show(site: Site, app: App, look: Look) {
@@ -17,6 +18,10 @@ pub fn show(site: Site, app: App, look: Look) {
   (surface, liner) = (length.text(column.surface()), length.text(column.liner))
   depth = "{length.text(column.depth)} {look.unit.name}"
   ui.label("{depth} of waste: surface {surface}, liner {liner}", style: Style { bold: true })
+
+  for warning in history.warnings(site, app.cell) {
+    ui.label("! {warning}", style: Style { color: :yellow })
+  }
 
   layers = borehole.layers(column)
   selected = app.selected(column, layers) else return

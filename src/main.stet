@@ -29,10 +29,10 @@ const time_to_stop = 5s
 
 // Takes over the terminal, runs the view until it ends, and then puts the terminal back.
 fn run_on_screen(site: Site, unit: Unit) -> ui.Ending {
-  var app = App.new(site)
+  var state = view.State { app: App.new(site) }
   (ending, received) = terminal.full_screen(time_to_stop, screen => with ScreenIo = screen.io() {
     look = Look { unit, has_color: ScreenIo.palette() is :ansi256 | :true_color }
-    ui.run(edit app, (edit draft, edit provider) => with ui.View = edit provider {
+    ui.run(edit state, (edit draft, edit provider) => with ui.View = edit provider {
       view.show(site, look, edit draft)
     })
   })

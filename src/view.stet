@@ -3,6 +3,7 @@ import extra/term_ui as ui
 import extra/tui { Style }
 import ./app { App }
 import ./chart
+import ./dialogs
 import ./drill_log
 import ./paint { Look }
 import ./plan
@@ -14,16 +15,31 @@ const long_step = 10
 const log_width = 58
 const min_map_width = 12
 
+pub type Dialog = surveys
+
+pub data State { app: App, dialog: Dialog? = none }
+
 // This runs again after every key, so the state may only change inside a handler.
-pub fn show(site: Site, look: Look, edit app: App) {
-  title_bar(app)
-  ui.canvas((edit frame) => chart.draw(edit frame, site, app, look))
+pub fn show(site: Site, look: Look, edit state: State) {
+  title_bar(state.app)
+  ui.canvas((edit frame) => chart.draw(edit frame, site, state.app, look))
   ui.with_size(
     height: :percent(40),
-    (columns, rows) => lower_panels(site, look, app, columns, rows),
+    (columns, rows) => lower_panels(site, look, state.app, columns, rows),
   )
-  ui.label("←→ move  ↑↓ layer  w/s slide  +/- zoom  t turn  q quit", style: Style { dim: true })
-  handle_keys(site, edit app)
+  ui.label("←→ move  ↑↓ layer  w/s slide  +/- zoom  t turn  h history  q quit", style: Style {
+    dim: true,
+  })
+
+  handle_keys(site, edit state.app)
+  if ui.is_pressed(:char('h')) { state.dialog = :surveys }
+
+  dialog = state.dialog else return
+  is_open = match dialog {
+    :surveys => dialogs.surveys(site, state.app)
+  }
+
+  if not is_open { state.dialog = none }
 }
 
 fn title_bar(app: App) {

@@ -8,9 +8,9 @@ const right = "\x1b[C"
 const left = "\x1b[D"
 
 fn frame_after(keys: Str, site: Site, size: (Int, Int) = (80, 24)) -> tui.Frame {
-  var app = App.new(site), session = ui.Session.new(size)
+  var state = State { app: App.new(site) }, session = ui.Session.new(size)
   session.send_keys(keys)
-  session.render((edit provider) => with ui.View = edit provider { show(site, look, edit app) })
+  session.render((edit provider) => with ui.View = edit provider { show(site, look, edit state) })
 }
 
 fn screen_after(keys: Str) -> Text { frame_after(keys, small_site()).text() }
@@ -50,4 +50,13 @@ test "a long log scrolls to the selected layer" {
 test "zooming doesn't change what's read" {
   expect screen_after("++=-").contains("zoom 4x") and screen_after("++0").contains("zoom 1x")
   expect reading_after(down + "+".repeat(each(0..10))) == reading_after(down)
+}
+
+test "a doubtful spot has a warning above its layers" {
+  expect screen_after("s{right}").contains("! Not surveyed here since 2011-06-01")
+}
+
+test "h shows the spot's history until it's closed" {
+  expect screen_after("{right}h").contains("dug 5.000 (Fire, 2011-08-01 to 2011-08-20)")
+  expect screen_after("{right}h{each("\x1b", "\r", "q")}") == screen_after(right)
 }

@@ -1,0 +1,77 @@
+// What the surveys and the records say about one spot, and the reasons to doubt its layers.
+import ./column { Column, Visit }
+import ./digging { Dig }
+import ./extent { Cell }
+import ./site { Site }
+import ./length
+
+// One line for each survey, with the latest first.
+pub fn lines(site: Site, cell: Cell) -> List<Text> {
+  column = site.column(cell) else return []
+  digs = site.digs_at(cell)
+  var found = site.surveys.map(survey => "{survey.date}  {"-".pad_start(9)}  not surveyed here")
+  for at, visit in column.visits {
+    height = length.text(visit.height).pad_start(9)
+    found[visit.survey] = "{visit.date}  {height}  {describe(column, at, digs)}"
+  }
+
+  found.reversed()
+}
+
+fn describe(column: Column, at: Size, digs: [Dig]) -> Text {
+  visit = column.visits[at]
+  before = column.visits.get(at - 1)?.height else column.liner
+  amount = length.text((max(visit.height, column.liner) - max(before, column.liner)).abs())
+  var text = match visit.change {
+    :filled => "filled {amount}"
+    :unchanged => "no change"
+    :settled => "settled {amount}"
+    :dug => "dug {amount}"
+  }
+
+  if column.is_below_liner(visit) { text.add(", below the liner") }
+  for dig in digs_before(column, at, digs) { text.add(" ({dig.title()})") }
+  text
+}
+
+// The digging between this visit and the one before it.
+fn digs_before(column: Column, at: Size, digs: [Dig]) -> List<Dig> {
+  previous = column.visits.get(at - 1) else return []
+  digs.filter(dig => dig.period().falls_between(previous.date, column.visits[at].date))
+}
+
+pub fn warnings(site: Site, cell: Cell) -> List<Text> {
+  column = site.column(cell) else return []
+  latest = column.visits.last() else return []
+  digs = site.digs_at(cell)
+
+  var found = List<Text>()
+  if digs.any(dig => dig.to > latest.date) {
+    found.push("Dug since the last survey: the surface may be lower")
+  }
+
+  if not site.is_current(column) { found.push("Not surveyed here since {latest.date}") }
+  if column.visits.last_where(visit => column.is_below_liner(visit)) is some(visit) {
+    found.push("Below the liner on {visit.date}: taken as no waste")
+  }
+
+  if refill(column, digs) is some(visit) {
+    found.push("Dug with no drop by {visit.date}: may hide newer waste")
+  }
+
+  found
+}
+
+// Returns the latest visit that found no drop, though the records say that waste was dug out.
+fn refill(column: Column, digs: [Dig]) -> Visit? {
+  for at in reverse 1..column.visits.size {
+    had_waste = column.visits[at - 1].height > column.liner
+    if had_waste
+        and column.visits[at].change is not :dug
+        and not digs_before(column, at, digs).is_empty() {
+      return column.visits[at]
+    }
+  }
+
+  none
+}

@@ -1,0 +1,43 @@
+import ./fixtures { asc, site_of, small_site }
+
+const only_cell = Cell { column: 0, row: 0 }
+
+// A site of one cell on a liner at 10, with digging on one day.
+fn spot(heights: [Int], dug_on: Str = "2000-01-01") -> Site {
+  surveys = heights.map(height => asc(["{height}"]))
+  site_of(asc(["10"]), surveys, "{dug_on},{dug_on},100,200,110,210,Pit\n")
+}
+
+test "each survey says what it found" {
+  expect lines(spot([9, 14, -9999, 13, 13, 11], "2015-01-01"), only_cell) == [
+    "2015-06-01     11.000  dug 2.000 (Pit, 2015-01-01)",
+    "2014-06-01     13.000  no change",
+    "2013-06-01     13.000  settled 1.000",
+    "2012-06-01          -  not surveyed here",
+    "2011-06-01     14.000  filled 4.000",
+    "2010-06-01      9.000  no change, below the liner",
+  ]
+}
+
+test "filling, settling, digging and an old gap need no warning" {
+  expect warnings(small_site(), Cell { column: each(0..3), row: 1 }).is_empty()
+  expect warnings(small_site(), Cell { column: each(0..2), row: 0 }).is_empty()
+}
+
+test "a surface that may be out of date has a warning" {
+  expect warnings(spot([14, -9999]), only_cell) == ["Not surveyed here since 2010-06-01"]
+  expect warnings(spot([14], "2010-06-02"), only_cell)
+    == ["Dug since the last survey: the surface may be lower"]
+  expect warnings(spot([14], "2010-06-01"), only_cell).is_empty()
+}
+
+test "a survey below the liner has a warning" {
+  expect warnings(spot([14, 9, 15]), only_cell)
+    == ["Below the liner on 2011-06-01: taken as no waste"]
+}
+
+test "digging that the surveys don't show has a warning" {
+  expect warnings(spot([14, each(14, 16)], "2011-01-01"), only_cell)
+    == ["Dug with no drop by 2011-06-01: may hide newer waste"]
+  expect warnings(spot([10, 16], "2011-01-01"), only_cell).is_empty()
+}
