@@ -1,7 +1,7 @@
 // Where the user is looking, and how she moves. This module knows nothing about the screen.
 import ./borehole { Layer }
 import ./column { Column }
-import ./extent { Cell, Count, Extent }
+import ./extent { Cell, Count, Extent, Point }
 import ./site { Site }
 import ./span { Span }
 
@@ -63,6 +63,12 @@ fn App.shift(edit self, east: Int, north: Int) {
 // be big enough to see, so reaching a particular cell may take zooming in.
 fn App.stride(self, count: Count) -> Int {
   if @zoom == max_zoom { 1 } else { max(count / @zoom / steps_per_screen, 1) }
+}
+
+// Returns false, and stays put, if the point is off the grid.
+pub fn App.go_to(edit self, point: Point) -> Bool {
+  @cell = @extent.cell_at(point) else return false
+  true
 }
 
 pub fn App.zoom_in(edit self) { @zoom = min(@zoom * 2, max_zoom) }

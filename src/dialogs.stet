@@ -2,6 +2,7 @@
 import extra/term_ui as ui
 import extra/tui { Style }
 import ./app { App }
+import ./extent { Point }
 import ./history
 import ./site { Site }
 
@@ -11,6 +12,33 @@ pub fn surveys(site: Site, app: App) -> Bool {
   lines = history.lines(site, app.cell)
   title = "Surveys at {app.extent.center_of(app.cell).text()}"
   reader("surveys", title, if lines.is_empty() { ["There's no liner here."] } else { lines })
+}
+
+pub data GoTo { typed: Text = "", complaint: Text = "" }
+
+pub fn go_to(edit form: GoTo, edit app: App) -> Bool {
+  var is_open = true
+  ui.dialog("go to", "Go to a spot", () => {
+    example = app.extent.center_of(app.cell)
+    ui.text("Type its easting and northing.")
+    hint = "{extent.coordinate_text(example.east)} {extent.coordinate_text(example.north)}"
+    if ui.text_input("spot", edit form.typed, placeholder: hint) {
+      match Point.parse(form.typed) {
+        none => form.complaint = "That isn't two numbers."
+        some(point) => if app.go_to(point) {
+          is_open = false
+        } else {
+          form.complaint = "That's outside the site."
+        }
+      }
+    }
+
+    ui.label(form.complaint, style: ui.theme().error)
+    ui.label("Enter go  Esc close", style: Style { dim: true }, align: :right)
+    if ui.is_pressed(:escape) { is_open = false }
+  })
+
+  is_open
 }
 
 // Shows lines of text, which scroll if they don't fit.

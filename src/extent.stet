@@ -7,6 +7,13 @@ pub data Point { east: F64, north: F64 }
 
 pub fn Point.text(self) -> Text { "E {coordinate_text(@east)}, N {coordinate_text(@north)}" }
 
+// Reads an easting and a northing, with a space or a comma between them.
+pub fn Point.parse(text: Str) -> Point? {
+  spaced = text.replace(",", " ")
+  [east, north] = spaced.words().list() else return none
+  Point { east: try east.to_float(), north: try north.to_float() }
+}
+
 pub fn coordinate_text(coordinate: F64) -> Text {
   coordinate.to_fixed(3).trim_suffix("0").trim_suffix("0").trim_suffix(".0")
 }
@@ -33,6 +40,16 @@ pub fn Extent.center_of(self, cell: Cell) -> Point {
   Point {
     east: @corner.east + (F64(cell.column) + 0.5) * @cell_size,
     north: @corner.north + (F64(cell.row) + 0.5) * @cell_size,
+  }
+}
+
+// A point on the line between two cells belongs to the one to its east or north.
+pub fn Extent.cell_at(self, point: Point) -> Cell? {
+  claim if result is some(cell) { @has(cell) }
+
+  Cell {
+    column: try ((point.east - @corner.east) / @cell_size).floor().to_int(0, @columns - 1),
+    row: try ((point.north - @corner.north) / @cell_size).floor().to_int(0, @rows - 1),
   }
 }
 

@@ -16,3 +16,16 @@ test "a survey that doesn't line up is refused" {
   expect offset(square(100.0, 200.0, each(5.0, 10.05))) fails :cell_size
   expect offset(square(each(140.0, 60.0, 1e300), 200.0)) fails :elsewhere
 }
+
+test "a point is in the cell around it" {
+  area = square(100.0, 200.0)
+  cell = Cell { column: each(0..4), row: each(0..4) }
+  expect area.cell_at(area.center_of(cell)) == cell
+  expect area.cell_at(Point { east: 110.0, north: 200.0 }) == Cell { column: 1, row: 0 }
+  expect area.cell_at(Point { east: each(99.9, 140.0, 1e300), north: 200.0 }) is none
+}
+
+test "a point is read from two numbers" {
+  expect Point.parse(each("1.5 -2", " 1.5, -2 ", "1.5,-2")) == Point { east: 1.5, north: -2.0 }
+  expect Point.parse(each("", "1", "1 2 3", "1 north", "1,5 2,5")) is none
+}

@@ -15,7 +15,7 @@ const long_step = 10
 const log_width = 58
 const min_map_width = 12
 
-pub type Dialog = surveys
+pub type Dialog = surveys | go_to(dialogs.GoTo)
 
 pub data State { app: App, dialog: Dialog? = none }
 
@@ -27,16 +27,19 @@ pub fn show(site: Site, look: Look, edit state: State) {
     height: :percent(40),
     (columns, rows) => lower_panels(site, look, state.app, columns, rows),
   )
-  ui.label("←→ move  ↑↓ layer  w/s slide  +/- zoom  t turn  h history  q quit", style: Style {
-    dim: true,
-  })
+  ui.label(
+    "←→ move  ↑↓ layer  w/s slide  +/- zoom  t turn  g go to  h history  q quit",
+    style: Style { dim: true },
+  )
 
   handle_keys(site, edit state.app)
   if ui.is_pressed(:char('h')) { state.dialog = :surveys }
+  if ui.is_pressed(:char('g')) { state.dialog = :go_to(dialogs.GoTo {}) }
 
-  dialog = state.dialog else return
-  is_open = match dialog {
+  edit dialog = state.dialog else return
+  is_open = match edit dialog {
     :surveys => dialogs.surveys(site, state.app)
+    :go_to(form) => dialogs.go_to(edit form, edit state.app)
   }
 
   if not is_open { state.dialog = none }

@@ -60,3 +60,13 @@ test "h shows the spot's history until it's closed" {
   expect screen_after("{right}h").contains("dug 5.000 (Fire, 2011-08-01 to 2011-08-20)")
   expect screen_after("{right}h{each("\x1b", "\r", "q")}") == screen_after(right)
 }
+
+test "g goes to a well's coordinates" {
+  expect screen_after("g128, 201.5\r") == screen_after("s{right}")
+  expect screen_after("g128 201.5\x1b") == screen_after("")
+}
+
+test "coordinates that can't be used are explained" {
+  expect screen_after("gwest\r").contains("That isn't two numbers.")
+  expect screen_after("g128 500\r").contains("That's outside the site.")
+}
