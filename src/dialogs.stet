@@ -8,6 +8,26 @@ import ./site { Site }
 
 const wide = ui.Length.percent(90)
 
+const help_lines: List<Text> = [
+  "← →  a d    Move along the section. Shift goes ten steps.",
+  "w s         Slide the section across the site. Shift goes ten.",
+  "↑ ↓         Select the layer above or below.",
+  "+ - 0       Zoom in, zoom out, or show everything.",
+  "t           Turn the section: west to east, or south to north.",
+  "g           Go to an easting and a northing.",
+  "h           Show what each survey found at this spot.",
+  "q           Quit.",
+  "",
+  "From and To are depths below the latest surface.",
+  "A layer was placed after its first date, and by its second.",
+  "Those are further apart at a gap, where a survey missed the spot.",
+  "A ? on the surface means that the latest survey missed it.",
+]
+
+pub fn help() -> Bool { reader("help", "Keys", help_lines) }
+
+pub fn notices(lines: [Text]) -> Bool { reader("notices", "Before you rely on this site", lines) }
+
 pub fn surveys(site: Site, app: App) -> Bool {
   lines = history.lines(site, app.cell)
   title = "Surveys at {app.extent.center_of(app.cell).text()}"

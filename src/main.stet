@@ -7,12 +7,10 @@ import screen_io { ScreenIo }
 import system
 import terminal
 import extra/term_ui as ui
-import ./app { App }
 import ./demo
 import ./folder { Loaded }
 import ./length { Unit }
 import ./paint { Look }
-import ./site { Site }
 import ./view
 
 // Shows a landfill's layers by date. SITE holds liner.asc, surveys/YYYY-MM-DD.asc and digging.csv.
@@ -28,12 +26,12 @@ Options is cli.Cli { site as "SITE", unit as "--unit" }
 const time_to_stop = 5s
 
 // Takes over the terminal, runs the view until it ends, and then puts the terminal back.
-fn run_on_screen(site: Site, unit: Unit) -> ui.Ending {
-  var state = view.State { app: App.new(site) }
+fn run_on_screen(loaded: Loaded, unit: Unit) -> ui.Ending {
+  var state = view.State.new(loaded.site, loaded.notices)
   (ending, received) = terminal.full_screen(time_to_stop, screen => with ScreenIo = screen.io() {
     look = Look { unit, has_color: ScreenIo.palette() is :ansi256 | :true_color }
     ui.run(edit state, (edit draft, edit provider) => with ui.View = edit provider {
-      view.show(site, look, edit draft)
+      view.show(loaded.site, look, edit draft)
     })
   })
 
@@ -56,7 +54,7 @@ fn main() -> u8 {
     return io.report(1, system.unquoted_line("landfill: {e.file}: {e.reason}"))
   }
 
-  ending = run_on_screen(loaded.site, options.unit) catch e {
+  ending = run_on_screen(loaded, options.unit) catch e {
     return io.report(1, "landfill: can't use the terminal: {e}")
   }
 

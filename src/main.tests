@@ -56,3 +56,11 @@ test "it needs either a site or the demo" {
   Env.arguments = if each(true, false) { [] } else { ["site", "--demo"] }
   expect main() == 2 and Log.lines.any(line => line.contains("either a SITE folder or --demo"))
 }
+
+test "a notice is shown before anything else" {
+  run_as_written()
+  io.remove("site/digging.csv")
+  Stdin.after(1s, "\r")
+  Stdin.after(2s, "q")
+  expect main() == 0 and Stdout.out.contains("There's no digging.csv")
+}

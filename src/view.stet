@@ -9,15 +9,23 @@ import ./paint { Look }
 import ./plan
 import ./site { Site }
 
+const key_line = "←→ move  ↑↓ layer  w/s slide  +/- zoom  t turn  g go  h history  ? help  q quit"
 const long_step = 10
 
 // The map gets the width that the drill log doesn't need, and is left out if that's too little.
 const log_width = 58
 const min_map_width = 12
 
-pub type Dialog = surveys | go_to(dialogs.GoTo)
+pub type Dialog = help | notices(List<Text>) | surveys | go_to(dialogs.GoTo)
 
 pub data State { app: App, dialog: Dialog? = none }
+
+pub fn State.new(site: Site, notices: [Text]) -> State {
+  State {
+    app: App.new(site),
+    dialog: if notices.is_empty() { none } else { :notices(copy notices) },
+  }
+}
 
 // This runs again after every key, so the state may only change inside a handler.
 pub fn show(site: Site, look: Look, edit state: State) {
@@ -27,17 +35,17 @@ pub fn show(site: Site, look: Look, edit state: State) {
     height: :percent(40),
     (columns, rows) => lower_panels(site, look, state.app, columns, rows),
   )
-  ui.label(
-    "←→ move  ↑↓ layer  w/s slide  +/- zoom  t turn  g go to  h history  q quit",
-    style: Style { dim: true },
-  )
+  ui.label(key_line, style: Style { dim: true })
 
   handle_keys(site, edit state.app)
+  if ui.is_pressed(:char('?')) { state.dialog = :help }
   if ui.is_pressed(:char('h')) { state.dialog = :surveys }
   if ui.is_pressed(:char('g')) { state.dialog = :go_to(dialogs.GoTo {}) }
 
   edit dialog = state.dialog else return
   is_open = match edit dialog {
+    :help => dialogs.help()
+    :notices(lines) => dialogs.notices(lines)
     :surveys => dialogs.surveys(site, state.app)
     :go_to(form) => dialogs.go_to(edit form, edit state.app)
   }
@@ -47,9 +55,8 @@ pub fn show(site: Site, look: Look, edit state: State) {
 
 fn title_bar(app: App) {
   spot = app.extent.center_of(app.cell)
-  ui.label(" {app.heading.title} through {spot.text()}, zoom {app.zoom}x", style: Style {
-    bold: true,
-  })
+  title = " {app.heading.title} through {spot.text()}, zoom {app.zoom}x"
+  ui.label(title, style: Style { bold: true })
 }
 
 fn lower_panels(site: Site, look: Look, app: App, columns: Size, rows: Size) {

@@ -8,7 +8,7 @@ const right = "\x1b[C"
 const left = "\x1b[D"
 
 fn frame_after(keys: Str, site: Site, size: (Int, Int) = (80, 24)) -> tui.Frame {
-  var state = State { app: App.new(site) }, session = ui.Session.new(size)
+  var state = State.new(site, []), session = ui.Session.new(size)
   session.send_keys(keys)
   session.render((edit provider) => with ui.View = edit provider { show(site, look, edit state) })
 }
@@ -69,4 +69,28 @@ test "g goes to a well's coordinates" {
 test "coordinates that can't be used are explained" {
   expect screen_after("gwest\r").contains("That isn't two numbers.")
   expect screen_after("g128 500\r").contains("That's outside the site.")
+}
+
+test "every key is listed at 80 columns, and ? explains them" {
+  expect screen_after("").contains("q quit") and screen_after("?").contains("Zoom in")
+}
+
+type Side = Int where 0 <= it <= 100
+
+test "no keys or size of screen make the view panic" (
+  choices: List<u8>,
+  columns: Side,
+  rows: Side,
+  has_color: Bool,
+) {
+  site = small_site()
+  var state = State.new(site, []), session = ui.Session.new((columns, rows / 3))
+  for choice in choices.first_items(25) {
+    _ = session.render((edit provider) => with ui.View = edit provider {
+      show(site, Look { unit: :ft, has_color }, edit state)
+    })
+
+    events = session.active_events()
+    if not events.is_empty() { session.send_event(events[choice % events.size]) }
+  }
 }
