@@ -50,3 +50,17 @@ test "steps get shorter as she zooms in, down to one cell" {
   app.move(1)
   expect app.cell.column == 511 and app.zoom == max_zoom
 }
+
+type Width = Int where 1 <= it <= 300
+
+test "the cursor's column of the picture is the cursor's cell" (
+  steps: i8,
+  zooms: u8,
+  width: Width,
+) {
+  var app = App.new(wide_site())
+  for _ in 0..zooms % 10 { app.zoom_in() }
+  app.move(steps)
+  shown = List.filled_by(width, x => app.cell_at(x, width).column)
+  expect shown.is_sorted() and shown[app.cursor_x(width)] == app.cell.column
+}

@@ -61,6 +61,8 @@ spec fn is_layer_of(layer: Layer, column: Column, at: Int) -> Bool {
   0 <= at < column.visits.size
     and layer.bottom == column.thicknesses[at..].sum()
     and layer.bottom - layer.top == column.thicknesses[at]
+    and layer.survey == column.visits[at].survey
+    and layer.missed == layer.survey - if at > 0 { column.visits[at - 1].survey + 1 } else { 0 }
     and layer.by == column.visits[at].date
     and layer.after == if at > 0 { some(column.visits[at - 1].date) } else { none }
 }
