@@ -1,6 +1,5 @@
 // Types into the built program, PROGRAM, on a terminal of its own, and checks what it draws.
-//
-// Keep this to starting, a key or two and quitting. Test whole screens with a ui.Session.
+// The site is a large one: 20 surveys of a million cells each.
 import exec
 import io
 import net
@@ -11,9 +10,30 @@ import extra/tui
 // Plays the program's output on `screen`, which is a terminal emulator, until that shows `text`.
 fn wait_for(terminal: net.Conn, edit screen: tui.Pane, text: Str) {
   while not screen.frame(0).text().contains(text) {
-    output = tasks.limit_waits(10s, () => terminal.next()) catch _ { none }
+    output = tasks.limit_waits(60s, () => terminal.next()) catch _ { none }
     _ = screen.push(output else panic("it didn't show {text}, but {screen.frame(0).text()}"))
   }
+}
+
+const side = 1000
+
+fn save_level_grid(path: Path, height: Int) {
+  header = "ncols {side}\nnrows {side}\nxllcorner 0\nyllcorner 0\ncellsize 1\n"
+  row = "{height}.0 ".repeat(side) + "\n"
+  io.save(path, header + row.repeat(side), durable: false)
+}
+
+// The surface rises by 1 m a year for 19 years, and then drops by 1 m.
+fn write_site() {
+  io.make_folders("site/surveys")
+  save_level_grid("site/liner.asc", 10)
+  for year in 2001..2020 {
+    save_level_grid("site/surveys/{year}-06-01.asc", year - 1990)
+  }
+
+  save_level_grid("site/surveys/2020-06-01.asc", 28)
+  trench = "2020-01-06,2020-02-14,0,0,50,1000,Trench"
+  io.save("site/digging.csv", "from,to,west,south,east,north,note\n{trench}\n")
 }
 
 fn main() {
@@ -26,21 +46,22 @@ fn main() {
     input_permit: exec.any_input(),
   }
 
-  io.make_folders("site/surveys")
-  header = "ncols 2\nnrows 1\nxllcorner 0\nyllcorner 0\ncellsize 10\n"
-  io.save("site/liner.asc", "{header}10 10\n")
-  io.save("site/surveys/2010-06-01.asc", "{header}12 13\n")
-  io.save("site/digging.csv", "from,to,west,south,east,north,note\n")
-
+  write_site()
   :started(child) = exec.start("{program} site", options) else panic("it didn't start")
   terminal = Exec.stream(child, :input) else panic("it has no terminal")
   var screen = tui.Pane.new(80, 24, 0)
-  wait_for(terminal, edit screen, "3.000 m of waste")
-  terminal.add("\x1b[D".bytes)
-  wait_for(terminal, edit screen, "2.000 m of waste")
+  wait_for(terminal, edit screen, "18.000 m of waste")
+  terminal.add("\x1b[A".repeat(20).bytes)
+  wait_for(terminal, edit screen, "0.000  0.947  0.947  2018-06-01 to 2019-06-01")
+
+  // In the trench, the same drop has removed the newest layer and left the rest.
+  terminal.add("g20 500\r+++".bytes)
+  wait_for(terminal, edit screen, "E 20.5, N 500.5, zoom 8x")
+  terminal.add("\x1b[A".repeat(20).bytes)
+  wait_for(terminal, edit screen, "0.000  1.000  1.000  2017-06-01 to 2018-06-01")
   terminal.add("q".bytes)
 
   // Read to the end, since it can't end while the terminal's buffer is full.
-  while tasks.limit_waits(10s, () => terminal.next()) is not none {}
+  while tasks.limit_waits(60s, () => terminal.next()) is not none {}
   if not exec.wait_for_end(child) is :exited(0) { panic("it didn't end cleanly") }
 }
