@@ -13,3 +13,18 @@
 5. A layer's dates run from the last survey that saw the spot to the one that found the layer, so a missing survey widens them.
 6. What I read is the spot and the layer under my cursor, at any zoom.
 7. A file that's damaged or doesn't line up with the liner is refused, and never drawn as if it were right.
+
+## Other rules
+- A survey counts as taken at the end of its day, so digging on that day explains a drop that it shows, and not one that the next shows.
+- If a record falls between two surveys, the whole drop between them is digging, with no part left to settling.
+- A record covers a cell if the cell's center is in its rectangle or on the edge.
+- Waste that a spot's first survey finds has no earliest date, and reads "by" that survey. To give it one, add a copy of the liner as a survey on the day that the site opened.
+- A layer is marked "gap" if a survey that's in the folder missed the spot. A year with no file widens the dates too, but has no mark.
+- If the latest survey missed a spot, its surface is the last one seen there, with a warning. There's also a warning if digging is recorded after that survey.
+- Heights are rounded to 0.001 of the unit, and have to be within a million units of zero. Settling rounds each boundary to 0.001, so a layer that thin may vanish.
+- A grid with no NODATA_value uses -9999, and `nan` is always missing.
+- Grids line up if they're within a hundredth of a cell. They're never resampled, and a survey that doesn't overlap the liner's grid is refused.
+- A refused site prints the file and the reason, and exits with 1. So does one with no surveys, or two on one day.
+- A notice at the start names a missing digging.csv, a record that covers no cell, and any file in surveys/ that isn't a grid. Hidden files and .prj, .xml and .ovr files are passed over silently.
+- A spot is a whole cell, with no interpolation, and its coordinates are its center's. Sections follow the grid's rows and columns.
+- A step is one cell, or about a hundredth of what's shown if that's more. Zoom doubles up to 256x, where a step is always one cell.
