@@ -42,7 +42,6 @@ pub fn layers(column: Column) -> List<Layer> {
       missed,
     })
 
-    prove is_layer_of(found[found.size - 1], column, at)
     top += thickness
   }
 

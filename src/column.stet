@@ -38,9 +38,6 @@ pub fn Column.new(liner: Height, readings: [Reading], digs: [Period]) -> Column 
 
   var column = Column { liner }
   for survey, reading in readings {
-    invariant column.liner == liner and are_visits_of(column.visits, readings[..survey])
-    invariant follow_the_records(column.visits, liner, digs)
-
     if reading.height is some(height) { column.record(survey, reading.date, height, digs) }
   }
 

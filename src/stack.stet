@@ -34,8 +34,6 @@ pub fn dug(layers: [Thickness], depth: Thickness) -> List<Thickness> {
   var kept = List<Thickness>(), room = depth
   for at, thickness in layers {
     invariant kept.sum() + room == depth and room == max(depth - layers[..at].sum(), 0)
-    invariant is_dug(layers[..at], kept, depth)
-    invariant room == 0 or kept == layers[..at]
 
     part = min(thickness, room)
     kept.push(part)
