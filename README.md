@@ -3,12 +3,12 @@
 A terminal viewer that stacks years of surface surveys into dated layers, and shows what a drill would pass through at any spot. It draws a cross-section, a map of where that runs, and a log of the layers under the cursor:
 
     42.846 m of waste: surface 141.459, liner 98.613
-          From     To  Thick  Placed, layer 4 of 7
+          From     To  Thick  Placed, layer 5 of 7
          0.000  6.555  6.555  2025-10-01 to 2026-10-01
          6.555 11.899  5.344  2023-10-01 to 2024-10-01
         11.899 20.580  8.681  2020-10-01 to 2022-10-01
-    ▶   20.580 21.967  1.387  2017-10-01 to 2018-10-01
-        21.967 27.015  5.048  2014-10-01 to 2015-10-01
+        20.580 21.967  1.387  2017-10-01 to 2018-10-01
+    ▶   21.967 27.015  5.048  2014-10-01 to 2015-10-01
         27.015 37.291 10.276  2012-10-01 to 2014-10-01 gap
         37.291 42.846  5.555  2011-10-01 to 2012-10-01
 
@@ -58,8 +58,8 @@ A rise between two surveys is a new layer. A drop is digging if a record covers 
 ## What's proved
 For any heights and any digging dates at one spot:
 - The layers run from the latest surveyed surface down to the liner with no gap or overlap, and their thicknesses add up to that distance exactly. If that survey is below the liner, there are none.
-- Digging takes nothing from a layer while any of a newer one is left, and leaves what's under the cut as it was.
-- Settling keeps the layers' order and dates and thickens none. Each time, every layer ends within 0.001 of its proportional share.
+- Each time that a survey is added, digging takes nothing from a layer while any of a newer one is left, and leaves what's under the cut as it was.
+- Each time that a survey is added, settling keeps the layers' order and dates and thickens none, and every layer ends within 0.001 of its proportional share.
 - A drop counts as digging if, and only if, one of the spot's records falls between the two surveys.
 - A layer's dates are those of the survey that found it and the last one before it that saw the spot, however many missed it in between.
 
@@ -67,6 +67,7 @@ It's also proved that the cursor stays on the grid, and that the cursor's column
 
 ## What's only tested
 - Reading the files and refusing bad ones, putting the surveys in order, and finding each spot's heights and records. Generated sites are compared with a plain model, from their text to their layers.
+- The thicknesses that come of many surveys in a row, which that model checks too.
 - The warnings, the keys, and all drawing and printing.
 - Size: a script runs the built program on 20 surveys of a million cells. By hand, 30 surveys of four million cells loaded in about 3 seconds and 550 MB, and a key then took about 5 ms.
 
