@@ -1,3 +1,4 @@
+import ./column { Change }
 import ./fixtures { asc, june, site_of, small_site }
 import ./borehole
 
@@ -8,6 +9,29 @@ fn thicknesses(site: Site, column: Int, row: Int) -> List<Thickness>? {
 test "the same drop is digging inside a record's area, and settling outside it" {
   expect thicknesses(small_site(), 1, 1) == [2000, 3000, 0]
   expect thicknesses(small_site(), 2, 1) == [4000, 1000, 0]
+}
+
+test "each spot is built on its own liner" {
+  site = site_of(asc(["10 12", "13 17"]), [asc(["15 15", "15 15"]), asc(["20 20", "20 20"])])
+  expect thicknesses(site, 0, 1) == [5000, 5000]
+  expect thicknesses(site, 1, 1) == [3000, 5000]
+  expect thicknesses(site, 0, 0) == [2000, 5000]
+  expect thicknesses(site, 1, 0) == [0, 3000]
+}
+
+// The surface drops in each of the four years after 2011.
+fn drops_with(dates: Str) -> List<Change> {
+  surveys = [14, 20, 19, 18, 17, 16].map(height => asc(["{height}"]))
+  site = site_of(asc(["10"]), surveys, "{dates},100,200,110,210,\n")
+  column = site.column(Cell { column: 0, row: 0 }) else panic("it has a liner")
+  column.visits[2..].map(visit => visit.change)
+}
+
+test "digging that goes on past a survey explains each drop while it lasts" {
+  expect drops_with("2012-09-01,2013-06-01") == [:settled, :dug, :settled, :settled]
+  expect drops_with("2012-09-01,2013-06-02") == [:settled, :dug, :dug, :settled]
+  expect drops_with("2012-06-01,2014-06-01") == [:dug, :dug, :dug, :settled]
+  expect drops_with("2013-09-01,9999-12-31") == [:settled, :settled, :dug, :dug]
 }
 
 test "there's no column where there's no liner" {
@@ -52,46 +76,65 @@ test "the map's depth is the column's" {
   expect small_site().depth(cell) == small_site().column(cell)?.depth
 }
 
-// A generated site is 3 cells by 2, on a liner at 2. Each survey is the same size, but may be
-// shifted, and has a hole wherever its level is 0. A dig covers the cells from `first` eastward, in
-// one row, during the winter before the survey.
+// A generated site is 3 cells by 2, and its liner has a height of its own in each. Each survey is
+// the same size, but may be shifted, and has a hole wherever its level is 0. A dig covers the cells
+// from `first` to the east or west end of one row. It starts in the winter before the survey, and
+// ends in that winter or a later one.
 type Level = Int where 0 <= it <= 9
+type Base = Int where 0 <= it <= 4
 type Shift = Int where -1 <= it <= 1
 type Across = Int where 0 <= it <= 2
-data Trench { first: Across, is_north: Bool }
+type Years = Int where 0 <= it <= 2
+data Trench { first: Across, is_north: Bool, goes_east: Bool, more_years: Years }
 data Season { levels: [Level; 6], east: Shift, north: Shift, trench: Trench? }
 
-fn site_from(seasons: [Season]) -> Site {
+fn grid_text(words: [Text], east: Shift = 0, north: Shift = 0) -> Text {
+  rows = [words[3..].join(" "), words[..3].join(" ")]
+  asc([rows[0], rows[1]], 100 + 10 * east, 200 + 10 * north)
+}
+
+fn site_from(liner: [Base], seasons: [Season]) -> Site {
   var surveys = List<Text>(), records = ""
   for i, season in seasons {
     words = season.levels.map(level => if level == 0 { "-9999" } else { "{level}" })
-    rows = [words[3..].join(" "), words[..3].join(" ")]
-    surveys.push(asc([rows[0], rows[1]], 100 + 10 * season.east, 200 + 10 * season.north))
+    surveys.push(grid_text(words, season.east, season.north))
     if season.trench is some(trench) {
-      (west, south) = (100 + 10 * trench.first, if trench.is_north { 210 } else { 200 })
-      records.add("{2010 + i}-01-01,{2010 + i}-02-01,{west},{south},130,{south + 10},\n")
+      (edge, south) = (100 + 10 * trench.first, if trench.is_north { 210 } else { 200 })
+      (west, east) = if trench.goes_east { (edge, 130) } else { (100, edge + 10) }
+      dates = "{2010 + i}-01-01,{2010 + i + trench.more_years}-02-01"
+      records.add("{dates},{west},{south},{east},{south + 10},\n")
     }
   }
 
-  site_of(asc(["2 2 2", "2 2 2"]), surveys, records)
+  site_of(grid_text(liner.map(base => "{base}")), surveys, records)
+}
+
+fn Season.level_at(self, cell: Cell) -> Int? {
+  (x, y) = (cell.column - @east, cell.row - @north)
+  if 0 <= x < 3 and 0 <= y < 2 and @levels[3 * y + x] != 0 { @levels[3 * y + x] } else { none }
+}
+
+fn Trench.has(self, cell: Cell) -> Bool {
+  @is_north == (cell.row == 1)
+    and if @goes_east { cell.column >= @first } else { cell.column <= @first }
 }
 
 // The spec in floats, with no rounding: how far above the liner each year's waste now reaches.
-fn model_tops(seasons: [Season], column: Int, row: Int) -> List<F64> {
-  var tops = List<F64>(), was_dug = false
-  for season in seasons {
-    if season.trench is some(trench) and column >= trench.first and trench.is_north == (row == 1) {
-      was_dug = true
+fn model_tops(base: Base, seasons: [Season], cell: Cell) -> List<F64> {
+  var tops = List<F64>(), was_dug = false, dug_until = -1
+  for i, season in seasons {
+    if season.trench is some(trench) and trench.has(cell) {
+      dug_until = max(dug_until, i + trench.more_years)
     }
 
+    if i <= dug_until { was_dug = true }
     before = tops.last() else 0.0
-    (x, y) = (column - season.east, row - season.north)
-    if not (0 <= x < 3 and 0 <= y < 2) or season.levels[3 * y + x] == 0 {
+    level = season.level_at(cell) else {
       tops.push(before)
       continue
     }
 
-    now = 1000.0 * F64(max(season.levels[3 * y + x] - 2, 0))
+    now = 1000.0 * F64(max(level - base, 0))
     if now < before {
       tops = tops.map(top => if was_dug { min(top, now) } else { top * now / before })
     }
@@ -104,21 +147,45 @@ fn model_tops(seasons: [Season], column: Int, row: Int) -> List<F64> {
 }
 
 test "from its files to its layers, a site matches a plain model" (
+  liner: [Base; 6],
   first: Season,
   rest: List<Season>,
 ) {
   seasons = [first] + rest
-  site = site_from(seasons)
+  site = site_from(liner, seasons)
   for at in 0..6 {
     cell = Cell { column: at % 3, row: at / 3 }
     column = site.column(cell) else panic("every cell has a liner")
     layers = borehole.layers(column)
+    tops = model_tops(liner[at], seasons, cell)
+    expect column.liner == 1000 * liner[at] and site.depth(cell) == column.depth
+    expect tops.last() == F64(layers.sum(layer => layer.thickness()))
 
     // Each settling moves a boundary to the nearest thousandth.
     slack = 0.5 * F64(column.visits.count(visit => visit.change is :settled)) + 1e-6
-    for i, top in model_tops(seasons, cell.column, cell.row) {
+    for i, top in tops {
       placed = layers.filter(layer => layer.by <= june(2010 + i)).sum(layer => layer.thickness())
       expect (F64(placed) - top).abs() <= slack
     }
+
+    for layer in layers {
+      found = layer.by.year - 2010
+      last_seen = seasons[..found].find_last_where(season => season.level_at(cell) is not none)
+      expect layer.after == last_seen.map(i => june(2010 + i))
+      expect layer.missed == found - 1 - (last_seen else -1)
+    }
   }
+}
+
+test "the relief is that of the site's columns" (
+  liner: [Base; 6],
+  first: Season,
+  rest: List<Season>,
+) {
+  site = site_from(liner, [first] + rest)
+  cells = List.filled_by(6, at => Cell { column: at % 3, row: at / 3 })
+  columns = cells.filter_map(cell => site.column(cell))
+  expect columns.map(column => column.liner).min() == site.relief.lowest
+  expect columns.map(column => column.surface()).max() == site.relief.highest
+  expect columns.map(column => column.depth).max() == site.relief.deepest
 }
