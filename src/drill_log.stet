@@ -11,13 +11,34 @@ import ./span { Span }
 import ./history
 import ./length
 
+// The warnings are worded to fit in this many columns.
+const min_width = 56
+
+// The columns before a row's text, for the selection's mark and the layer's color.
+const indent = 3
+const longest_dates = "2010-06-01 to 2012-06-01"
+const gap_mark = " gap"
+
+// The columns that the log needs at any spot of the site, so that the layout holds still as the
+// cursor moves.
+pub fn width(site: Site, look: Look) -> Int {
+  relief = site.relief
+  longest_height = if length.text(relief.lowest).size > length.text(relief.highest).size {
+    relief.lowest
+  } else {
+    relief.highest
+  }
+
+  top_line = summary(relief.deepest, longest_height, longest_height, look)
+  longest_row = row_text(["", "", ""], number_width(relief.deepest), longest_dates + gap_mark)
+  max(max(top_line.size, indent + longest_row.size), min_width)
+}
+
 pub fn show(site: Site, app: App, look: Look) {
   column = site.column(app.cell) else return ui.label("There's no liner here.")
   if column.visits.is_empty() { return ui.label("No survey covers this spot.") }
 
-  (surface, liner) = (length.text(column.surface()), length.text(column.liner))
-  depth = "{length.text(column.depth)} {look.unit.name}"
-  ui.label("{depth} of waste: surface {surface}, liner {liner}", style: Style { bold: true })
+  ui.label(summary(column.depth, column.surface(), column.liner, look), style: Style { bold: true })
 
   for warning in history.warnings(site, app.cell) {
     ui.label("! {warning}", style: Style { color: :yellow })
@@ -28,6 +49,11 @@ pub fn show(site: Site, app: App, look: Look) {
   ui.canvas((edit frame) => draw_table(edit frame, site, look, column, layers, selected))
 }
 
+fn summary(depth: Int, surface: Int, liner: Int, look: Look) -> Text {
+  heights = "surface {length.text(surface)}, liner {length.text(liner)}"
+  "{length.text(depth)} {look.unit.name} of waste: {heights}"
+}
+
 fn draw_table(
   edit frame: Frame,
   site: Site,
@@ -36,10 +62,10 @@ fn draw_table(
   layers: [Layer],
   selected: Size,
 ) {
-  width = max(length.text(column.depth).size, 6)
+  digits = number_width(column.depth)
   heading =
-    "{numbers(["From", "To", "Thick"], width)}  Placed, layer {selected + 1} of {layers.size}"
-  frame.put(3, 0, heading, Style { dim: true })
+    row_text(["From", "To", "Thick"], digits, "Placed, layer {selected + 1} of {layers.size}")
+  put_text(edit frame, 0, heading, Style { dim: true })
 
   rows = Count.of(frame.rows - 1) else return
   shown = Span { start: 0, size: layers.size }.around(selected, rows)
@@ -57,8 +83,13 @@ fn draw_table(
 
     frame.put(0, row + 1, mark, Style {})
     draw_swatch(edit frame, row + 1, site, look, layers[at], at == selected)
-    frame.put(3, row + 1, describe(layers[at], width), Style { reverse: at == selected })
+    put_text(edit frame, row + 1, describe(layers[at], digits), Style { reverse: at == selected })
   }
+}
+
+// A row that's cut off ends in an ellipsis, since it could otherwise pass for one with no gap.
+fn put_text(edit frame: Frame, y: Int, text: Str, style: Style) {
+  frame.put(indent, y, tui.truncate(text, max(frame.columns - indent, 0)), style)
 }
 
 fn draw_swatch(edit frame: Frame, y: Int, site: Site, look: Look, layer: Layer, is_selected: Bool) {
@@ -70,13 +101,15 @@ fn draw_swatch(edit frame: Frame, y: Int, site: Site, look: Look, layer: Layer, 
   }
 }
 
-fn describe(layer: Layer, width: Size) -> Text {
+fn describe(layer: Layer, digits: Size) -> Text {
   depths = [length.text(layer.top), length.text(layer.bottom), length.text(layer.thickness())]
   dates = if layer.after is some(after) { "{after} to {layer.by}" } else { "by {layer.by}" }
-  gap = if layer.missed > 0 { " gap" } else { "" }
-  "{numbers(depths, width)}  {dates.pad_start(24)}{gap}"
+  gap = if layer.missed > 0 { gap_mark } else { "" }
+  row_text(depths, digits, "{dates.pad_start(longest_dates.size)}{gap}")
 }
 
-fn numbers(cells: [Text], width: Size) -> Text {
-  cells.map(cell => cell.pad_start(width + 1)).join("")
+fn number_width(depth: Int) -> Size { max(length.text(depth).size, 6) }
+
+fn row_text(numbers: [Text], digits: Size, rest: Str) -> Text {
+  "{numbers.map(number => number.pad_start(digits + 1)).join("")}  {rest}"
 }

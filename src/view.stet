@@ -13,8 +13,8 @@ const key_line = "←→ move  ↑↓ layer  w/s slide  +/- zoom  t turn  g go  
 const long_step = 10
 
 // The map gets the width that the drill log doesn't need, and is left out if that's too little.
-const log_width = 58
 const min_map_width = 12
+const panel_gap = 2
 
 pub type Dialog = help | notices(List<Text>) | surveys | go_to(dialogs.GoTo)
 
@@ -60,8 +60,8 @@ fn title_bar(app: App) {
 }
 
 fn lower_panels(site: Site, look: Look, app: App, columns: Size, rows: Size) {
-  map_width = min(columns - log_width, 4 * rows)
-  ui.row(height: :fill, gap: 2, () => {
+  map_width = min(columns - drill_log.width(site, look) - panel_gap, 4 * rows)
+  ui.row(height: :fill, gap: panel_gap, () => {
     if map_width >= min_map_width {
       ui.canvas(width: :fixed(map_width), (edit frame) => plan.draw(edit frame, site, app, look))
     }

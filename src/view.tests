@@ -1,13 +1,14 @@
 // A Session runs the view with no terminal.
 import ./fixtures { asc, site_of, small_site }
+import ./length { Unit }
 
-const look = Look { unit: :m, has_color: true }
 const up = "\x1b[A"
 const down = "\x1b[B"
 const right = "\x1b[C"
 const left = "\x1b[D"
 
-fn frame_after(keys: Str, site: Site, size: (Int, Int) = (80, 24)) -> tui.Frame {
+fn frame_after(keys: Str, site: Site, size: (Int, Int) = (80, 24), unit: Unit = :m) -> tui.Frame {
+  look = Look { unit, has_color: true }
   var state = State.new(site, []), session = ui.Session.new(size)
   session.send_keys(keys)
   session.render((edit provider) => with ui.View = edit provider { show(site, look, edit state) })
@@ -45,6 +46,42 @@ test "a long log scrolls to the selected layer" {
   site = site_of(asc(["0"]), List.filled_by(60, i => asc(["{i + 1}"])))
   expect reading_after(up.repeat(60), site) == "0.000 1.000 1.000 2068-06-01 to 2069-06-01"
   expect reading_after(down.repeat(60), site) == "59.000 60.000 1.000 by 2010-06-01"
+}
+
+// One spot, whose upper layer is 1 thick and has a gap in its surveys.
+fn deep_site(liner: Int, surface: Int) -> Site {
+  site_of(asc(["{liner}"]), [surface - 1, -9999, surface].map(height => asc(["{height}"])))
+}
+
+test "at 80 by 24, the log is whole however deep or high the waste is" {
+  (liner, surface) = each(
+    (0, 99),
+    (0, 100),
+    (5180, 5330),
+    (0, 1000),
+    (-200, -90),
+    (999_990, 1_000_000),
+    (-1_000_000, -999_990),
+    (-1_000_000, 1_000_000),
+  )
+  site = deep_site(liner, surface)
+  depth = surface - liner
+  expect reading_after(up, site) == "0.000 1.000 1.000 2010-06-01 to 2012-06-01 gap"
+  expect reading_after(down, site) == "1.000 {depth}.000 {depth - 1}.000 by 2010-06-01"
+
+  unit = each(Unit.all)
+  screen = frame_after(up, site, unit: unit).text()
+  expect screen.contains(
+    "{depth}.000 {unit.name} of waste: surface {surface}.000, liner {liner}.000"
+  )
+  expect screen.contains("Placed, layer 1 of 2")
+}
+
+test "a row that's too wide for the screen ends in an ellipsis" {
+  columns = each(30..90)
+  screen = frame_after(up, deep_site(5180, 5330), (columns, 24)).text()
+  row = screen.lines().first_where(line => line.contains("▶")) else panic("a layer is selected")
+  expect row.ends_with(if columns >= 57 { "2010-06-01 to 2012-06-01 gap" } else { "…" })
 }
 
 test "zooming doesn't change what's read" {
