@@ -2,10 +2,10 @@ import ./fixtures { asc, site_of, small_site }
 
 const only_cell = Cell { column: 0, row: 0 }
 
-// A site of one cell on a liner at 10, with digging on one day.
-fn spot(heights: [Int], dug_on: Str = "2000-01-01") -> Site {
+// A site of one cell on a liner at 10, with digging on one day unless there's an `until`.
+fn spot(heights: [Int], dug_on: Str = "2000-01-01", until: Str? = none) -> Site {
   surveys = heights.map(height => asc(["{height}"]))
-  site_of(asc(["10"]), surveys, "{dug_on},{dug_on},100,200,110,210,Pit\n")
+  site_of(asc(["10"]), surveys, "{dug_on},{until else dug_on},100,200,110,210,Pit\n")
 }
 
 test "each survey says what it found" {
@@ -19,6 +19,18 @@ test "each survey says what it found" {
   ]
 }
 
+test "a record is named at each survey that it spans, and only where it was dug" {
+  expect lines(spot([18, 17, 16, 15], "2011-01-01", "2011-07-01"), only_cell) == [
+    "2013-06-01     15.000  settled 1.000",
+    "2012-06-01     16.000  dug 1.000 (Pit, 2011-01-01 to 2011-07-01)",
+    "2011-06-01     17.000  dug 1.000 (Pit, 2011-01-01 to 2011-07-01)",
+    "2010-06-01     18.000  filled 8.000",
+  ]
+
+  expect lines(small_site(), Cell { column: 1, row: 1 })[0]
+    == "2012-06-01     15.000  settled 5.000"
+}
+
 test "filling, settling, digging and an old gap need no warning" {
   expect warnings(small_site(), Cell { column: each(0..3), row: 1 }).is_empty()
   expect warnings(small_site(), Cell { column: each(0..2), row: 0 }).is_empty()
@@ -29,6 +41,8 @@ test "a surface that may be out of date has a warning" {
   expect warnings(spot([14], "2010-06-02"), only_cell)
     == ["Dug since the last survey: the surface may be lower"]
   expect warnings(spot([14], "2010-06-01"), only_cell).is_empty()
+  expect warnings(spot([14], "2010-05-01", "2010-06-02"), only_cell)
+    == ["Dug since the last survey: the surface may be lower"]
 }
 
 test "a survey below the liner has a warning" {

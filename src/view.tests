@@ -93,6 +93,36 @@ test "a doubtful spot has a warning above its layers" {
   expect screen_after("s{right}").contains("! Not surveyed here since 2011-06-01")
 }
 
+test "at 80 by 24, all of a spot's warnings are shown in full, and so is the selected layer" {
+  surveys = [9, 14, 16, 17, 18, 19, -9999].map(height => asc(["{height}"]))
+  site = site_of(asc(["10"]), surveys, "2015-01-01,2015-07-01,100,200,110,210,\n")
+  screen = frame_after("", site).text()
+  expect screen.lines().filter_map(line => line.cut_text("! ").1) == [
+    "Dug since the last survey: the surface may be lower",
+    "Not surveyed here since 2015-06-01",
+    "Below the liner on 2010-06-01: taken as no waste",
+    "Dug with no drop by 2015-06-01: may hide newer waste",
+  ]
+
+  expect reading_after(up.repeat(5), site) == "0.000 1.000 1.000 2014-06-01 to 2015-06-01"
+  expect reading_after(down.repeat(5), site) == "5.000 9.000 4.000 2010-06-01 to 2011-06-01"
+}
+
+test "a spot with no waste still has its warnings" {
+  site = site_of(asc(["10"]), [asc(["9"])])
+  expect frame_after("", site).text().contains("! Below the liner on 2010-06-01")
+}
+
+test "every notice is shown at the start" {
+  site = small_site()
+  var state = State.new(site, ["First notice", "Second notice"]), session = ui.Session.new((80, 24))
+  frame = session.render((edit provider) => with ui.View = edit provider {
+    show(site, Look { unit: :m, has_color: true }, edit state)
+  })
+
+  expect frame.text().contains("First notice") and frame.text().contains("Second notice")
+}
+
 test "h shows the spot's history until it's closed" {
   expect screen_after("{right}h").contains("dug 5.000 (Fire, 2011-08-01 to 2011-08-20)")
   expect screen_after("{right}h{each("\x1b", "\r", "q")}") == screen_after(right)
