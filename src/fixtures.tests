@@ -1,7 +1,10 @@
 // Helpers that several files of tests share.
 import time { Date }
+import extra/tui { Color, Frame, Run }
+import ./app { App }
 import ./column { Column, Period, Reading }
 import ./digging
+import ./extent { Cell }
 import ./grid
 import ./length { Height }
 import ./site { Site, Survey }
@@ -47,4 +50,74 @@ pub fn small_site() -> Site {
   ]
   dig = "2011-08-01,2011-08-20,120,210,130,220,Fire\n"
   site_of(asc(["10 10 10", "-9999 10 10"]), surveys, dig)
+}
+
+fn uneven_grid(height_at: fn(Int, Int) -> Int?) -> Text {
+  rows = List.filled_by(17, y => {
+    List.filled_by(30, column => "{height_at(column, 16 - y) else -9999}").join(" ")
+  })
+
+  asc(rows.map(row => row[..]))
+}
+
+// 30 cells by 17, on a sloping liner, and with no symmetry that could hide a mirrored or shifted
+// picture. Some cells have no liner, some are missed by a survey, and a trench is dug in 2012.
+pub fn uneven_site() -> Site {
+  liner = uneven_grid((x, y) => if (x + 2 * y) % 19 == 0 { none } else { x / 3 + y })
+  surveys = [
+    uneven_grid((x, y) => 12 + (x + 3 * y) % 11),
+    uneven_grid((x, y) => if (x + y) % 5 == 0 { none } else { 24 + (2 * x + y) % 7 }),
+    uneven_grid((x, y) => 22 + (5 * x + 3 * y) % 13),
+    uneven_grid((x, y) => if (3 * x + y) % 7 == 0 { none } else { 30 + (x * y) % 9 }),
+  ]
+  site_of(liner, surveys, "2012-01-01,2012-02-01,150,200,250,300,\n")
+}
+
+type Easting = Int where 0 <= it < 30
+type Northing = Int where 0 <= it < 17
+type Doublings = Int where 0 <= it <= 8
+type LayerCount = Int where 0 <= it <= 3
+
+// A place from which to look at `uneven_site`.
+pub data Viewpoint {
+  column: Easting,
+  row: Northing,
+  is_turned: Bool,
+  zooms: Doublings,
+  layers_down: LayerCount,
+}
+
+pub fn Viewpoint.cell(self) -> Cell { Cell { column: @column, row: @row } }
+
+pub fn Viewpoint.app(self, site: Site) -> App {
+  var app = App.new(site)
+  app.move(@column - app.cell.column)
+  app.slide(@row - app.cell.row)
+  if @is_turned { app.turn() }
+  for _ in 0..@zooms { app.zoom_in() }
+  if site.column(app.cell) is some(column) {
+    app.descend(column, -9)
+    app.descend(column, @layers_down)
+  }
+
+  app
+}
+
+// The frame's characters, each with its style, by row and then by column.
+pub fn cells_of(frame: Frame) -> List<List<Run>> {
+  frame.runs().map(runs => {
+    var row = runs.flat_map(run => run.text.char_list().map(char => Run { ..run, text: "{char}" }))
+    row.grow_to(frame.columns, Run { text: " " })
+    row
+  })
+}
+
+// The colors that a terminal shows in the upper and lower halves of a cell.
+pub fn halves(cell: Run) -> List<Color> {
+  (ink, paper) = (cell.style.color, cell.style.background)
+  match cell.text {
+    "▀" => [ink, paper]
+    "▄" => [paper, ink]
+    else => [paper, paper]
+  }
 }
