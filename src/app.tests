@@ -51,6 +51,20 @@ test "steps get shorter as she zooms in, down to one cell" {
   expect app.cell.column == 511 and app.zoom == max_zoom
 }
 
+test "a step's length comes from the side of the site that it's along" {
+  var app = App.new(site_of(asc(List.filled(500, "0 0 0")), [asc(["1"])]))
+  app.slide(1)
+  app.move(-1)
+  expect app.cell == Cell { column: 0, row: 255 }
+
+  app.turn()
+  app.move(2)
+  app.slide(1)
+  expect app.cell == Cell { column: 1, row: 265 }
+  expect app.go_to(Point { east: 105.0, north: 5195.0 })
+    and app.cell == Cell { column: 0, row: 499 }
+}
+
 type Width = Int where 1 <= it <= 300
 
 test "the cursor's column of the picture is the cursor's cell" (

@@ -1,5 +1,7 @@
 // A Session runs the view with no terminal.
-import ./fixtures { asc, site_of, small_site }
+import ./borehole
+import ./extent { Cell }
+import ./fixtures { asc, site_of, small_site, uneven_site }
 import ./length { Unit }
 
 const up = "\x1b[A"
@@ -16,9 +18,13 @@ fn frame_after(keys: Str, site: Site, size: (Int, Int) = (80, 24), unit: Unit = 
 
 fn screen_after(keys: Str) -> Text { frame_after(keys, small_site()).text() }
 
-// The words of the selected row of the drill log.
 fn reading_after(keys: Str, site: Site = small_site()) -> Text {
-  (_, rest) = frame_after(keys, site).text().cut_text("▶")
+  selected_row(frame_after(keys, site).text())
+}
+
+// The words of the selected row of the drill log.
+fn selected_row(screen: Str) -> Text {
+  (_, rest) = screen.cut_text("▶")
   (rest else panic("a layer is selected")).lines()[0].replace("▀", "").words().list().join(" ")
 }
 
@@ -140,6 +146,78 @@ test "coordinates that can't be used are explained" {
 
 test "every key is listed at 80 columns, and ? explains them" {
   expect screen_after("").contains("q quit") and screen_after("?").contains("Zoom in")
+}
+
+// Each key that moves the cursor, with its steps along the section and across it.
+table Move   | keys: Str   | along: Int | across: Int {
+  left       | "\x1b[D"    | -1         | 0
+  right      | "\x1b[C"    | 1          | 0
+  a          | "a"         | -1         | 0
+  d          | "d"         | 1          | 0
+  long_left  | "\x1b[1;2D" | -10        | 0
+  long_right | "\x1b[1;2C" | 10         | 0
+  long_a     | "A"         | -10        | 0
+  long_d     | "D"         | 10         | 0
+  w          | "w"         | 0          | 1
+  s          | "s"         | 0          | -1
+  long_w     | "W"         | 0          | 10
+  long_s     | "S"         | 0          | -10
+  zoom_in    | "+"         | 0          | 0
+  zoom_out   | "-"         | 0          | 0
+  show_all   | "0"         | 0          | 0
+  up         | "\x1b[A"    | 0          | 0
+  down       | "\x1b[B"    | 0          | 0
+}
+
+type Step = move(Move) | turn | go(column: u8, row: u8)
+type Steps = List<Step> where it.size <= 12
+
+// Returns the keys for these steps on `uneven_site`, and the cell that they should end on.
+fn walk(steps: [Step]) -> (Text, Cell) {
+  var keys = "", column = 15, row = 8, is_turned = false
+  for step in steps {
+    match step {
+      :move(move) => {
+        keys.add(move.keys)
+        column = (column + if is_turned { move.across } else { move.along }).clamp(0, 29)
+        row = (row + if is_turned { move.along } else { move.across }).clamp(0, 16)
+      }
+      :turn => {
+        keys.add("t")
+        is_turned = not is_turned
+      }
+      :go(east, north) => {
+        (column, row) = (Int(east) % 30, Int(north) % 17)
+        keys.add("g{101 + 10 * column} {209 + 10 * row}\r")
+      }
+    }
+  }
+
+  (keys, Cell { column, row })
+}
+
+test "after any keys, the screen reads the spot and the layer that they lead to" (
+  steps: Steps,
+  layers_down: u8,
+) {
+  site = uneven_site()
+  (keys, cell) = walk(steps)
+  count = Int(layers_down) % 4
+  screen = frame_after(keys + up.repeat(3) + down.repeat(count), site).text()
+  expect screen.contains("through E {105 + 10 * cell.column}, N {205 + 10 * cell.row},")
+
+  column = site.column(cell) else {
+    expect screen.contains("There's no liner here.")
+    return
+  }
+
+  expect screen.contains("{length.text(column.depth)} m of waste")
+  layers = borehole.layers(column)
+  layer = layers[min(count, layers.size - 1)]
+  depths = [layer.top, layer.bottom, layer.thickness()].map(depth => length.text(depth)).join(" ")
+  start = if layer.after is some(after) { "{after} to" } else { "by" }
+  gap = if layer.missed > 0 { " gap" } else { "" }
+  expect selected_row(screen) == "{depths} {start} {layer.by}{gap}"
 }
 
 type Side = Int where 0 <= it <= 100
