@@ -1,4 +1,4 @@
-import ./fixtures { small_site }
+import ./fixtures { Viewpoint, cells_of, halves, small_site, uneven_site }
 
 test "ticks fall on round numbers" {
   expect Scale { start: 93.0, size: 50.0 }.ticks(10, 5)
@@ -21,4 +21,49 @@ test "the scales give dates, heights and coordinates" {
 
   app.turn()
   expect chart_lines(app)[13] == "S └200 └205 └210 └215 N"
+}
+
+fn uneven_chart(app: App) -> Frame {
+  var frame = Frame.new((80, 14))
+  draw(edit frame, uneven_site(), app, Look { unit: :m, has_color: true })
+  frame
+}
+
+test "at any zoom, a coordinate is marked under the spot that has it" (from: Viewpoint) {
+  app = from.app(uneven_site())
+  line = uneven_chart(app).text().lines()[13]
+  parts = line.split_text("└").list()
+  expect parts.size > 2
+
+  var x = parts[0].char_count() - gutter
+  for label in parts[1..] {
+    coordinate = label.words().first()?.to_float() else panic("a mark has a number")
+    center = app.extent.center_of(app.cell_at(x, 72))
+    along = if from.is_turned { center.north } else { center.east }
+
+    // That's half a cell, and half a column of the picture.
+    expect (along - coordinate).abs() <= 5.0 + 5.0 * F64(app.visible_cells().size) / 72.0 + 1e-6
+    x += label.char_count() + 1
+  }
+}
+
+test "at any zoom, a height is marked beside the row that has it" (from: Viewpoint) {
+  site = uneven_site()
+  app = from.app(site)
+  shown = app.visible_heights(site)
+  text = uneven_chart(app).text()
+  expect text.count("┤") >= 2
+  for y, line in text.lines()[1..13] {
+    (label, some(_)) = line.cut_text("┤") else continue
+    height = 1000.0 * (label.trim().to_float() else panic("a mark has a number"))
+    row_size = F64(shown.size) / 12.0
+    middle = F64(shown.start + shown.size) - (F64(y) + 0.5) * row_size
+    expect (height - middle).abs() <= row_size / 2.0 + 1e-6
+  }
+}
+
+test "the legend runs from the oldest survey's color to the newest's" {
+  legend = cells_of(uneven_chart(App.new(uneven_site())))[0][gutter + 5..gutter + 9]
+  expect legend.map(cell => halves(cell)[0])
+    == List.filled_by(4, i => paint.survey_color(i, 4).color())
 }

@@ -28,6 +28,19 @@ test "q quits, and the terminal is put back" {
   expect Stdout.out.contains("4.500 ft of waste")
 }
 
+test "it draws in color only if the terminal has enough colors" {
+  run_as_written()
+  (vars, has_color) = each(
+    ([("TERM", "xterm-256color"), ("LANG", "C")], true),
+    ([("TERM", "xterm"), ("COLORTERM", "truecolor")], true),
+    ([("TERM", "xterm"), ("LANG", "C")], false),
+    ([("TERM", "xterm-256color"), ("NO_COLOR", "1")], false),
+  )
+  for (name, value) in vars { Env.vars[name] = value }
+  Stdin.after(1s, "q")
+  expect main() == 0 and Stdout.out.contains("year's last digit") == not has_color
+}
+
 test "Ctrl-C isn't a success" {
   run_as_written()
   Stdin.after(1s, "\x03")
