@@ -17,7 +17,7 @@
 ## Other rules
 - A survey counts as taken at the end of its day, so digging on that day explains a drop that it shows, and not one that the next shows.
 - If a record falls between two surveys, the whole drop between them is digging, with no part left to settling.
-- A record covers a cell if the cell's center is in its rectangle or on the edge.
+- A record covers a cell if the cell's center is in its rectangle or on the edge. Going to a point on the line between two cells takes the one to its east or north. Within a millionth of a unit counts as on an edge or a line.
 - Waste that a spot's first survey finds has no earliest date, and reads "by" that survey. To give it one, add a copy of the liner as a survey on the day that the site opened.
 - A layer is marked "gap" if a survey that's in the folder missed the spot. A year with no file widens the dates too, but has no mark.
 - If the latest survey missed a spot, its surface is the last one seen there, with a warning. There's also a warning if digging is recorded after that survey.

@@ -9,8 +9,8 @@ test "a record covers its rectangle, edges included" {
   dig = parse("{header}2015-03-01,2015-04-10,100,200,150,260.5,\"Fire, cell 2\"\n")[0]
   expect dig.title() == "Fire, cell 2, 2015-03-01 to 2015-04-10"
   expect dig.covers(Point { east: each(100.0, 150.0), north: each(200.0, 260.5) })
-  expect not dig.covers(Point { east: each(99.9, 150.1), north: 230.0 })
-  expect not dig.covers(Point { east: 120.0, north: each(199.9, 260.6) })
+  expect not dig.covers(Point { east: each(99.9, 99.999, 150.001, 150.1), north: 230.0 })
+  expect not dig.covers(Point { east: 120.0, north: each(199.9, 199.999, 260.501, 260.6) })
 }
 
 test "a note may be blank, and there may be no records" {

@@ -5,6 +5,10 @@ pub data Cell { column: Int, row: Int }
 
 pub data Point { east: F64, north: F64 }
 
+// Floats can't hold a number such as 0.1 exactly, so a point that's this near a line counts as on
+// it.
+pub const rounding_error = 1e-6
+
 pub fn Point.text(self) -> Text { "E {coordinate_text(@east)}, N {coordinate_text(@north)}" }
 
 // Reads an easting and a northing, with a space or a comma between them.
@@ -48,9 +52,13 @@ pub fn Extent.cell_at(self, point: Point) -> Cell? {
   claim if result is some(cell) { @has(cell) }
 
   Cell {
-    column: try ((point.east - @corner.east) / @cell_size).floor().to_int(0, @columns - 1),
-    row: try ((point.north - @corner.north) / @cell_size).floor().to_int(0, @rows - 1),
+    column: try @cells_in(point.east - @corner.east).to_int(0, @columns - 1),
+    row: try @cells_in(point.north - @corner.north).to_int(0, @rows - 1),
   }
+}
+
+fn Extent.cells_in(self, distance: F64) -> F64 {
+  ((distance + rounding_error) / @cell_size).floor()
 }
 
 // Returns the cell of `liner` on which this extent's south-west cell lies, which may be outside it.

@@ -25,6 +25,16 @@ test "a point is in the cell around it" {
   expect area.cell_at(Point { east: each(99.9, 140.0, 1e300), north: 200.0 }) is none
 }
 
+test "a point on a line is in the cell to its north-east, even if the cells are a tenth across" {
+  (corner, line) = (each(0, 500_100_100), each(0..4))
+  start = F64(corner) / 1000.0
+  on_line = F64(corner + 100 * line) / 1000.0
+  area = square(start, start, 0.1)
+  expect area.cell_at(Point { east: on_line, north: on_line }) == Cell { column: line, row: line }
+  expect area.cell_at(Point { east: on_line + 0.099, north: on_line + 0.099 })
+    == Cell { column: line, row: line }
+}
+
 test "a point is read from two numbers" {
   expect Point.parse(each("1.5 -2", " 1.5, -2 ", "1.5,-2")) == Point { east: 1.5, north: -2.0 }
   expect Point.parse(each("", "1", "1 2 3", "1 north", "1,5 2,5")) is none

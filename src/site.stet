@@ -98,6 +98,5 @@ pub fn Site.is_touched_by(self, dig: Dig) -> Bool {
   extent = @extent()
   easts = List.filled_by(extent.columns, column => extent.center_of(Cell { column, row: 0 }).east)
   norths = List.filled_by(extent.rows, row => extent.center_of(Cell { column: 0, row }).north)
-  easts.any(east => dig.west <= east <= dig.east)
-    and norths.any(north => dig.south <= north <= dig.north)
+  easts.any(east => dig.has_easting(east)) and norths.any(north => dig.has_northing(north))
 }

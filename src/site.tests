@@ -71,6 +71,20 @@ test "a record has to cover the center of a cell to touch the site" {
   expect site.digs.map(dig => site.is_touched_by(dig)) == [true, false]
 }
 
+// Floats can't hold tenths exactly, so these centers come out a hair to either side of the edge.
+test "a record covers a center that's on its edge, even if the cells are a tenth across" {
+  (corner, at) = (each(0, 500_100_100), each(0..9))
+  start = length.text(corner)
+  header = "ncols 9\nnrows 9\nxllcorner {start}\nyllcorner {start}\ncellsize 0.1\n"
+  center = corner + 100 * at + 50
+  (low, high) = each((center - 10, center), (center, center + 10))
+  area = [low, low, high, high].map(edge => length.text(edge)).join(",")
+  flat = header + "1 ".repeat(81)
+  site = site_of(flat, [flat], "2010-01-01,2010-01-01,{area},\n")
+  expect site.digs_at(Cell { column: at, row: at }).size == 1
+  expect site.is_touched_by(site.digs[0])
+}
+
 test "the map's depth is the column's" {
   cell = Cell { column: each(0..3), row: each(0..2) }
   expect small_site().depth(cell) == small_site().column(cell)?.depth
