@@ -23,8 +23,8 @@
 - If the latest survey missed a spot, its surface is the last one seen there, with a warning. There's also a warning if digging is recorded after that survey.
 - Heights are rounded to 0.001 of the unit, and have to be within a million units of zero. Settling rounds each boundary to 0.001, so a layer that thin may vanish.
 - A grid with no NODATA_value uses -9999, and `nan` is always missing.
-- Grids line up if they're within a hundredth of a cell. They're never resampled, and a survey that doesn't overlap the liner's grid is refused.
+- Grids line up if they're within a hundredth of a cell at every edge. They're never resampled, and a survey that doesn't overlap the liner's grid is refused.
 - A refused site prints the file and the reason, and exits with 1. So does one with no surveys, or two on one day.
-- A notice at the start names a missing digging.csv, a record that covers no cell, and any file in surveys/ that isn't a grid. Hidden files and .prj, .xml and .ovr files are passed over silently.
+- A notice at the start names a missing digging.csv, a record that covers no cell, a grid that may be cut off in its last height, and any file in surveys/ that isn't a grid. Hidden files and .prj, .xml and .ovr files are passed over silently.
 - A spot is a whole cell, with no interpolation, and its coordinates are its center's. Sections follow the grid's rows and columns.
 - A step is one cell, or about a hundredth of what's shown if that's more. Zoom doubles up to 256x, where a step is always one cell.

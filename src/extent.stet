@@ -66,15 +66,21 @@ pub fn Extent.offset_in(self, liner: Extent) -> Cell {
   drift = (@cell_size - liner.cell_size).abs() * F64(max(@columns, @rows))
   if drift > tolerance * liner.cell_size { fail Mismatch.cell_size }
 
+  growth = @cell_size / liner.cell_size - 1.0
+  east = (@corner.east - liner.corner.east) / liner.cell_size
+  north = (@corner.north - liner.corner.north) / liner.cell_size
   Cell {
-    column: whole_cells(@corner.east - liner.corner.east, liner.cell_size, @columns, liner.columns),
-    row: whole_cells(@corner.north - liner.corner.north, liner.cell_size, @rows, liner.rows),
+    column: whole_cells(east, growth, @columns, liner.columns),
+    row: whole_cells(north, growth, @rows, liner.rows),
   }
 }
 
-fn whole_cells(distance: F64, cell_size: F64, count: Count, liner_count: Count) -> Int {
-  cells = distance / cell_size
+// Each of the survey's cells is larger than the liner's by the fraction `growth`, so its far edge
+// may be further out of line than its near one.
+fn whole_cells(cells: F64, growth: F64, count: Count, liner_count: Count) -> Int {
   whole = cells.round().to_int(1 - count, liner_count - 1) else fail Mismatch.elsewhere
-  if (cells - F64(whole)).abs() > tolerance { fail Mismatch.alignment }
+  near_error = cells - F64(whole)
+  far_error = near_error + growth * F64(count)
+  if near_error.abs() > tolerance or far_error.abs() > tolerance { fail Mismatch.alignment }
   whole
 }

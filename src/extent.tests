@@ -17,6 +17,23 @@ test "a survey that doesn't line up is refused" {
   expect offset(square(each(140.0, 60.0, 1e300), 200.0)) fails :elsewhere
 }
 
+test "a survey has to line up at its far edge too" {
+  expect offset(square(100.09, 200.0, 10.02)) fails :alignment
+  expect offset(square(100.0, 199.91, 9.98)) fails :alignment
+  expect offset(square(100.09, 200.09, 9.98)) == Cell { column: 0, row: 0 }
+}
+
+test "a survey of another shape is accepted if it shares even one cell with the liner" {
+  liner = Extent { ..square(100.0, 200.0), columns: 2, rows: 5 }
+  (column, row) = (each(-7..4), each(-4..7))
+  survey = Extent { ..square(F64(100 + 10 * column), F64(200 + 10 * row)), columns: 6, rows: 3 }
+  if -6 < column < 2 and -3 < row < 5 {
+    expect survey.offset_in(liner) == Cell { column, row }
+  } else {
+    expect survey.offset_in(liner) fails :elsewhere
+  }
+}
+
 test "a point is in the cell around it" {
   area = square(100.0, 200.0)
   cell = Cell { column: each(0..4), row: each(0..4) }

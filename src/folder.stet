@@ -17,7 +17,7 @@ const sidecar_endings = [".prj", ".xml", ".ovr"]
 
 pub fn load(folder: Path) -> Loaded {
   var notices = List<Text>()
-  liner = read_grid("{folder}/liner.asc", "liner.asc")
+  liner = read_grid("{folder}/liner.asc", "liner.asc", edit notices)
   surveys = read_surveys("{folder}/surveys", liner.extent, edit notices)
   digs = read_digs("{folder}/digging.csv", edit notices)
   site = Site.new(liner, surveys, digs) catch e {
@@ -37,8 +37,15 @@ pub fn load(folder: Path) -> Loaded {
   Loaded { site, notices }
 }
 
-fn read_grid(path: Path, file: Str) -> Grid {
+fn read_grid(path: Path, file: Str, edit notices: List<Text>) -> Grid {
   text = io.read_text(path) catch e { fail unreadable(file, e) }
+
+  // A file that's cut off in its last number still has the right count of heights. It can't be
+  // refused, since a whole file may end that way too.
+  if text.bytes.last() is some(last) and not last.is_space() {
+    notices.push("{file} doesn't end in a line break, so its south-east height may be cut short.")
+  }
+
   grid.parse(text) catch e { fail Refusal { file, reason: e.reason } }
 }
 
@@ -55,7 +62,7 @@ fn read_surveys(folder: Path, liner: Extent, edit notices: List<Text>) -> List<S
 
     date = Date.parse(stem)
       else fail Refusal { file, reason: "its name isn't a date such as 2019-06-30" }
-    heights = read_grid("{folder}/{name}", file)
+    heights = read_grid("{folder}/{name}", file, edit notices)
     survey = Survey.new(date, heights, liner) catch e { fail Refusal { file, reason: e.message } }
     surveys.push(survey)
   }

@@ -67,3 +67,53 @@ test "a missing liner is refused" {
   io.remove("site/liner.asc")
   expect refusal() == "liner.asc: no such file or folder"
 }
+
+test "damaged records aren't taken for no records" {
+  (text, reason) = each(
+    ("", "from: there's no column with this name, on line 1"),
+    (
+      "{records_header}2011-01-09,2011-01-01,100,200,110,210,",
+      "the digging ends before it starts, on line 2",
+    ),
+    (
+      "{records_header}2011-01-01,2011-01-09,100,200,110,2o0,",
+      "north: must be a number, on line 2",
+    ),
+  )
+  write("digging.csv", text)
+  expect refusal() == "digging.csv: {reason}"
+}
+
+test "a liner that's damaged or has no heights is refused" {
+  (row, reason) =
+    each(("10 x", "line 6: \"x\" isn't a number"), ("-9999 -9999", "every height is missing"))
+  write("liner.asc", asc([row]))
+  expect refusal() == "liner.asc: {reason}"
+}
+
+test "a survey that can't be read isn't taken for a missing one" {
+  Fs.denied = ["site/surveys/2010-06-01.asc"]
+  expect refusal() == "surveys/2010-06-01.asc: access is denied"
+}
+
+test "a site with no surveys is refused" {
+  io.remove_tree("site/surveys")
+  expect refusal() == "surveys: no such file or folder"
+
+  io.make_folders("site/surveys")
+  expect refusal() == "surveys: it has no file such as 2019-06-30.asc"
+}
+
+test "a grid that's cut short at any byte is refused, or has a notice" {
+  (file, whole) = (each("liner.asc", "surveys/2010-06-01.asc"), asc(["11.5 12.25"]))
+  size = each(0..whole.size)
+  write(file, whole[..size])
+
+  // Only a cut in the last height leaves as many heights as the header says.
+  if size > whole.size - "12.25\n".size {
+    expect load("site").notices
+      == ["{file} doesn't end in a line break, so its south-east height may be cut short."]
+  } else {
+    expect refusal().starts_with("{file}: ")
+  }
+}

@@ -45,6 +45,7 @@ test "damaged heights are refused" {
 test "a damaged header is refused" {
   expect refusal("") == "the header has no ncols"
   expect refusal("{top}dx 3\n") == "line 6: \"dx\" isn't a known header"
+  expect refusal("{top}nodata_value none\n") == "line 6: \"none\" isn't a number"
   expect refusal("{top}nrows 3\n") == "line 6: nrows is given twice"
   expect refusal("{top}xllcenter 3\n") == "the header has both xllcorner and xllcenter"
   expect refusal(top.replace("10\n", "0\n")) == "cellsize has to be above 0"
