@@ -1,6 +1,6 @@
 // A whole landfill: its liner, its surveys and its records.
 import time { Date }
-import ./column { Column, Reading }
+import ./column { Column, Reading, Visit }
 import ./digging { Dig }
 import ./extent { Cell, Extent }
 import ./grid { Grid }
@@ -26,10 +26,19 @@ pub type Site {
   pub readonly digs: List<Dig>,
   pub readonly relief: Relief,
 } where not surveys.is_empty()
+  claim every later in 0..@surveys.size {
+    every earlier in 0..later { @surveys[earlier].date < @surveys[later].date }
+  }
 
 pub type Unusable = no_liner | no_surveys | surveyed_twice(Date)
 
 pub fn Site.new(take liner: Grid, take surveys: List<Survey>, take digs: List<Dig>) -> Site {
+  claim if succeeds {
+    identical(result.liner, old liner)
+      and identical(result.digs, old digs)
+      and is_permutation(result.surveys, old surveys)
+  }
+
   if surveys.is_empty() { fail Unusable.no_surveys }
   surveys.sort_by(survey => survey.date)
   for i in 1..surveys.size {
@@ -77,9 +86,43 @@ pub fn Site.digs_at(self, cell: Cell) -> List<Dig> {
 
 // Returns none where there's no liner. A column is cheap, so it's built each time that it's shown.
 pub fn Site.column(self, cell: Cell) -> Column? {
+  claim result?.liner == @liner.at(cell)
+  claim if result is some(column) { are_sightings(column.visits, @surveys, cell) }
+  claim if result is some(column) { column.depth == @depth(cell) }
+
+  // A drop is digging if, and only if, a record has digging here between the two surveys.
+  claim if result is some(column) {
+    every i in 1..column.visits.size {
+      (before, now) = (column.visits[i - 1], column.visits[i])
+      if max(now.height, column.liner) < max(before.height, column.liner) {
+        now.change == if @was_dug(cell, before.date, now.date) { :dug } else { :settled }
+      } else {
+        now.change is :filled | :unchanged
+      }
+    }
+  }
+
   base = try @liner.at(cell)
   readings = @surveys.map(survey => Reading { date: survey.date, height: survey.at(cell) })
   Column.new(base, readings, @digs_at(cell).map(dig => dig.period()))
+}
+
+// Each visit is what its survey found at this cell, and every survey that saw the cell has one.
+spec fn are_sightings(visits: [Visit], surveys: [Survey], cell: Cell) -> Bool {
+  (every visit in visits {
+    visit.survey < surveys.size
+      and visit.date == surveys[visit.survey].date
+      and visit.height == surveys[visit.survey].at(cell)
+  })
+    and every k in 0..surveys.size {
+      surveys[k].at(cell) is none or any visit in visits { visit.survey == k }
+    }
+}
+
+spec fn Site.was_dug(self, cell: Cell, after: Date, by: Date) -> Bool {
+  any dig in @digs {
+    dig.covers(@extent().center_of(cell)) and after < dig.to and dig.from <= by
+  }
 }
 
 // The same as the column's depth, without working out its layers.
