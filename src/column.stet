@@ -24,6 +24,31 @@ pub type Column {
   claim @thicknesses.size == @visits.size
   claim @thicknesses.sum() == @depth
   claim @depth == if @visits.last() is some(latest) { max(latest.height - @liner, 0) } else { 0 }
+  claim every i in 0..@visits.size { @thicknesses[..i + 1].sum() == top_of(i, @visits, @liner) }
+
+  // However much is dug or settles later, a layer never has more waste than its survey found.
+  claim every i in 0..@visits.size {
+    @thicknesses[i] <= max(depth_at(i, @visits, @liner) - depth_at(i - 1, @visits, @liner), 0)
+  }
+
+spec fn depth_at(visit: Int, visits: [Visit], liner: Int) -> Int {
+  if 0 <= visit < visits.size { max(visits[visit].height - liner, 0) } else { 0 }
+}
+
+// How far above the liner a layer's top is, after all of these visits. It starts at the surface
+// that its survey found, and each later survey leaves it, cuts it off or lowers it in proportion.
+spec fn top_of(layer: Int, visits: [Visit], liner: Int) -> Int {
+  last = visits.size - 1
+  depth = depth_at(last, visits, liner)
+  if last <= max(layer, 0) { return depth }
+
+  before = top_of(layer, visits[..last], liner)
+  match visits[last].change {
+    :filled | :unchanged => before
+    :dug => min(before, depth)
+    :settled => stack.lowered(before, depth_at(last - 1, visits, liner), depth)
+  }
+}
 
 // A survey counts as taken at the end of its day, so it shows that day's digging.
 pub fn Period.falls_between(self, earlier: Date, later: Date) -> Bool {

@@ -20,11 +20,19 @@ spec fn is_share(share: Int, part: Int, depth: Int, whole: Int) -> Bool {
   part * depth - whole < share * whole < part * depth + whole
 }
 
+// Where a boundary ends up when the stack settles, to the nearest thousandth.
+pub spec fn lowered(boundary: Int, was: Int, depth: Int) -> Int {
+  if was > 0 { (boundary * depth + was / 2) / was } else { 0 }
+}
+
 // Returns the stack after digging down until it's `depth` deep.
 pub fn dug(layers: [Thickness], depth: Thickness) -> List<Thickness> {
   proved require depth <= layers.sum()
   claim result.sum() == depth
   claim is_dug(layers, result, depth)
+  claim every count in 0..=layers.size {
+    result[..count].sum() == min(layers[..count].sum(), depth)
+  }
 
   // Nothing is taken from a layer while any of a newer one is left.
   claim every older in 0..layers.size {
@@ -34,6 +42,8 @@ pub fn dug(layers: [Thickness], depth: Thickness) -> List<Thickness> {
   var kept = List<Thickness>(), room = depth
   for at, thickness in layers {
     invariant kept.sum() + room == depth and room == max(depth - layers[..at].sum(), 0)
+    invariant kept.size == at
+      and every count in 0..=at { kept[..count].sum() == min(layers[..count].sum(), depth) }
 
     part = min(thickness, room)
     kept.push(part)
@@ -49,11 +59,17 @@ pub fn settled(layers: [Thickness], was: Thickness, depth: Thickness) -> List<Th
   proved require was == layers.sum() and depth < was
   claim result.sum() == depth
   claim is_settled(layers, result, depth)
+  claim every count in 0..=layers.size {
+    result[..count].sum() == lowered(layers[..count].sum(), was, depth)
+  }
 
   var thinned = List<Thickness>(), carry = was / 2
   for at, thickness in layers {
     invariant 0 <= carry < was
     invariant thinned.sum() * was + carry == depth * layers[..at].sum() + was / 2
+    invariant thinned.size == at and every count in 0..=at {
+      thinned[..count].sum() == lowered(layers[..count].sum(), was, depth)
+    }
 
     due = thickness * depth + carry
     thinned.push(due / was)
