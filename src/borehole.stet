@@ -24,6 +24,11 @@ pub fn layers(column: Column) -> List<Layer> {
     any at in 0..column.visits.size { is_layer_of(layer, column, at) }
   }
 
+  // Newer waste never lies under older waste.
+  claim every lower in 0..result.size {
+    every upper in 0..lower { result[lower].survey < result[upper].survey }
+  }
+
   var found = List<Layer>(), top: Thickness = 0
   for at, thickness in reverse column.thicknesses {
     invariant top == column.thicknesses[at..].sum()

@@ -22,6 +22,9 @@ pub type Column {
   pub readonly thicknesses: List<Thickness> = [],
 }
   claim @thicknesses.size == @visits.size
+  claim every later in 0..@visits.size {
+    every earlier in 0..later { @visits[earlier].survey < @visits[later].survey }
+  }
   claim @thicknesses.sum() == @depth
   claim @depth == if @visits.last() is some(latest) { max(latest.height - @liner, 0) } else { 0 }
   claim every i in 0..@visits.size { @thicknesses[..i + 1].sum() == top_of(i, @visits, @liner) }
@@ -104,6 +107,7 @@ spec fn is_explained(visit: Visit, previous: Visit?, liner: Int, digs: [Period])
 }
 
 fn Column.record(edit self, survey: Size, date: Date, height: Height, digs: [Period]) {
+  proved require every visit in @visits { visit.survey < survey }
   claim @liner == old @liner
   claim @visits.last() is some(visit)
     and visit == Visit { survey, date, height, change: visit.change }

@@ -5,6 +5,8 @@ import ./length { Height }
 // The heights are in the file's order, with the northern row first. A site may have tens of
 // millions, so each takes four bytes, with `no_height` for a missing one.
 pub type Grid { pub readonly extent: Extent, heights: List<i32> }
+  claim @heights.size == @extent.columns * @extent.rows
+  claim every stored in @heights { stored == no_height or Height.of(stored) is not none }
 
 const no_height = i32.min_value()
 
@@ -13,7 +15,11 @@ pub data Invalid { reason: Text }
 pub fn Grid.filled_by(extent: Extent, height_at: fn(Cell) -> Height?) -> Grid {
   var heights = List<i32>()
   for row in reverse 0..extent.rows {
+    invariant heights.size == (extent.rows - row) * extent.columns
+
     for column in 0..extent.columns {
+      invariant heights.size == (extent.rows - 1 - row) * extent.columns + column
+
       heights.push(
         if height_at(Cell { column, row }) is some(height) { i32(height) } else { no_height }
       )
@@ -25,6 +31,8 @@ pub fn Grid.filled_by(extent: Extent, height_at: fn(Cell) -> Height?) -> Grid {
 
 // Returns none if the cell has no height, or is outside the grid.
 pub fn Grid.at(self, cell: Cell) -> Height? {
+  claim never panics
+
   if not @extent.has(cell) { return none }
   stored = @heights[(@extent.rows - 1 - cell.row) * @extent.columns + cell.column]
   if stored == no_height { none } else { Height(stored) }

@@ -1,5 +1,6 @@
 // A whole landfill: its liner, its surveys and its records.
 import time { Date }
+import ./borehole { Layer }
 import ./column { Column, Reading, Visit }
 import ./digging { Dig }
 import ./extent { Cell, Extent }
@@ -8,6 +9,7 @@ import ./length { Height, Thickness }
 
 // `offset` is the liner's cell on which the survey's south-west cell lies.
 pub type Survey { pub readonly date: Date, grid: Grid, offset: Cell }
+  claim @offset.column > -@grid.extent.columns and @offset.row > -@grid.extent.rows
 
 pub fn Survey.new(date: Date, take grid: Grid, liner: Extent) -> Survey {
   Survey { date, offset: grid.extent.offset_in(liner), grid }
@@ -123,6 +125,42 @@ spec fn Site.was_dug(self, cell: Cell, after: Date, by: Date) -> Bool {
   any dig in @digs {
     dig.covers(@extent().center_of(cell)) and after < dig.to and dig.from <= by
   }
+}
+
+// Rule 1, from the loaded grids to the layers that the log lists. `Site.column` claims that a cell
+// with a liner has a column.
+pub proof fn layers_add_up(site: Site, cell: Cell, latest: Size, surface: Height, liner: Height) {
+  require site.liner.at(cell) == liner
+  require latest < site.surveys.size and site.surveys[latest].at(cell) == surface
+  require every k in latest + 1..site.surveys.size { site.surveys[k].at(cell) is none }
+
+  claim if site.column(cell) is some(column) {
+    borehole.layers(column).sum(layer => layer.bottom - layer.top) == max(surface - liner, 0)
+  }
+}
+
+// Rule 5, likewise.
+pub proof fn dates_cover_each_gap(site: Site, cell: Cell) {
+  claim if site.column(cell) is some(column) {
+    every layer in borehole.layers(column) { is_dated(layer, site.surveys, cell) }
+  }
+}
+
+// The layer ends at a survey that saw the cell, and starts at the last one before it that did.
+spec fn is_dated(layer: Layer, surveys: [Survey], cell: Cell) -> Bool {
+  previous = layer.survey - layer.missed - 1
+  -1 <= previous
+    and layer.survey < surveys.size
+    and surveys[layer.survey].at(cell) is not none
+    and layer.by == surveys[layer.survey].date
+    and (every k in previous + 1..layer.survey { surveys[k].at(cell) is none })
+    and match layer.after {
+      none => previous == -1
+      some(after) => previous >= 0
+        and surveys[previous].at(cell) is not none
+        and after == surveys[previous].date
+        and after < layer.by
+    }
 }
 
 // The same as the column's depth, without working out its layers.
