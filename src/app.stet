@@ -71,25 +71,52 @@ pub fn App.go_to(edit self, point: Point) -> Bool {
   true
 }
 
-pub fn App.zoom_in(edit self) { @zoom = min(@zoom * 2, max_zoom) }
+pub fn App.zoom_in(edit self) {
+  claim @has_cursor_of(old self)
 
-pub fn App.zoom_out(edit self) { @zoom = max(@zoom / 2, 1) }
+  @zoom = min(@zoom * 2, max_zoom)
+}
 
-pub fn App.show_all(edit self) { @zoom = 1 }
+pub fn App.zoom_out(edit self) {
+  claim @has_cursor_of(old self)
+
+  @zoom = max(@zoom / 2, 1)
+}
+
+pub fn App.show_all(edit self) {
+  claim @has_cursor_of(old self)
+
+  @zoom = 1
+}
+
+spec fn App.has_cursor_of(self, other: App) -> Bool {
+  @cell == other.cell and @height == other.height
+}
 
 pub fn App.turn(edit self) {
+  claim @has_cursor_of(old self)
+
   @heading = if @heading is :eastward { :northward } else { :eastward }
 }
 
 // How far the cursor is below the surface. It's in the waste if there is any.
 pub fn App.depth_in(self, column: Column) -> Int {
   claim 0 <= result < max(column.depth, 1)
+  claim if column.liner < @height <= column.liner + column.depth {
+    result == column.liner + column.depth - @height
+  }
 
   (column.surface() - @height).clamp(0, max(column.depth - 1, 0))
 }
 
 // Returns the position of the layer under the cursor, which is none only if there's no waste.
 pub fn App.selected(self, column: Column, layers: [Layer]) -> Size? {
+  claim if result is some(at) {
+    at < layers.size and layers[at].top <= @depth_in(column) < layers[at].bottom
+  }
+
+  claim if borehole.reach(layers, column.depth) { (result is none) == (column.depth == 0) }
+
   borehole.find(layers, @depth_in(column))
 }
 
@@ -127,9 +154,22 @@ pub fn App.visible_heights(self, site: Site) -> Span {
   whole.around(@cursor_height(site), whole.size.ceil_div(@zoom))
 }
 
+spec fn App.along(self, cell: Cell) -> Int {
+  match @heading {
+    :eastward => cell.column
+    :northward => cell.row
+  }
+}
+
 // Returns the cursor's column in a picture of this width.
 pub fn App.cursor_x(self, width: Count) -> Int {
   claim 0 <= result < width
+  claim span.has_middle(
+    result,
+    width,
+    @along(@cell) - @visible_cells().start,
+    @visible_cells().size,
+  )
 
   @visible_cells().slot_of(@position(), width)
 }
@@ -140,6 +180,12 @@ pub fn App.cell_at(self, x: Int, width: Count) -> Cell {
   require 0 <= x < width
   claim @extent.has(result)
   claim if x == @cursor_x(width) { result == @cell }
+
+  // The picture follows the section through the cursor, to scale, with west or south on the left.
+  claim if @heading is :eastward { result.row == @cell.row } else { result.column == @cell.column }
+  claim if x != @cursor_x(width) {
+    span.has_middle(@along(result) - @visible_cells().start, @visible_cells().size, x, width)
+  }
 
   if x == @cursor_x(width) { return @cell }
   position = @visible_cells().value_at(x, width)

@@ -54,7 +54,7 @@ pub fn layers(column: Column) -> List<Layer> {
 }
 
 // The layers run from the surface to `depth`, with no gap or overlap.
-spec fn reach(found: [Layer], depth: Int) -> Bool {
+pub spec fn reach(found: [Layer], depth: Int) -> Bool {
   depth == (found.last()?.bottom else 0) and every i in 0..found.size {
     found[i].top < found[i].bottom and found[i].top == if i > 0 { found[i - 1].bottom } else { 0 }
   }

@@ -22,10 +22,17 @@ test "a part is centered on its focus, but stays inside the whole" {
   expect whole.around(12, 99) == whole
 }
 
+// One length is cut into `parts` equal parts, and also into `others`. This part has the middle of
+// that other one.
+pub spec fn has_middle(part: Int, parts: Int, other: Int, others: Int) -> Bool {
+  2 * others * part <= (2 * other + 1) * parts < 2 * others * (part + 1)
+}
+
 // Spreads the span over `slots` columns or rows, and returns the one that has this value's middle.
 pub fn Span.slot_of(self, value: Int, slots: Count) -> Int {
   require @has(value)
   claim 0 <= result < slots
+  claim has_middle(result, slots, value - @start, @size)
 
   (2 * (value - @start) + 1) * slots / (2 * @size)
 }
@@ -34,6 +41,7 @@ pub fn Span.slot_of(self, value: Int, slots: Count) -> Int {
 pub fn Span.value_at(self, slot: Int, slots: Count) -> Int {
   require 0 <= slot < slots
   claim @start <= result < @start + @size
+  claim has_middle(result - @start, @size, slot, slots)
 
   @start + (2 * slot + 1) * @size / (2 * slots)
 }
