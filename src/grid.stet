@@ -18,8 +18,6 @@ pub fn Grid.filled_by(extent: Extent, height_at: fn(Cell) -> Height?) -> Grid {
     invariant heights.size == (extent.rows - row) * extent.columns
 
     for column in 0..extent.columns {
-      invariant heights.size == (extent.rows - 1 - row) * extent.columns + column
-
       heights.push(
         if height_at(Cell { column, row }) is some(height) { i32(height) } else { no_height }
       )

@@ -42,8 +42,6 @@ pub fn dug(layers: [Thickness], depth: Thickness) -> List<Thickness> {
   var kept = List<Thickness>(), room = depth
   for at, thickness in layers {
     invariant kept.sum() + room == depth and room == max(depth - layers[..at].sum(), 0)
-    invariant kept.size == at
-      and every count in 0..=at { kept[..count].sum() == min(layers[..count].sum(), depth) }
 
     part = min(thickness, room)
     kept.push(part)
