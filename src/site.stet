@@ -1,7 +1,7 @@
 // A whole landfill: its liner, its surveys and its records.
 import time { Date }
 import ./borehole { Layer }
-import ./column { Column, Reading, Visit }
+import ./column { Column, Period, Reading, Visit }
 import ./digging { Dig }
 import ./extent { Cell, Extent }
 import ./grid { Grid }
@@ -106,7 +106,20 @@ pub fn Site.column(self, cell: Cell) -> Column? {
 
   base = try @liner.at(cell)
   readings = @surveys.map(survey => Reading { date: survey.date, height: survey.at(cell) })
-  Column.new(base, readings, @digs_at(cell).map(dig => dig.period()))
+  column = Column.new(base, readings, @periods_at(cell))
+  proof visits_are_sightings(column.visits, readings, @surveys, cell)
+  column
+}
+
+fn Site.periods_at(self, cell: Cell) -> List<Period> {
+  claim every after: Date {
+    every by: Date {
+      (any period in result { after < period.to and period.from <= by })
+        == @was_dug(cell, after, by)
+    }
+  }
+
+  @digs_at(cell).map(dig => dig.period())
 }
 
 // Each visit is what its survey found at this cell, and every survey that saw the cell has one.
@@ -119,6 +132,16 @@ spec fn are_sightings(visits: [Visit], surveys: [Survey], cell: Cell) -> Bool {
     and every k in 0..surveys.size {
       surveys[k].at(cell) is none or any visit in visits { visit.survey == k }
     }
+}
+
+proof fn visits_are_sightings(visits: [Visit], readings: [Reading], surveys: [Survey], cell: Cell) {
+  require column.are_visits_of(visits, readings) and readings.size == surveys.size
+  require every k in 0..surveys.size {
+    readings[k].date == surveys[k].date and readings[k].height == surveys[k].at(cell)
+  }
+
+  claim are_sightings(visits, surveys, cell)
+  claim visits.last()?.height == latest_height(surveys, cell)
 }
 
 spec fn Site.was_dug(self, cell: Cell, after: Date, by: Date) -> Bool {
