@@ -4,6 +4,7 @@
 - **Can the records say how deep a dig went?** The spec only has them explain drops, so a record is an area and its dates. A hole that was dug and refilled between two surveys is then invisible, and the refill keeps the older dates. The viewer warns wherever digging is recorded but the surface didn't drop.
 - **What does a survey below the liner mean?** It may be noise on bare liner, or a wrong file. It counts as no waste there, since overstating the depth is what puts a drill through the liner, and the viewer warns at that spot.
 - **How is settling shared out?** The spec doesn't say, so every layer loses the same fraction. Settling under new fill can't be told from less fill, so only the net change between two surveys counts.
+- **Should a grid need one row on each line?** The format lets rows wrap, so only the count of heights is checked, and a header with ncols and nrows swapped can pass. Nor can rule 7 catch damage that leaves a valid file, such as a changed digit, or a digging.csv that has lost its last rows.
 
 ## Rules that must always hold
 1. The layers at a spot add up exactly to the distance from the liner to the latest surveyed surface.

@@ -30,7 +30,7 @@ Build it with `stet build`, and then:
 | `h` | Show what each survey found at this spot. |
 | `?` `q` | Help, and quit. |
 
-It's best at 80 by 24 or more. With fewer than 256 colors, or with NO_COLOR set, it draws in characters.
+It's best at 80 by 24 or more. The map shrinks or goes if the log needs its room, and a row of the log that still doesn't fit ends in an ellipsis. With fewer than 256 colors, or with NO_COLOR set, it draws in characters.
 
 ## A site's folder
     SITE/liner.asc
@@ -56,19 +56,30 @@ Each row of digging.csv is a rectangle, and the first and last days on which it 
 A rise between two surveys is a new layer. A drop is digging if a record covers that spot and time, and settling otherwise. NOTES.md has the finer rules, and what surveys can't show.
 
 ## What's proved
-For any heights and any digging dates at one spot:
-- The layers run from the latest surveyed surface down to the liner with no gap or overlap, and their thicknesses add up to that distance exactly. If that survey is below the liner, there are none.
-- Each time that a survey is added, digging takes nothing from a layer while any of a newer one is left, and leaves what's under the cut as it was.
-- Each time that a survey is added, settling keeps the layers' order and dates and thickens none, and every layer ends within 0.001 of its proportional share.
-- A drop counts as digging if, and only if, one of the spot's records falls between the two surveys.
+For any site that has been loaded, and any spot on it:
+- The layers run from the latest surveyed surface down to that spot's own liner with no gap or overlap, and their thicknesses add up to that distance exactly. If that survey is below the liner, there are none.
+- Digging takes nothing from a layer while any of a newer one is left, and leaves what's under the cut as it was.
+- Settling keeps the layers' order and dates and thickens none, and each time leaves every layer within 0.001 of its proportional share.
+- After any number of surveys, a layer's top is the surface that its survey found, cut off by each later dig and lowered in proportion by each settling, to the nearest 0.001. No layer has more waste than its survey found, and newer waste never lies under older.
+- A drop counts as digging if, and only if, a record that covers the spot has a day after the earlier survey and by the later one.
 - A layer's dates are those of the survey that found it and the last one before it that saw the spot, however many missed it in between.
+- The surveys are in order of date, and sorting them loses none.
 
-It's also proved that the cursor stays on the grid, and that the cursor's column of the section is given the cursor's own cell at any zoom.
+For the cursor, at any zoom:
+- It stays on the grid, and zooming or turning doesn't move it.
+- Its column of the section is given its own cell. Every other column is given the cell at its middle, on the line through the cursor, with west or south on the left.
+- The selected layer is the one at the cursor's depth, and there is one wherever there's waste.
+
+The proofs start once the files are read, and stop before anything is drawn. They take as given which height a grid has at a spot, whether a record's rectangle covers a spot, and how much of the site a zoom shows. They're about calls that return, so they don't rule out a panic.
 
 ## What's only tested
-- Reading the files and refusing bad ones, putting the surveys in order, and finding each spot's heights and records. Generated sites are compared with a plain model, from their text to their layers.
-- The thicknesses that come of many surveys in a row, which that model checks too.
-- The warnings, the keys, and all drawing and printing.
+- Reading the files, lining the grids up, and accepting good sites and refusing bad ones. Generated sites, with sloping liners, shifted surveys and digging that lasts for years, are compared with a plain model from their text to their layers.
+- Drawing. The section is compared with a plain model pixel by pixel, in both directions and at every zoom, in color and in characters, though the drill's line has only examples. The scales and the map are checked against the site too.
+- The keys and the drill log. Generated keys have to lead to the right spot and layer on the screen. At 80 by 24, the selected layer's row is whole for waste up to the deepest allowed, and all four warnings fit.
+- When each warning and notice is given, and a spot's history.
 - Size: a script runs the built program on 20 surveys of a million cells. By hand, 30 surveys of four million cells loaded in about 3 seconds and 550 MB, and a key then took about 5 ms.
 
-The program can only read the folder that it's given, which is checked as it runs.
+## What's checked as it runs
+- The program can only read the folder that it's given.
+- A record's dates and edges are in order, and each height is in range.
+- Any index or sum that the compiler couldn't prove safe is tested, and panics rather than giving a wrong answer.
