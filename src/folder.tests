@@ -8,7 +8,7 @@ fn disk_with_site() -> FakeDisk {
   disk.files["site/surveys/2010-06-01.asc"] = copy asc(["14 14"]).bytes
   disk.files["site/surveys/2011-06-01.ASC"] = copy asc(["12 13"]).bytes
   disk.files["site/digging.csv"] =
-    concat([records_header, "2011-01-01,2011-01-09,100,200,110,210,"])
+    concat([records_header, "2011-01-01,2011-01-09,100,200,110,210,\n"])
   disk
 }
 
@@ -36,7 +36,7 @@ test "there's a notice if there are no records" {
 
 test "there's a notice for a survey or a record that has no effect" {
   write("surveys/2012-06-01.tif", "?")
-  write("digging.csv", "{records_header}2011-01-01,2011-01-01,0,0,5,5,Pit")
+  write("digging.csv", "{records_header}2011-01-01,2011-01-01,0,0,5,5,Pit\n")
   expect load("site").notices == [
     "surveys/2012-06-01.tif was left out, because it isn't an .asc file.",
     "This digging record covers no cell of the site: Pit, 2011-01-01.",
@@ -116,4 +116,10 @@ test "a grid that's cut short at any byte is refused, or has a notice" {
   } else {
     expect refusal().starts_with("{file}: ")
   }
+}
+
+test "records that are cut off in a note have a notice" {
+  write("digging.csv", "{records_header}2010-01-01,2010-01-09,100,200,110,210,Fi")
+  expect load("site").notices
+    == ["digging.csv doesn't end in a line break, so its last records may be cut off."]
 }
