@@ -21,6 +21,12 @@ fn refusal() -> Text {
   "accepted"
 }
 
+// Whether a refusal or a notice names the file.
+fn is_doubted(file: Str) -> Bool {
+  loaded = load("site") catch e { return e.file == file }
+  loaded.notices.any(notice => notice.starts_with(file))
+}
+
 test "a folder is loaded, without its hidden files and sidecars" {
   write(each("surveys/.DS_Store", "surveys/2010-06-01.prj", "surveys/2010-06-01.asc.aux.xml"), "?")
   loaded = load("site")
@@ -122,4 +128,20 @@ test "records that are cut off in a note have a notice" {
   write("digging.csv", "{records_header}2010-01-01,2010-01-09,100,200,110,210,Fi")
   expect load("site").notices
     == ["digging.csv doesn't end in a line break, so its last records may be cut off."]
+}
+
+// Nothing can show a cut that falls just after a line break.
+test "records that are cut short anywhere else are refused or have a notice, in any column order" {
+  whole = each(
+    records_header + "2011-01-01,2011-01-09,100,200,110,210.25,Fire\n".repeat(2),
+    records_header + "2011-01-01,2011-01-09,100,200,110,210.25,\"Fire, east\"\r\n".repeat(2),
+    "note,from,to,west,south,east,north\n" + ",2011-01-01,2011-01-09,100,20,110,2100\n".repeat(2),
+  )
+  kept = whole[..each(0..=whole.size)]
+  write("digging.csv", kept)
+  if kept.ends_with("\n") {
+    expect load("site").notices.is_empty()
+  } else {
+    expect is_doubted("digging.csv")
+  }
 }
