@@ -77,6 +77,11 @@ fn read_digs(path: Path, edit notices: List<Text>) -> List<Dig> {
     return []
   }
 
+  // As with a grid, a whole file may end this way too.
+  if not text.ends_with("\n") {
+    notices.push("digging.csv doesn't end in a line break, so its last records may be cut off.")
+  }
+
   digging.parse(text) catch e { fail Refusal { file: "digging.csv", reason: "{e}" } }
 }
 
