@@ -145,3 +145,10 @@ test "records that are cut short anywhere else are refused or have a notice, in 
     expect is_doubted("digging.csv")
   }
 }
+
+test "a record that's swallowed by ditto marks has a notice" {
+  (first, second) = ("2010-01-01,2010-01-09", "2011-01-01,2011-01-09")
+  write("digging.csv", "{records_header}{first},100,200,110,210,\"\n{second},100,200,110,210,\"\n")
+  expect load("site").notices
+    == ["digging.csv has a quote on line 2 that runs on, and may hide the records after it."]
+}
