@@ -152,3 +152,27 @@ test "a record that's swallowed by ditto marks has a notice" {
   expect load("site").notices
     == ["digging.csv has a quote on line 2 that runs on, and may hide the records after it."]
 }
+
+table Remark | written: Str {
+  blank      | ""
+  plain      | "Fire"
+  quoted     | "\"Fire, east\""
+  two_lines  | "\"Fire,\neast\""
+  ditto      | "\""
+  unclosed   | "\"Fire"
+  inches     | "pipe of 12\""
+}
+
+test "whatever is typed as a remark, each row is a record or the file is doubted" (
+  remarks: List<Remark>,
+) {
+  // The remarks go in the note, or in a column that isn't read.
+  (header, before) = each((records_header, ""), (records_header.replace("\n", ",crew\n"), ","))
+  rows = remarks.map(remark => "2011-01-01,2011-01-09,100,200,110,210,{before}{remark.written}\n")
+  write("digging.csv", header + rows.join(""))
+  if remarks.all(remark => remark is :blank | :plain | :quoted | :two_lines) {
+    expect not is_doubted("digging.csv")
+  }
+
+  expect is_doubted("digging.csv") or load("site").site.digs.size == remarks.size
+}
