@@ -26,6 +26,6 @@
 - A grid with no NODATA_value uses -9999, and `nan` is always missing.
 - Grids line up if they're within a hundredth of a cell at every edge. They're never resampled, and a survey that doesn't overlap the liner's grid is refused.
 - A refused site prints the file and the reason, and exits with 1. So does one with no surveys, or two on one day.
-- A notice at the start names a missing digging.csv, a record that covers no cell, a grid or a digging.csv that may be cut off in its last line, and any file in surveys/ that isn't a grid. Hidden files and .prj, .xml and .ovr files are passed over silently.
+- A notice at the start names a missing digging.csv, a record that covers no cell, a quote that may have swallowed a record, a grid or a digging.csv that may be cut off in its last line, and any file in surveys/ that isn't a grid. Hidden files and .prj, .xml and .ovr files are passed over silently.
 - A spot is a whole cell, with no interpolation, and its coordinates are its center's. Sections follow the grid's rows and columns.
 - A step is one cell, or about a hundredth of what's shown if that's more. Zoom doubles up to 256x, where a step is always one cell.

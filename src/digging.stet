@@ -14,6 +14,20 @@ Dig is csv.Csv
 
 pub fn parse(text: Str) -> List<Dig> { csv.decode<Dig>(text, ',') }
 
+// Returns the line of each row that may have swallowed the next. Between two stray quotes, one cell
+// takes in a line break and a whole row's commas.
+pub fn runaway_quotes(text: Str) -> List<Size> {
+  var reader = csv.reader(text, ','), lines = List<Size>()
+  while reader.next() {
+    commas = reader.row.size - 1
+    if reader.row.any(cell => cell.has('\n') and cell.count(",") >= commas) {
+      lines.push(reader.line)
+    }
+  }
+
+  lines
+}
+
 pub fn Dig.period(self) -> Period { Period { from: @from, to: @to } }
 
 pub fn Dig.covers(self, point: Point) -> Bool {

@@ -82,7 +82,17 @@ fn read_digs(path: Path, edit notices: List<Text>) -> List<Dig> {
     notices.push("digging.csv doesn't end in a line break, so its last records may be cut off.")
   }
 
-  digging.parse(text) catch e { fail Refusal { file: "digging.csv", reason: "{e}" } }
+  (digs, runaways) = (digging.parse(text), digging.runaway_quotes(text)) catch e {
+    fail Refusal { file: "digging.csv", reason: "{e}" }
+  }
+
+  for line in runaways {
+    notices.push(
+      "digging.csv has a quote on line {line} that runs on, and may hide the records after it."
+    )
+  }
+
+  digs
 }
 
 fn unreadable(file: Str, error: io.Error) -> Refusal { Refusal { file, reason: "{error.reason}" } }
