@@ -176,3 +176,10 @@ test "whatever is typed as a remark, each row is a record or the file is doubted
 
   expect is_doubted("digging.csv") or load("site").site.digs.size == remarks.size
 }
+
+test "a survey with ncols and nrows swapped has a notice" {
+  swapped = asc(["11 12 13", "14 15 16"]).replace("ncols 3\nnrows 2", "ncols 2\nnrows 3")
+  write("surveys/2010-06-01.asc", swapped)
+  expect load("site").notices
+    == ["surveys/2010-06-01.asc may have heights in the wrong cells: line 6 has 3, but ncols is 2."]
+}
