@@ -183,3 +183,35 @@ test "a survey with ncols and nrows swapped has a notice" {
   expect load("site").notices
     == ["surveys/2010-06-01.asc may have heights in the wrong cells: line 6 has 3, but ncols is 2."]
 }
+
+type Side = Int where 1 <= it <= 6
+
+// A grid with this header, whose lines have these counts of heights.
+fn laid_out(columns: Side, rows: Side, counts: [Int]) -> Text {
+  header = "ncols {columns}\nnrows {rows}\nxllcorner 100\nyllcorner 200\ncellsize 10\n"
+  header + counts.map(count => "12 ".repeat(count) + "\n").join("")
+}
+
+test "a grid with a row on each line is doubted unless every row fits the header" (
+  columns: Side,
+  rows: Side,
+  from: u8,
+  to: u8,
+) {
+  // One row loses a height and one gains a height, which may be the same row.
+  var counts = List.filled(rows, Int(columns))
+  counts[from % rows] -= 1
+  counts[to % rows] += 1
+
+  file = each("liner.asc", "surveys/2010-06-01.asc")
+  (ncols, nrows) = each((columns, rows), (rows, columns))
+  if counts.has(0) { return }  // That leaves fewer lines than rows, as wrapping can.
+  write(file, laid_out(ncols, nrows, counts) + each("", "\n"))
+  expect is_doubted(file) == not counts.all(count => count == ncols)
+}
+
+test "a grid's rows may wrap, or share a line" {
+  counts: List<Int> = each([15], [4, 4, 4, 3], [3, 2, 3, 2, 3, 2], List.filled(15, 1))
+  write("liner.asc", laid_out(5, 3, counts))
+  expect load("site").notices.is_empty()
+}
