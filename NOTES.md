@@ -4,7 +4,7 @@
 - **Can the records say how deep a dig went?** The spec only has them explain drops, so a record is an area and its dates. A hole that was dug and refilled between two surveys is then invisible, and the refill keeps the older dates. The viewer warns wherever digging is recorded but the surface didn't drop.
 - **What does a survey below the liner mean?** It may be noise on bare liner, or a wrong file. It counts as no waste there, since overstating the depth is what puts a drill through the liner, and the viewer warns at that spot.
 - **How is settling shared out?** The spec doesn't say, so every layer loses the same fraction. Settling under new fill can't be told from less fill, so only the net change between two surveys counts.
-- **Should a grid need one row on each line?** The format lets rows wrap, so only the count of heights is checked, and a header with ncols and nrows swapped can pass. Nor can rule 7 catch damage that leaves a valid file, such as a changed digit, or a digging.csv that has lost whole rows.
+- **Should a file that may be damaged be refused?** Where a whole file could look the same, such as a grid whose rows wrap, it gets a notice and is drawn. Rule 7 can't catch damage that leaves no trace at all, such as a changed digit, swapped ncols and nrows in a wrapped grid, or a digging.csv that has lost whole rows. That would take a checksum or a count from the site.
 
 ## Rules that must always hold
 1. The layers at a spot add up exactly to the distance from the liner to the latest surveyed surface.
@@ -27,5 +27,6 @@
 - Grids line up if they're within a hundredth of a cell at every edge. They're never resampled, and a survey that doesn't overlap the liner's grid is refused.
 - A refused site prints the file and the reason, and exits with 1. So does one with no surveys, or two on one day.
 - A notice at the start names a missing digging.csv, a record that covers no cell, a quote that may have swallowed a record, a grid or a digging.csv that may be cut off in its last line, and any file in surveys/ that isn't a grid. Hidden files and .prj, .xml and .ovr files are passed over silently.
+- A grid's rows may wrap. But if it has as many lines of heights as ncols or nrows, there's a notice unless each is one row.
 - A spot is a whole cell, with no interpolation, and its coordinates are its center's. Sections follow the grid's rows and columns.
 - A step is one cell, or about a hundredth of what's shown if that's more. Zoom doubles up to 256x, where a step is always one cell.

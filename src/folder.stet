@@ -46,7 +46,12 @@ fn read_grid(path: Path, file: Str, edit notices: List<Text>) -> Grid {
     notices.push("{file} doesn't end in a line break, so its south-east height may be cut short.")
   }
 
-  grid.parse(text) catch e { fail Refusal { file, reason: e.reason } }
+  heights = grid.parse(text) catch e { fail Refusal { file, reason: e.reason } }
+  if grid.odd_line(text, heights.extent) is some(reason) {
+    notices.push("{file} may have heights in the wrong cells: {reason}.")
+  }
+
+  heights
 }
 
 fn read_surveys(folder: Path, liner: Extent, edit notices: List<Text>) -> List<Survey> {

@@ -79,6 +79,17 @@ pub fn parse(text: Str) -> Grid {
   Grid { extent, heights }
 }
 
+// The format lets rows wrap. But a grid with as many lines as one of its sides most likely has a
+// row on each, so this describes the first of them that isn't a row's length.
+pub fn odd_line(text: Str, extent: Extent) -> Text? {
+  lines = text.lines()
+  count = lines.count(line => has_heights(line))
+  if count != extent.rows and count != extent.columns { return none }
+
+  at = try lines.find_where(line => has_heights(line) and line.words().count() != extent.columns)
+  "line {at + 1} has {lines[at].words().count()}, but ncols is {extent.columns}"
+}
+
 fn has_heights(line: Str) -> Bool {
   word = line.words().first() else return false
   read_number(word) is not none
