@@ -33,3 +33,7 @@ test "a record that makes no sense is refused, with its line" {
 test "a record isn't mistaken for the header" {
   expect refusal("2015-03-01,2015-03-02,1,2,3,4,Fire\n").starts_with("from: there's no column")
 }
+
+test "a record with no east edge is refused" {
+  expect refusal("{header}2015-03-01,2015-03-01,0,0,inf,1,\n") != "accepted"
+}
