@@ -37,3 +37,11 @@ test "a record isn't mistaken for the header" {
 test "a record with no east edge is refused" {
   expect refusal("{header}2015-03-01,2015-03-01,0,0,inf,1,\n") != "accepted"
 }
+
+test "a record is accepted just if its edges are finite and in order" {
+  numbers = ["-inf", "-1e999", "-5", "5", "1e999", "Infinity", "nan"]
+  (low, high) = (each(numbers), each(numbers))
+  area = each("{low},0,{high},1", "0,{low},1,{high}")
+  expect (refusal("{header}2015-03-01,2015-03-01,{area},\n") == "accepted")
+    == (low == "-5" and high == "5")
+}
