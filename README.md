@@ -81,5 +81,5 @@ The proofs start once the files are read, and stop before anything is drawn. The
 
 ## What's checked as it runs
 - The program can only read the folder that it's given.
-- A record's dates and edges are in order, and each height is in range.
+- A record's dates and edges are in order, its edges are finite, and each height is in range.
 - Any index or sum that the compiler couldn't prove safe is tested, and panics rather than giving a wrong answer.

@@ -7,6 +7,7 @@ import ./extent { Point, rounding_error }
 // A rectangle that was dug between two dates, which are both included.
 pub data Dig { from: Date, to: Date, west: F64, south: F64, east: F64, north: F64, note: Text? }
   where from <= to, "the digging ends before it starts",
+    [west, south, east, north].all(edge => edge.is_finite()), "an edge is out of range",
     west < east, "west has to be less than east",
     south < north, "south has to be less than north"
 

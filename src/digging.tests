@@ -35,7 +35,8 @@ test "a record isn't mistaken for the header" {
 }
 
 test "a record with no east edge is refused" {
-  expect refusal("{header}2015-03-01,2015-03-01,0,0,inf,1,\n") != "accepted"
+  expect refusal("{header}2015-03-01,2015-03-01,0,0,inf,1,\n")
+    == "an edge is out of range, on line 2"
 }
 
 test "a record is accepted just if its edges are finite and in order" {
