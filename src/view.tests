@@ -114,6 +114,12 @@ test "at 80 by 24, all of a spot's warnings are shown in full, and so is the sel
   expect reading_after(down.repeat(5), site) == "5.000 9.000 4.000 2010-06-01 to 2011-06-01"
 }
 
+test "at 80 by 16, the warnings don't push out the selected layer" {
+  surveys = [9, 14, 16, -9999].map(height => asc(["{height}"]))
+  site = site_of(asc(["10"]), surveys, "2012-01-01,2012-07-01,100,200,110,210,\n")
+  expect frame_after(up, site, (80, 16)).text().contains("2011-06-01 to 2012-06-01")
+}
+
 test "a spot with no waste still has its warnings" {
   site = site_of(asc(["10"]), [asc(["9"])])
   expect frame_after("", site).text().contains("! Below the liner on 2010-06-01")
