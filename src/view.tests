@@ -2,6 +2,7 @@
 import ./borehole
 import ./extent { Cell }
 import ./fixtures { asc, site_of, small_site, uneven_site }
+import ./history
 import ./length { Unit }
 
 const up = "\x1b[A"
@@ -118,6 +119,19 @@ test "at 80 by 16, the warnings don't push out the selected layer" {
   surveys = [9, 14, 16, -9999].map(height => asc(["{height}"]))
   site = site_of(asc(["10"]), surveys, "2012-01-01,2012-07-01,100,200,110,210,\n")
   expect frame_after(up, site, (80, 16)).text().contains("2011-06-01 to 2012-06-01")
+}
+
+test "from 9 rows up, any spot shows all of its warnings and its selected layer" {
+  first = each(9, 11)  // below the liner, or not
+  last = each(17, -9999)
+  dug = each("2000-01-01,2000-01-01", "2012-01-01,2012-02-01", "2012-01-01,2020-01-01")
+  surveys = [first, 14, 16, last].map(height => asc(["{height}"]))
+  site = site_of(asc(["10"]), surveys, "{dug},100,200,110,210,\n")
+
+  screen = frame_after(up, site, (80, each(9..=30))).text()
+  expect screen.lines().filter_map(line => line.cut_text("! ").1).join("\n")
+    == history.warnings(site, Cell { column: 0, row: 0 }).join("\n")
+  expect selected_row(screen) == reading_after(up, site)
 }
 
 test "a spot with no waste still has its warnings" {
