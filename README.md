@@ -30,7 +30,7 @@ Build it with `stet build`, and then:
 | `h` | Show what each survey found at this spot. |
 | `?` `q` | Help, and quit. |
 
-It's best at 80 by 24 or more. The map shrinks or goes if the log needs its room, and a row of the log that still doesn't fit ends in an ellipsis. With fewer than 256 colors, or with NO_COLOR set, it draws in characters.
+It's best at 80 by 24 or more. The map or the section shrinks or goes if the log needs its room, and a row of the log that still doesn't fit ends in an ellipsis. With fewer than 256 colors, or with NO_COLOR set, it draws in characters.
 
 ## A site's folder
     SITE/liner.asc
@@ -75,7 +75,7 @@ The proofs start once the files are read, and stop before anything is drawn. The
 ## What's only tested
 - Reading the files, lining the grids up, and accepting good sites and refusing bad ones. Generated sites, with sloping liners, shifted surveys and digging that lasts for years, are compared with a plain model from their text to their layers.
 - Drawing. The section is compared with a plain model pixel by pixel, in both directions and at every zoom, in color and in characters, though the drill's line has only examples. The scales and the map are checked against the site too.
-- The keys and the drill log. Generated keys have to lead to the right spot and layer on the screen. At 80 by 24, the selected layer's row is whole for waste up to the deepest allowed, and all four warnings fit.
+- The keys and the drill log. Generated keys have to lead to the right spot and layer on the screen. At 80 by 24, the selected layer's row is whole for waste up to the deepest allowed, and from 9 rows up it fits along with all four warnings.
 - When each warning and notice is given, and a spot's history.
 - Size: a script runs the built program on 20 surveys of a million cells. By hand, 30 surveys of four million cells loaded in about 3 seconds and 550 MB, and a key then took about 5 ms.
 

@@ -34,6 +34,9 @@ pub fn width(site: Site, look: Look) -> Int {
   max(max(top_line.size, indent + longest_row.size), min_width)
 }
 
+// The rows for the summary, the spot's warnings, the table's heading and the selected layer.
+pub fn min_height(site: Site, app: App) -> Size { history.warnings(site, app.cell).size + 3 }
+
 pub fn show(site: Site, app: App, look: Look) {
   column = site.column(app.cell) else return ui.label("There's no liner here.")
   if column.visits.is_empty() { return ui.label("No survey covers this spot.") }

@@ -12,6 +12,9 @@ import ./site { Site }
 const key_line = "←→ move  ↑↓ layer  w/s slide  +/- zoom  t turn  g go  h history  ? help  q quit"
 const long_step = 10
 
+// The map and the drill log get this much of the screen's height, or more if the log needs it.
+const lower_percent = 40
+
 // The map gets the width that the drill log doesn't need, and is left out if that's too little.
 const min_map_width = 12
 const panel_gap = 2
@@ -29,13 +32,13 @@ pub fn State.new(site: Site, notices: [Text]) -> State {
 
 // This runs again after every key, so the state may only change inside a handler.
 pub fn show(site: Site, look: Look, edit state: State) {
-  title_bar(state.app)
-  ui.canvas((edit frame) => chart.draw(edit frame, site, state.app, look))
-  ui.with_size(
-    height: :percent(40),
-    (columns, rows) => lower_panels(site, look, state.app, columns, rows),
-  )
-  ui.label(key_line, style: Style { dim: true })
+  ui.with_size((columns, rows) => {
+    title_bar(state.app)
+    ui.canvas((edit frame) => chart.draw(edit frame, site, state.app, look))
+    lower_rows = max(rows * lower_percent / 100, drill_log.min_height(site, state.app))
+    lower_panels(site, look, state.app, columns, lower_rows)
+    ui.label(key_line, style: Style { dim: true })
+  })
 
   handle_keys(site, edit state.app)
   if ui.is_pressed(:char('?')) { state.dialog = :help }
@@ -61,7 +64,7 @@ fn title_bar(app: App) {
 
 fn lower_panels(site: Site, look: Look, app: App, columns: Size, rows: Size) {
   map_width = min(columns - drill_log.width(site, look) - panel_gap, 4 * rows)
-  ui.row(height: :fill, gap: panel_gap, () => {
+  ui.row(height: :fixed(rows), gap: panel_gap, () => {
     if map_width >= min_map_width {
       ui.canvas(width: :fixed(map_width), (edit frame) => plan.draw(edit frame, site, app, look))
     }
