@@ -1,4 +1,4 @@
-import ./fixtures { Viewpoint, cells_of, halves, small_site, uneven_site }
+import ./fixtures { Viewpoint, asc, cells_of, halves, site_of, small_site, uneven_site }
 
 test "ticks fall on round numbers" {
   expect Scale { start: 93.0, size: 50.0 }.ticks(10, 5)
@@ -60,6 +60,19 @@ test "at any zoom, a height is marked beside the row that has it" (from: Viewpoi
     middle = F64(shown.start + shown.size) - (F64(y) + 0.5) * row_size
     expect (height - middle).abs() <= row_size / 2.0 + 1e-6
   }
+}
+
+const in_characters = Look { unit: :m, has_color: false }
+
+test "zoomed in on the surface, the scale has each thousandth once, and clear of the picture" {
+  site = site_of(asc(["5180"]), [asc(["5180.1"]), asc(["5180.101"]), asc(["5180.102"])])
+  var app = App.new(site), frame = Frame.new((14, 14))
+  app.descend(site.column(app.cell) else panic("it has a liner"), -2)
+  for _ in 0..8 { app.zoom_in() }
+  draw(edit frame, site, app, in_characters)
+  text = frame.text()
+  expect text.count("5180.101┤") == 1 and not text.contains("5180.103")
+  expect text.lines()[1..13].all(line => line.char_list()[8] is '│' | '┤')
 }
 
 test "the legend runs from the oldest survey's color to the newest's" {
