@@ -1,4 +1,5 @@
 import ./fixtures { Viewpoint, asc, cells_of, halves, site_of, small_site, uneven_site }
+import ./length
 
 test "ticks fall on round numbers" {
   expect Scale { start: 93.0, size: 50.0 }.ticks(10, 5)
@@ -73,6 +74,47 @@ test "zoomed in on the surface, the scale has each thousandth once, and clear of
   text = frame.text()
   expect text.count("5180.101┤") == 1 and not text.contains("5180.103")
   expect text.lines()[1..13].all(line => line.char_list()[8] is '│' | '┤')
+}
+
+type Base = Int where -9_000_000 <= it <= 9_000_000
+type Lift = Int where 1 <= it <= 3000
+type Rows = Int where 3 <= it <= 40
+
+test "the heights go down the scale, and each is beside the waste that's at that height" (
+  liner: Base,
+  lifts: [Lift; 3],
+  from: Viewpoint,
+  rows: Rows,
+) {
+  edges = List.filled_by(4, count => liner + lifts[..count].sum(lift => Int(lift)))
+  grids = edges.map(edge => asc([length.text(edge)]))
+  site = site_of(grids[0], grids[1..])
+  app = from.app(site)
+  var frame = Frame.new((20, rows + 2))
+  draw(edit frame, site, app, in_characters)
+
+  half_row = F64(app.visible_heights(site).size) / F64(2 * rows) + 1e-3
+  var above = Int.max_value(), widths = Set<Size>()
+  for line in frame.text().lines()[1..=rows] {
+    (label, picture) = line.replace("┤", "│").cut_text("│")
+    widths.add(label.size)
+    if label.is_blank() { continue }
+    height = length.from_units(label.trim().to_float() else panic("a mark has a number"))
+      else panic("it's near the site")
+    expect height < above
+    above = height
+
+    // A layer is drawn as its position, since the surveys begin in 2010.
+    (low, high) = match picture?.bytes.first() else ' ' {
+      ' ' => (edges[3], Int.max_value())
+      '=' | '.' => (Int.min_value(), edges[0])
+      digit => (edges[digit - '0'], edges[digit - '0' + 1])
+    }
+
+    expect F64(low) - half_row <= F64(height) <= F64(high) + half_row
+  }
+
+  expect widths.size == 1
 }
 
 test "the legend runs from the oldest survey's color to the newest's" {
