@@ -36,7 +36,7 @@ test "at any zoom, a coordinate is marked under the spot that has it" (from: Vie
   parts = line.split_text("└").list()
   expect parts.size > 2
 
-  var x = parts[0].char_count() - gutter
+  var x = parts[0].char_count() - min_gutter
   for label in parts[1..] {
     coordinate = label.words().first()?.to_float() else panic("a mark has a number")
     center = app.extent.center_of(app.cell_at(x, 72))
@@ -58,7 +58,7 @@ test "at any zoom, a height is marked beside the row that has it" (from: Viewpoi
     (label, some(_)) = line.cut_text("┤") else continue
     height = 1000.0 * (label.trim().to_float() else panic("a mark has a number"))
     row_size = F64(shown.size) / 12.0
-    middle = F64(shown.start + shown.size) - (F64(y) + 0.5) * row_size
+    middle = F64(shown.start + shown.size - 1) - (F64(y) + 0.5) * row_size
     expect (height - middle).abs() <= row_size / 2.0 + 1e-6
   }
 }
@@ -118,7 +118,7 @@ test "the heights go down the scale, and each is beside the waste that's at that
 }
 
 test "the legend runs from the oldest survey's color to the newest's" {
-  legend = cells_of(uneven_chart(App.new(uneven_site())))[0][gutter + 5..gutter + 9]
+  legend = cells_of(uneven_chart(App.new(uneven_site())))[0][min_gutter + 5..min_gutter + 9]
   expect legend.map(cell => halves(cell)[0])
     == List.filled_by(4, i => paint.survey_color(i, 4).color())
 }
