@@ -73,18 +73,20 @@ pub fn App.go_to(edit self, point: Point) -> Bool {
 
 pub fn App.zoom_in(edit self) {
   claim @has_cursor_of(old self)
+  claim @zoom > old @zoom or @zoom == max_zoom
 
   @zoom = min(@zoom * 2, max_zoom)
 }
 
 pub fn App.zoom_out(edit self) {
   claim @has_cursor_of(old self)
+  claim @zoom < old @zoom or @zoom == 1
 
   @zoom = max(@zoom / 2, 1)
 }
 
 pub fn App.show_all(edit self) {
-  claim @has_cursor_of(old self)
+  claim @has_cursor_of(old self) and @zoom == 1
 
   @zoom = 1
 }
@@ -94,7 +96,7 @@ spec fn App.has_cursor_of(self, other: App) -> Bool {
 }
 
 pub fn App.turn(edit self) {
-  claim @has_cursor_of(old self)
+  claim @has_cursor_of(old self) and @heading != old @heading
 
   @heading = if @heading is :eastward { :northward } else { :eastward }
 }
@@ -105,6 +107,10 @@ pub fn App.depth_in(self, column: Column) -> Int {
   claim if column.liner < @height <= column.liner + column.depth {
     result == column.liner + column.depth - @height
   }
+
+  // Above or below the waste, it rests on the nearer end.
+  claim if @height > column.liner + column.depth { result == 0 }
+  claim if @height <= column.liner { result == max(column.depth - 1, 0) }
 
   (column.surface() - @height).clamp(0, max(column.depth - 1, 0))
 }
@@ -123,13 +129,24 @@ pub fn App.selected(self, column: Column, layers: [Layer]) -> Size? {
 // Moves the cursor down by this many layers, to the middle of one, so that none is too thin to
 // visit.
 pub fn App.descend(edit self, column: Column, count: Int) {
+  claim @cell == old @cell
+  spec all = borehole.layers(column)
+  claim if (old self).selected(column, all) is some(from) {
+    @selected(column, all) == (from + count).clamp(0, all.size - 1)
+  }
+
   layers = borehole.layers(column)
   current = @selected(column, layers) else return
   target = layers[(current + count).clamp(0, layers.size - 1)]
   @height = column.surface() - (target.top + target.bottom) / 2
 }
 
+// The height at which the cursor is drawn, which is that of the depth that the log reads.
 pub fn App.cursor_height(self, site: Site) -> Int {
+  claim if site.column(@cell) is some(column) {
+    result == column.liner + column.depth - @depth_in(column)
+  }
+
   column = site.column(@cell) else return @height
   column.surface() - @depth_in(column)
 }
