@@ -75,7 +75,7 @@ The proofs start once the files are read, and stop before anything is drawn. The
 
 ## What's only tested
 - Reading the files, lining the grids up, and accepting good sites and refusing bad ones. Generated sites, with sloping liners, shifted surveys and digging that lasts for years, are compared with a plain model from their text to their layers.
-- Drawing. The section is compared with a plain model pixel by pixel, in both directions and at every zoom, in color and in characters, though the drill's line has only examples. The scales and the map are checked against the site too.
+- Drawing. The section is compared with a plain model pixel by pixel, in both directions and at every zoom, in color and in characters, and so is the drill's line in color. The scales and the map are checked against the site too.
 - The keys and the drill log. Generated keys have to lead to the right spot and layer on the screen. At 80 by 24, the selected layer's row is whole for waste up to the deepest allowed, and from 9 rows up it fits along with all four warnings.
 - When each warning and notice is given, and a spot's history.
 - Size: a script runs the built program on 20 surveys of a million cells. By hand, 30 surveys of four million cells loaded in about 3 seconds and 550 MB, and a key then took about 5 ms.

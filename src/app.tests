@@ -51,6 +51,13 @@ test "steps get shorter as she zooms in, down to one cell" {
   expect app.cell.column == 511 and app.zoom == max_zoom
 }
 
+test "at the greatest zoom, a step is one cell however long the site is" {
+  var app = App.new(site_of(asc(["0 ".repeat(60_000)]), [asc(["1"])]))
+  for _ in 0..8 { app.zoom_in() }
+  app.move(1)
+  expect app.cell.column == 30_001
+}
+
 test "a step's length comes from the side of the site that it's along" {
   var app = App.new(site_of(asc(List.filled(500, "0 0 0")), [asc(["1"])]))
   app.slide(1)

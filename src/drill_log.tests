@@ -1,5 +1,5 @@
 import ./extent { Cell }
-import ./fixtures { asc, site_of }
+import ./fixtures { asc, cells_of, halves, site_of }
 
 // Draws four rows of the table for six layers, of which the third has a gap in its surveys.
 fn table_at(selected: Size) -> List<Text> {
@@ -27,4 +27,18 @@ test "the table marks the selected layer, and says if there are more above or be
     "▶ 1 18.000 20.000  2.000  2010-06-01 to 2011-06-01",
     "  0 20.000 21.000  1.000             by 2010-06-01",
   ]
+}
+
+test "only the selected row is highlighted, however far the table has scrolled" {
+  site = site_of(asc(["0"]), List.filled_by(6, i => asc(["{i + 1}"])))
+  column = site.column(Cell { column: 0, row: 0 }) else panic("it has a liner")
+  (selected, look) = (each(0..6), Look { unit: :m, has_color: true })
+  var frame = Frame.new((56, 5))
+  draw_table(edit frame, site, look, column, borehole.layers(column), selected)
+
+  lit = paint.highlighted(paint.survey_color(5 - selected, 6)).color()
+  for row in cells_of(frame)[1..] {
+    is_marked = row[0].text == "▶"
+    expect row[indent].style.reverse == is_marked and (halves(row[1])[0] == lit) == is_marked
+  }
 }

@@ -22,6 +22,7 @@ test "heights are rounded to the nearest thousandth" {
 
 test "a missing height is the header's value, or -9999, or NaN" {
   expect corners("{top}NODATA_value 0\n0 2 0.00 4") == [none, 4000, none, 2000]
+  expect corners("{top}NODATA_value 0\n1 2 -9999 4")[0] == -9_999_000
   expect corners("{top}-9999 2 -9999.0 4") == [none, 4000, none, 2000]
   expect corners("{top}NODATA_value nan\nnan 2 NaN 4") == [none, 4000, none, 2000]
   lowest = "-3.4028234663852886e+38"

@@ -55,3 +55,17 @@ test "digging that the surveys don't show has a warning" {
     == ["Dug with no drop by 2011-06-01: may hide newer waste"]
   expect warnings(spot([10, 16], "2011-01-01"), only_cell).is_empty()
 }
+
+test "a warning outlasts later surveys, and names the latest one that it's about" {
+  expect warnings(spot([14, 16, 17, 18], "2011-01-01", "2012-01-01"), only_cell)
+    == ["Dug with no drop by 2012-06-01: may hide newer waste"]
+  expect warnings(spot([9, 14, 9, 15]), only_cell)
+    == ["Below the liner on 2012-06-01: taken as no waste"]
+}
+
+test "digging is only warned of where it was done" {
+  flat = asc(["14 14", "14 14"])
+  site = site_of(asc(["10 10", "10 10"]), [flat, flat], "2011-01-01,2012-01-01,100,200,110,210,\n")
+  cell = Cell { column: each(0..2), row: each(0..2) }
+  expect warnings(site, cell).size == if cell == only_cell { 2 } else { 0 }
+}

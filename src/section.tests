@@ -207,3 +207,24 @@ test "the cursor is drawn once, at its spot and in the middle of its layer" (
   above_edge = column.surface() - (layer.top + layer.bottom) / 2 - shown.start
   expect rows - 1 - y == middle_of(above_edge, shown.size, Span { start: 0, size: rows })
 }
+
+test "the drill's line runs down to the liner, over the color of what it passes through" (
+  from: Viewpoint,
+  width: Width,
+  rows: Rows,
+) {
+  site = uneven_site()
+  app = from.app(site)
+  cells = cells_of(picture(site, app, (width, rows), has_color: true))
+  x = model_cursor_x(app, width)
+  for y, material in model_materials(site, app, from.cell(), rows) {
+    shown = cells[y][x]
+    if shown.text == "◆" { continue }
+    expect (shown.text == "│") == (material is :air | :waste(_))
+    if material is :air { expect shown.style.background == :usual }
+    if material is :waste(layer) {
+      is_lit = model_selection(site, from) == layer.survey
+      expect shown.style.background == paint.layer_color(site, layer, is_lit, x, 2 * y).color()
+    }
+  }
+}

@@ -67,8 +67,9 @@ test "a site needs a liner, and surveys on different days" {
 
 test "a record has to cover the center of a cell to touch the site" {
   records = "2010-01-01,2010-01-01,104,204,106,206,\n2010-01-01,2010-01-01,106,200,120,220,\n"
-  site = site_of(asc(["1"]), [asc(["1"])], records)
-  expect site.digs.map(dig => site.is_touched_by(dig)) == [true, false]
+  too_far_north = "2010-01-01,2010-01-01,100,206,120,220,\n"
+  site = site_of(asc(["1"]), [asc(["1"])], records + too_far_north)
+  expect site.digs.map(dig => site.is_touched_by(dig)) == [true, false, false]
 }
 
 // Floats can't hold tenths exactly, so these centers come out a hair to either side of the edge.

@@ -42,6 +42,17 @@ test "moving and sliding read other spots" {
     == "0.000 4.000 4.000 2010-06-01 to 2012-06-01 gap"
 }
 
+test "the title says which way the section runs" {
+  expect screen_after("t").contains("South to north through E 115, N 215")
+}
+
+test "each press of up or down goes one layer" {
+  site = site_of(asc(["0"]), List.filled_by(5, i => asc(["{i + 1}"])))
+  presses = each(0..5)
+  expect reading_after(up.repeat(5) + down.repeat(presses), site).starts_with("{presses}.000 ")
+  expect reading_after(down.repeat(5) + up.repeat(presses), site).starts_with("{4 - presses}.000 ")
+}
+
 test "a spot with no liner, no survey or no waste says so" {
   expect screen_after("s{left}{down}").contains("There's no liner here.")
   site = site_of(asc(["1 1"]), [asc(["-9999 1"])])
@@ -154,6 +165,13 @@ test "h shows the spot's history until it's closed" {
   expect screen_after("{right}h{each("\x1b", "\r", "q")}") == screen_after(right)
 }
 
+test "h shows the history of the spot under the cursor" {
+  (column, row) = (each(0..3), each(0..2))
+  screen = screen_after("g{105 + 10 * column} {205 + 10 * row}\rh")
+  expect screen.contains("Surveys at E {105 + 10 * column}, N {205 + 10 * row} ")
+  for line in history.lines(small_site(), Cell { column, row }) { expect screen.contains(line) }
+}
+
 test "g goes to a well's coordinates" {
   expect screen_after("g128, 201.5\r") == screen_after("s{right}")
   expect screen_after("g128 201.5\x1b") == screen_after("")
@@ -231,7 +249,8 @@ test "after any keys, the screen reads the spot and the layer that they lead to"
     return
   }
 
-  expect screen.contains("{length.text(column.depth)} m of waste")
+  heights = "surface {length.text(column.liner + column.depth)}, liner {length.text(column.liner)}"
+  expect screen.contains("{length.text(column.depth)} m of waste: {heights}")
   layers = borehole.layers(column)
   layer = layers[min(count, layers.size - 1)]
   depths = [layer.top, layer.bottom, layer.thickness()].map(depth => length.text(depth)).join(" ")
