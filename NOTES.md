@@ -1,9 +1,11 @@
 # Notes
 
 ## Open questions
-- **Can the records say how deep a dig went?** The spec only has them explain drops, so a record is an area and its dates. A hole that was dug and refilled between two surveys is then invisible, and the refill keeps the older dates. The viewer warns wherever digging is recorded but the surface didn't drop.
-- **What does a survey below the liner mean?** It may be noise on bare liner, or a wrong file. It counts as no waste there, since overstating the depth is what puts a drill through the liner, and the viewer warns at that spot.
+- **Can the records say how deep a dig went?** The spec only has them explain drops, so a record is an area and its dates. A hole that was dug and refilled between two surveys is then invisible, and the refill keeps the older dates. The viewer warns wherever digging is recorded over waste but the surface didn't drop. A hole that was refilled to just under the old surface reads as a shallow dig, with no warning. The alternative is to warn at every dug spot.
+- **What does a survey below the liner mean?** It may be noise on bare liner, or a wrong file. It counts as no waste there, since overstating the depth is what puts a drill through the liner, and the viewer warns at that spot. But it also erases the layers under it, so one bad height, such as a 0 for no data, gives all the older waste the next survey's dates. A bad height at or just above the liner does much the same, with no warning. Should such a height count as missing when a later survey finds waste?
 - **How is settling shared out?** The spec doesn't say, so every layer loses the same fraction. Settling under new fill can't be told from less fill, so only the net change between two surveys counts.
+- **Should a survey that's dated in the future be refused?** It's taken as the latest surface, so 2091 typed for 2019 changes every depth without a notice. The viewer doesn't look at today's date.
+- **May a grid be in degrees?** Coordinates are taken to be in the heights' unit, and nothing checks that. One in degrees loads with the right depths, but its spots are named only to 0.001, which is about 100 m.
 - **Should a file that may be damaged be refused?** Where a whole file could look the same, such as a grid whose rows wrap, it gets a notice and is drawn. Rule 7 can't catch damage that leaves no trace at all, such as a changed digit, swapped ncols and nrows in a wrapped grid, or a digging.csv that has lost whole rows. That would take a checksum or a count from the site.
 
 ## Rules that must always hold
@@ -24,7 +26,7 @@
 - If the latest survey missed a spot, its surface is the last one seen there, with a warning. There's also a warning if digging is recorded after that survey.
 - Heights are rounded to 0.001 of the unit, and have to be within a million units of zero. Settling rounds each boundary to 0.001, so a layer that thin may vanish.
 - A grid with no NODATA_value uses -9999, and `nan` is always missing.
-- Grids line up if they're within a hundredth of a cell at every edge. They're never resampled, and a survey that doesn't overlap the liner's grid is refused.
+- Grids line up if they're within a hundredth of a cell at every edge, and their cells' sizes differ by no more than that over the survey's longer side. They're never resampled, and a survey that doesn't overlap the liner's grid is refused.
 - A refused site prints the file and the reason, and exits with 1. So does one with no surveys, or two on one day.
 - A notice at the start names a missing digging.csv, a record that covers no cell, a quote that may have swallowed a record, a grid or a digging.csv that may be cut off in its last line, and any file in surveys/ that isn't a grid. Hidden files and .prj, .xml and .ovr files are passed over silently.
 - A grid's rows may wrap. But if it has as many lines of heights as ncols or nrows, there's a notice unless each is one row.
