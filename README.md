@@ -66,9 +66,9 @@ For any site that has been loaded, and any spot on it:
 - The surveys are in order of date, and sorting them loses none.
 
 For the cursor, at any zoom:
-- It stays on the grid, and zooming or turning changes the view without moving it.
+- It stays on the grid, and zooming or turning doesn't move it.
 - Its column of the section is given its own cell. Every other column is given the cell at its middle, on the line through the cursor, with west or south on the left.
-- The selected layer is the one at the cursor's depth, and there is one wherever there's waste. Above or below the waste, the cursor rests on the nearer end, and the section is given that same height for it.
+- The selected layer is the one at the cursor's depth, and there is one wherever there's waste. Above or below the waste, the cursor rests on the nearer end, and its height always matches its depth.
 - Going up or down selects the next layer, however thin, until there are no more.
 
 The proofs start once the files are read, and stop before anything is drawn. They take as given which height a grid has at a spot, whether a record's rectangle covers a spot, and how much of the site a zoom shows. They're about calls that return, so they don't rule out a panic.
