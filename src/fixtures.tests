@@ -28,15 +28,25 @@ pub fn asc(rows: [Str], west: Int = 100, south: Int = 200) -> Text {
 
 pub const records_header = "from,to,west,south,east,north,note\n"
 
-// Builds a site from the text of its files. The surveys are yearly, and begin in 2010.
-pub fn site_of(liner_text: Str, survey_texts: [Text], records: Str = "") -> Site {
+// Builds a site from the text of its files. The surveys are yearly.
+pub fn site_of(
+  liner_text: Str,
+  survey_texts: [Text],
+  records: Str = "",
+  since: Int = 2010,
+) -> Site {
   liner = grid.parse(liner_text)
   var surveys = List<Survey>()
   for i, text in survey_texts {
-    surveys.push(Survey.new(june(2010 + i), grid.parse(text), liner.extent))
+    surveys.push(Survey.new(june(since + i), grid.parse(text), liner.extent))
   }
 
   Site.new(liner, surveys, digging.parse(records_header + records))
+}
+
+// One spot on a liner at 100. Each word of `heights` is a yearly survey, beginning in 2015.
+pub fn spot_since_2015(heights: Str, records: Str = "") -> Site {
+  site_of(asc(["100"]), heights.words().map(height => asc([height])), records, since: 2015)
 }
 
 // In the northern row, the western cell only fills, the middle one settles and the eastern one is

@@ -1,4 +1,5 @@
-import ./fixtures { asc, site_of, small_site }
+import ./borehole
+import ./fixtures { asc, site_of, small_site, spot_since_2015 }
 
 const only_cell = Cell { column: 0, row: 0 }
 
@@ -68,4 +69,27 @@ test "digging is only warned of where it was done" {
   site = site_of(asc(["10 10", "10 10"]), [flat, flat], "2011-01-01,2012-01-01,100,200,110,210,\n")
   cell = Cell { column: each(0..2), row: each(0..2) }
   expect warnings(site, cell).size == if cell == only_cell { 2 } else { 0 }
+}
+
+// The thicknesses from the top down, and the warnings.
+fn log_of(heights: Str, records: Str = "") -> (List<Int>, List<Text>) {
+  site = spot_since_2015(heights, records)
+  column = site.column(only_cell) else panic("it has a liner")
+  (borehole.layers(column).map(layer => layer.thickness()), warnings(site, only_cell))
+}
+
+const steep_by_2018 = "Steep drop by 2018-06-01 with no digging recorded"
+const steep_by_2019 = "Steep drop by 2019-06-01 with no digging recorded"
+
+test "a height that's far too low or too high has a warning, and the layers are kept" {
+  expect log_of("100 110 120 100.5 119.5") == ([19_000, 250, 250], [steep_by_2018])
+  expect log_of("100 110 120 0 119.5")
+    == ([19_500], [steep_by_2018, "Below the liner on 2018-06-01: taken as no waste"])
+  expect log_of("100 110 120 150 119.5") == ([11_700, 3900, 3900], [steep_by_2019])
+}
+
+test "a steep drop is more than a quarter of the waste, even across a gap" {
+  expect log_of("100 110 120 115").1.is_empty()
+  expect log_of("100 110 120 114.999").1 == [steep_by_2018]
+  expect log_of("100 110 120 -9999 114.999").1 == [steep_by_2019]
 }

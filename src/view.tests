@@ -1,7 +1,7 @@
 // A Session runs the view with no terminal.
 import ./borehole
 import ./extent { Cell }
-import ./fixtures { asc, site_of, small_site, uneven_site }
+import ./fixtures { asc, site_of, small_site, spot_since_2015, uneven_site }
 import ./history
 import ./length { Unit }
 
@@ -109,6 +109,18 @@ test "zooming doesn't change what's read" {
 
 test "a doubtful spot has a warning above its layers" {
   expect screen_after("s{right}").contains("! Not surveyed here since 2011-06-01")
+}
+
+// The warnings in the drill log, a line for each.
+fn warnings_on(screen: Str) -> Text {
+  screen.lines().filter_map(line => line.cut_text("! ").1).join("\n")
+}
+
+test "a steep drop is more than 2.000, in either unit" {
+  unit = each(Unit.all)
+  expect warnings_on(frame_after("", spot_since_2015("100 102 104 102"), unit: unit).text()) == ""
+  expect warnings_on(frame_after("", spot_since_2015("100 102 104 101.999"), unit: unit).text())
+    == "Steep drop by 2018-06-01 with no digging recorded"
 }
 
 test "at 80 by 24, all of a spot's warnings are shown in full, and so is the selected layer" {
