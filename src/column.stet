@@ -34,7 +34,7 @@ pub type Column {
     @thicknesses[i] <= max(depth_at(i, @visits, @liner) - depth_at(i - 1, @visits, @liner), 0)
   }
 
-spec fn depth_at(visit: Int, visits: [Visit], liner: Int) -> Int {
+pub spec fn depth_at(visit: Int, visits: [Visit], liner: Int) -> Int {
   if 0 <= visit < visits.size { max(visits[visit].height - liner, 0) } else { 0 }
 }
 

@@ -1,5 +1,5 @@
 // What the surveys and the records say about one spot, and the reasons to doubt its layers.
-import ./column { Column, Visit }
+import ./column { Column, Visit, depth_at }
 import ./digging { Dig }
 import ./extent { Cell }
 import ./site { Site }
@@ -41,6 +41,16 @@ fn digs_before(column: Column, at: Size, digs: [Dig]) -> List<Dig> {
 }
 
 pub fn warnings(site: Site, cell: Cell) -> List<Text> {
+  // Each steep drop is named, or else a later one is.
+  claim if site.column(cell) is some(column) {
+    every at in 1..column.visits.size {
+      not drops_steeply(column, at) or any named in at..column.visits.size {
+        drops_steeply(column, named)
+          and result.has("Steep drop by {column.visits[named].date} with no digging recorded")
+      }
+    }
+  }
+
   column = site.column(cell) else return []
   latest = column.visits.last() else return []
   digs = site.digs_at(cell)
@@ -60,6 +70,16 @@ pub fn warnings(site: Site, cell: Cell) -> List<Text> {
   }
 
   found
+}
+
+// The visit finds that more than a quarter of the waste has settled away, and more than 2.000.
+spec fn drops_steeply(column: Column, at: Int) -> Bool {
+  before = depth_at(at - 1, column.visits, column.liner)
+  after = depth_at(at, column.visits, column.liner)
+  0 < at < column.visits.size
+    and column.visits[at].change is :settled
+    and 4 * after < 3 * before
+    and after + 2000 < before
 }
 
 // Returns the latest visit that found no drop, though the records say that waste was dug out.

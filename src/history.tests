@@ -1,5 +1,5 @@
 import ./borehole
-import ./fixtures { asc, site_of, small_site, spot_since_2015 }
+import ./fixtures { asc, june, site_of, small_site, spot_since_2015 }
 
 const only_cell = Cell { column: 0, row: 0 }
 
@@ -92,4 +92,69 @@ test "a steep drop is more than a quarter of the waste, even across a gap" {
   expect log_of("100 110 120 115").1.is_empty()
   expect log_of("100 110 120 114.999").1 == [steep_by_2018]
   expect log_of("100 110 120 -9999 114.999").1 == [steep_by_2019]
+}
+
+// A year at a spot whose liner is at 10: what its survey found, and whether January was dug.
+type Level = Int where 8 <= it <= 26
+data Year { level: Level?, is_dug: Bool }
+
+fn spot_of(years: [Year]) -> Site {
+  var records = ""
+  for i, year in years {
+    if year.is_dug {
+      records.add("{2010 + i}-01-01,{2010 + i}-02-01,100,200,110,210,\n")
+    }
+  }
+
+  site_of(asc(["10"]), years.map(year => asc(["{year.level else -9999}"])), records)
+}
+
+// The rules for warnings, worked forward through the years, in whole units.
+fn model_warnings(years: [Year]) -> List<Text> {
+  var waste = 0, is_dug = false, seen: Int? = none
+  var steep: Text? = none, below: Text? = none, no_drop: Text? = none
+  for i, year in years {
+    if year.is_dug { is_dug = true }
+    level = year.level else continue
+    (date, drop) = (june(2010 + i), waste - max(level - 10, 0))
+    if not is_dug and F64(drop) > max(F64(waste) / 4.0, 2.0) {
+      steep = "Steep drop by {date} with no digging recorded"
+    }
+
+    if level < 10 { below = "Below the liner on {date}: taken as no waste" }
+    if is_dug and waste > 0 and drop <= 0 {
+      no_drop = "Dug with no drop by {date}: may hide newer waste"
+    }
+
+    (waste, is_dug, seen) = (waste - drop, false, i)
+  }
+
+  last = seen else return []
+  var found = List<Text>()
+  if is_dug {
+    found.push("Dug since the last survey: the surface may be lower")
+  }
+
+  if last < years.size - 1 { found.push("Not surveyed here since {june(2010 + last)}") }
+  found + [steep, below, no_drop].filter_map(warning => warning)
+}
+
+test "a spot has just the warnings of a plain model" (first: Year, rest: List<Year>) {
+  years = [first] + rest
+  expect warnings(spot_of(years), only_cell) == model_warnings(years)
+}
+
+type Lift = Int where 0 <= it <= 12
+type BadHeight = Int where 0 <= it <= 80
+
+// The waste only ever rose, but one survey before the last has the wrong height.
+test "with no warning, a bad height redates at most a quarter of the older waste, or 2.000" (
+  older: Lift,
+  newer: Lift,
+  bad: BadHeight,
+) {
+  site = spot([10 + older, bad, 10 + older + newer])
+  column = site.column(only_cell) else panic("it has a liner")
+  redated = 1000 * older - column.thicknesses[0]
+  expect redated <= max(250 * older, 2000) or not warnings(site, only_cell).is_empty()
 }
