@@ -53,7 +53,15 @@ Each row of digging.csv is a rectangle, and the first and last days on which it 
     from,to,west,south,east,north,note
     2020-03-02,2020-04-15,100,200,120,220,Fire dug out
 
-A rise between two surveys is a new layer. A drop is digging if a record covers that spot and time, and settling otherwise. NOTES.md has the finer rules, and what surveys can't show.
+A rise between two surveys is a new layer. A drop is digging if a record covers that spot and time, and settling otherwise. NOTES.md has the finer rules.
+
+## When to doubt the layers
+The log lists its warnings above a spot's layers, and `h` shows the surveys behind them. A warning doesn't change the layers.
+
+- **Steep drop by DATE with no digging recorded.** That survey found that more than a quarter of the waste had gone, and more than 2.000 in either unit. Waste doesn't settle like that, so it or the survey before it is wrong, or a record is missing. The layers' dates may be far out.
+
+A spot with no warning can still be wrong:
+- A bad height that makes no steep drop goes unnoticed, such as one that's a little low, or too high in the latest survey.
 
 ## What's proved
 For any site that has been loaded, and any spot on it:
@@ -76,7 +84,7 @@ The proofs start once the files are read, and stop before anything is drawn. The
 ## What's only tested
 - Reading the files, lining the grids up, and accepting good sites and refusing bad ones. Generated sites, with sloping liners, shifted surveys and digging that lasts for years, are compared with a plain model from their text to their layers.
 - Drawing. The section is compared with a plain model pixel by pixel, in both directions and at every zoom, in color and in characters, and so is the drill's line in color. The scales and the map are checked against the site too.
-- The keys and the drill log. Generated keys have to lead to the right spot and layer on the screen. At 80 by 24, the selected layer's row is whole for waste up to the deepest allowed, and from 9 rows up it fits along with all four warnings.
+- The keys and the drill log. Generated keys have to lead to the right spot and layer on the screen. At 80 by 24, the selected layer's row is whole for waste up to the deepest allowed, and from 10 rows up it fits along with all five warnings that a spot can have.
 - When each warning and notice is given, and a spot's history.
 - Size: a script runs the built program on 20 surveys of a million cells. By hand, 30 surveys of four million cells loaded in about 3 seconds and 550 MB, and a key then took about 5 ms.
 

@@ -148,5 +148,8 @@ fn Column.change_to(self, depth: Thickness, date: Date, digs: [Period]) -> Chang
 
 pub fn Column.is_below_liner(self, visit: Visit) -> Bool { visit.height < @liner }
 
+// How deep the waste was when this visit saw it.
+pub fn Column.depth_on(self, visit: Visit) -> Thickness { max(visit.height - @liner, 0) }
+
 // The top of the waste, or the liner if there's none.
 pub fn Column.surface(self) -> Int { @liner + @depth }

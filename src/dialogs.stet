@@ -22,6 +22,9 @@ const help_lines: List<Text> = [
   "A layer was placed after its first date, and by its second.",
   "Those are further apart at a gap, where a survey missed the spot.",
   "A ? on the surface means that the latest survey missed it.",
+  "",
+  "Steep drop: over a quarter of the waste went, and over 2.000.",
+  "A survey may be wrong or a record missing, so doubt the dates.",
 ]
 
 pub fn help() -> Bool { reader("help", "Keys", help_lines) }

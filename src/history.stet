@@ -5,6 +5,9 @@ import ./extent { Cell }
 import ./site { Site }
 import ./length
 
+// A drop of up to 2.000, in either unit, is never steep, however thin the waste is.
+const max_gentle_drop = 2000
+
 // One line for each survey, with the latest first.
 pub fn lines(site: Site, cell: Cell) -> List<Text> {
   column = site.column(cell) else return []
@@ -61,6 +64,10 @@ pub fn warnings(site: Site, cell: Cell) -> List<Text> {
   }
 
   if not site.is_current(column) { found.push("Not surveyed here since {latest.date}") }
+  if steep_drop(column) is some(at) {
+    found.push("Steep drop by {column.visits[at].date} with no digging recorded")
+  }
+
   if column.visits.last_where(visit => column.is_below_liner(visit)) is some(visit) {
     found.push("Below the liner on {visit.date}: taken as no waste")
   }
@@ -70,6 +77,21 @@ pub fn warnings(site: Site, cell: Cell) -> List<Text> {
   }
 
   found
+}
+
+// Returns the position of the latest visit whose drop counts as settling, but is too large for it.
+fn steep_drop(column: Column) -> Size? {
+  claim if result is some(at) { drops_steeply(column, at) }
+  claim every at in (result else 0) + 1..column.visits.size { not drops_steeply(column, at) }
+
+  for at in reverse 1..column.visits.size {
+    visit = column.visits[at]
+    before = column.depth_on(column.visits[at - 1])
+    drop = before - column.depth_on(visit)
+    if visit.change is :settled and 4 * drop > before and drop > max_gentle_drop { return at }
+  }
+
+  none
 }
 
 // The visit finds that more than a quarter of the waste has settled away, and more than 2.000.

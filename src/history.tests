@@ -32,8 +32,9 @@ test "a record is named at each survey that it spans, and only where it was dug"
     == "2012-06-01     15.000  settled 5.000"
 }
 
-test "filling, settling, digging and an old gap need no warning" {
-  expect warnings(small_site(), Cell { column: each(0..3), row: 1 }).is_empty()
+test "filling, gentle settling, digging and an old gap need no warning" {
+  expect warnings(spot([14, 20, 18]), only_cell).is_empty()
+  expect warnings(small_site(), Cell { column: each(0, 2), row: 1 }).is_empty()
   expect warnings(small_site(), Cell { column: each(0..2), row: 0 }).is_empty()
 }
 
@@ -46,9 +47,18 @@ test "a surface that may be out of date has a warning" {
     == ["Dug since the last survey: the surface may be lower"]
 }
 
+test "only the spot that settles by half has a steep drop" {
+  expect warnings(small_site(), Cell { column: 1, row: 1 })
+    == ["Steep drop by 2012-06-01 with no digging recorded"]
+}
+
 test "a survey below the liner has a warning" {
-  expect warnings(spot([14, 9, 15]), only_cell)
+  expect warnings(spot([12, 9, 15]), only_cell)
     == ["Below the liner on 2011-06-01: taken as no waste"]
+  expect warnings(spot([14, 9, 15]), only_cell) == [
+    "Steep drop by 2011-06-01 with no digging recorded",
+    "Below the liner on 2011-06-01: taken as no waste",
+  ]
 }
 
 test "digging that the surveys don't show has a warning" {
@@ -60,8 +70,12 @@ test "digging that the surveys don't show has a warning" {
 test "a warning outlasts later surveys, and names the latest one that it's about" {
   expect warnings(spot([14, 16, 17, 18], "2011-01-01", "2012-01-01"), only_cell)
     == ["Dug with no drop by 2012-06-01: may hide newer waste"]
-  expect warnings(spot([9, 14, 9, 15]), only_cell)
-    == ["Below the liner on 2012-06-01: taken as no waste"]
+  expect warnings(spot([9, 14, 9, 15]), only_cell) == [
+    "Steep drop by 2012-06-01 with no digging recorded",
+    "Below the liner on 2012-06-01: taken as no waste",
+  ]
+  expect warnings(spot([30, 20, 30, 20, 19]), only_cell)
+    == ["Steep drop by 2013-06-01 with no digging recorded"]
 }
 
 test "digging is only warned of where it was done" {

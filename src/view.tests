@@ -144,7 +144,7 @@ test "at 80 by 16, the warnings don't push out the selected layer" {
   expect frame_after(up, site, (80, 16)).text().contains("2011-06-01 to 2012-06-01")
 }
 
-test "from 9 rows up, any spot shows all of its warnings and its selected layer" {
+test "from 9 rows up, a spot with up to four warnings shows them and its selected layer" {
   first = each(9, 11)  // below the liner, or not
   last = each(17, -9999)
   dug = each("2000-01-01,2000-01-01", "2012-01-01,2012-02-01", "2012-01-01,2020-01-01")
@@ -152,9 +152,29 @@ test "from 9 rows up, any spot shows all of its warnings and its selected layer"
   site = site_of(asc(["10"]), surveys, "{dug},100,200,110,210,\n")
 
   screen = frame_after(up, site, (80, each(9..=30))).text()
-  expect screen.lines().filter_map(line => line.cut_text("! ").1).join("\n")
-    == history.warnings(site, Cell { column: 0, row: 0 }).join("\n")
+  expect warnings_on(screen) == history.warnings(site, Cell { column: 0, row: 0 }).join("\n")
   expect selected_row(screen) == reading_after(up, site)
+}
+
+test "from 10 rows up, all five warnings and the selected layer are whole, however deep the waste" {
+  (liner, lift) = each((10, 4), (-999_999, 666_666))
+  heights = [liner + lift, liner - 1, liner + lift, liner + 3 * lift, -9999]
+  records = "2013-01-01,2013-07-01,100,200,110,210,\n"
+  site = site_of(asc(["{liner}"]), heights.map(height => asc(["{height}"])), records)
+
+  (keys, layer) = each(
+    (up, "0.000 {2 * lift}.000 {2 * lift}.000 2012-06-01 to 2013-06-01"),
+    (down, "{2 * lift}.000 {3 * lift}.000 {lift}.000 2011-06-01 to 2012-06-01"),
+  )
+  screen = frame_after(keys, site, (80, each(10..=24))).text()
+  expect selected_row(screen) == layer
+  expect warnings_on(screen).lines() == [
+    "Dug since the last survey: the surface may be lower",
+    "Not surveyed here since 2013-06-01",
+    "Steep drop by 2011-06-01 with no digging recorded",
+    "Below the liner on 2011-06-01: taken as no waste",
+    "Dug with no drop by 2013-06-01: may hide newer waste",
+  ]
 }
 
 test "a spot with no waste still has its warnings" {
@@ -196,6 +216,10 @@ test "coordinates that can't be used are explained" {
 
 test "every key is listed at 80 columns, and ? explains them" {
   expect screen_after("").contains("q quit") and screen_after("?").contains("Zoom in")
+}
+
+test "at 80 by 24, the help explains the warnings without scrolling" {
+  expect screen_after("?").contains(each("Steep drop: ", "so doubt the dates."))
 }
 
 // Each key that moves the cursor, with its steps along the section and across it.
