@@ -108,6 +108,20 @@ test "a steep drop is more than a quarter of the waste, even across a gap" {
   expect log_of("100 110 120 -9999 114.999").1 == [steep_by_2019]
 }
 
+const january_2018 = "2018-01-01,2018-02-01,100,200,110,210,\n"
+const dug_by_2018 = "Dug by 2018-06-01: may hide newer waste"
+
+test "a dig that leaves waste has a warning, and the layers are kept" {
+  expect log_of("100 110 120 119.5", january_2018) == ([9500, 10_000], [dug_by_2018])
+  expect log_of("100 110 120 110", january_2018) == ([10_000], [dug_by_2018])
+}
+
+test "a dig down to the liner has no warning, and one with no drop has only its own" {
+  expect log_of("100 110 120 100", january_2018) == ([], [])
+  expect log_of("100 110 120 120", january_2018).1
+    == ["Dug with no drop by 2018-06-01: may hide newer waste"]
+}
+
 // A year at a spot whose liner is at 10: what its survey found, and whether January was dug.
 type Level = Int where 8 <= it <= 26
 data Year { level: Level?, is_dug: Bool }
