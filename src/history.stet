@@ -54,6 +54,20 @@ pub fn warnings(site: Site, cell: Cell) -> List<Text> {
     }
   }
 
+  // Digging between two surveys that both found waste may have been refilled, whatever they show.
+  claim if site.column(cell) is some(column) {
+    every at in 1..column.visits.size {
+      (before, now) = (column.visits[at - 1], column.visits[at])
+      if min(before.height, now.height) > column.liner
+          and site.was_dug(cell, before.date, now.date) {
+        any named in column.visits {
+          result.has("Dug by {named.date}: may hide newer waste")
+            or result.has("Dug with no drop by {named.date}: may hide newer waste")
+        }
+      }
+    }
+  }
+
   column = site.column(cell) else return []
   latest = column.visits.last() else return []
   digs = site.digs_at(cell)

@@ -140,7 +140,7 @@ fn spot_of(years: [Year]) -> Site {
 // The rules for warnings, worked forward through the years, in whole units.
 fn model_warnings(years: [Year]) -> List<Text> {
   var waste = 0, is_dug = false, seen: Int? = none
-  var steep: Text? = none, below: Text? = none, no_drop: Text? = none
+  var steep: Text? = none, below: Text? = none, no_drop: Text? = none, dug: Text? = none
   for i, year in years {
     if year.is_dug { is_dug = true }
     level = year.level else continue
@@ -154,6 +154,7 @@ fn model_warnings(years: [Year]) -> List<Text> {
       no_drop = "Dug with no drop by {date}: may hide newer waste"
     }
 
+    if is_dug and drop > 0 and level > 10 { dug = "Dug by {date}: may hide newer waste" }
     (waste, is_dug, seen) = (waste - drop, false, i)
   }
 
@@ -164,7 +165,7 @@ fn model_warnings(years: [Year]) -> List<Text> {
   }
 
   if last < years.size - 1 { found.push("Not surveyed here since {june(2010 + last)}") }
-  found + [steep, below, no_drop].filter_map(warning => warning)
+  found + [steep, below, no_drop else dug].filter_map(warning => warning)
 }
 
 test "a spot has just the warnings of a plain model" (first: Year, rest: List<Year>) {
@@ -185,4 +186,31 @@ test "with no warning, a bad height redates at most a quarter of the older waste
   column = site.column(only_cell) else panic("it has a liner")
   redated = 1000 * older - column.thicknesses[0]
   expect redated <= max(250 * older, 2000) or not warnings(site, only_cell).is_empty()
+}
+
+data Work { dug: Lift, filled: Lift, is_surveyed: Bool }
+
+// The truth is the year in which each unit of waste arrived. A hole may be refilled at once,
+// and the site is full at 16.
+test "unless the log warns of newer waste, all the waste arrived within its layer's dates" (
+  first: Work,
+  rest: List<Work>,
+) {
+  var arrivals = List<Int>(), surveyed = List<Int>(), years = List<Year>()
+  for i, work in [first] + rest {
+    arrivals.truncate(max(arrivals.size - work.dug, 0))
+    arrivals.grow_by(min(work.filled, 16 - arrivals.size), 2010 + i)
+    if work.is_surveyed { surveyed = arrivals }
+    level: Level? = if work.is_surveyed { 10 + arrivals.size } else { none }
+    years.push(Year { level, is_dug: work.dug > 0 })
+  }
+
+  site = spot_of(years)
+  if warnings(site, only_cell).any(warning => warning.ends_with("may hide newer waste")) { return }
+
+  layers = borehole.layers(site.column(only_cell) else panic("it has a liner"))
+  for depth, year in surveyed.reversed() {
+    layer = layers[borehole.find(layers, 1000 * depth) else panic("the drill passes all of it")]
+    expect (layer.after?.year else 0) < year <= layer.by.year
+  }
 }

@@ -144,7 +144,7 @@ proof fn visits_are_sightings(visits: [Visit], readings: [Reading], surveys: [Su
   claim visits.last()?.height == latest_height(surveys, cell)
 }
 
-spec fn Site.was_dug(self, cell: Cell, after: Date, by: Date) -> Bool {
+pub spec fn Site.was_dug(self, cell: Cell, after: Date, by: Date) -> Bool {
   any dig in @digs {
     dig.covers(@extent().center_of(cell)) and after < dig.to and dig.from <= by
   }
