@@ -1,7 +1,6 @@
 # Notes
 
 ## Open questions
-- **Can the records say how deep a dig went?** The spec only has them explain drops, so a record is an area and its dates. A hole that was dug and refilled between two surveys is then invisible, and the refill keeps the older dates. The viewer warns wherever digging is recorded over waste but the surface didn't drop. A hole that was refilled to just under the old surface reads as a shallow dig, with no warning. The alternative is to warn at every dug spot.
 - **How is settling shared out?** The spec doesn't say, so every layer loses the same fraction. Settling under new fill can't be told from less fill, so only the net change between two surveys counts.
 - **Should a survey that's dated in the future be refused?** It's taken as the latest surface, so 2091 typed for 2019 changes every depth without a notice. The viewer doesn't look at today's date.
 - **May a grid be in degrees?** Coordinates are taken to be in the heights' unit, and nothing checks that. One in degrees loads with the right depths, but its spots are named only to 0.001, which is about 100 m.
@@ -15,12 +14,14 @@
 5. A layer's dates run from the last survey that saw the spot to the one that found the layer, so a missing survey widens them.
 6. What I read is the spot and the layer under my cursor, at any zoom.
 7. A file that's damaged or doesn't line up with the liner is refused, and never drawn as if it were right.
-8. Wherever a drop is steep, the log warns me. A warning never changes the layers.
+8. Wherever a drop is steep, or recorded digging may hide a refill, the log warns me. A warning never changes the layers.
 9. On a screen 80 wide and at least 10 high, I can read all of a spot's warnings and its selected layer.
 
 ## Other rules
 - A survey counts as taken at the end of its day, so digging on that day explains a drop that it shows, and not one that the next shows.
 - If a record falls between two surveys, the whole drop between them is digging, with no part left to settling.
+- A record is an area and its dates, with no depth. So a hole that's refilled between two surveys can't be seen, and the refill keeps the older dates.
+- A spot has at most one warning of newer waste. It's "Dug with no drop" if digging is recorded over waste and the next survey found no drop. Otherwise it's "Dug by" if a drop counts as digging and its survey still found waste. Each names the latest such survey, and stays whatever is found later.
 - A height below the liner counts as no waste, and never as missing. So it erases the layers under it, and the spot has a warning.
 - A drop is steep if it counts as settling, is more than a quarter of the waste that the spot's previous survey found, and is more than 2.000 in either unit. It's measured no lower than the liner. The warning names the survey that showed the latest one, and stays whatever is found later.
 - A record covers a cell if the cell's center is in its rectangle or on the edge. Going to a point on the line between two cells takes the one to its east or north. Within a millionth of a unit counts as on an edge or a line.

@@ -59,6 +59,8 @@ A rise between two surveys is a new layer. A drop is digging if a record covers 
 The log lists its warnings above a spot's layers, and `h` shows the surveys behind them. A warning doesn't change the layers.
 
 - **Steep drop by DATE with no digging recorded.** That survey found that more than a quarter of the waste had gone, and more than 2.000 in either unit. Waste doesn't settle like that, so it or the survey before it is wrong, or a record is missing. The layers' dates may be far out.
+- **Dug by DATE: may hide newer waste.** That survey found a recorded dig, with waste left under it. The hole may have gone deeper and been partly refilled, so waste that reads as old may be newer.
+- **Dug with no drop by DATE: may hide newer waste.** Digging is recorded, but the surface was no lower, so the hole was probably refilled. This takes the place of "Dug by".
 
 A spot with no warning can still be wrong:
 - A bad height that makes no steep drop goes unnoticed, such as one that's a little low, or too high in the latest survey.

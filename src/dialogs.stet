@@ -25,6 +25,8 @@ const help_lines: List<Text> = [
   "",
   "Steep drop: over a quarter of the waste went, and over 2.000.",
   "A survey may be wrong or a record missing, so doubt the dates.",
+  "Dug by, or dug with no drop: the hole may have gone deeper and",
+  "been refilled, so waste that reads as old may be newer.",
 ]
 
 pub fn help() -> Bool { reader("help", "Keys", help_lines) }

@@ -88,6 +88,8 @@ pub fn warnings(site: Site, cell: Cell) -> List<Text> {
 
   if refill(column, digs) is some(visit) {
     found.push("Dug with no drop by {visit.date}: may hide newer waste")
+  } else if partial_dig(column) is some(visit) {
+    found.push("Dug by {visit.date}: may hide newer waste")
   }
 
   found
@@ -120,6 +122,16 @@ spec fn drops_steeply(column: Column, at: Int) -> Bool {
 
 // Returns the latest visit that found no drop, though the records say that waste was dug out.
 fn refill(column: Column, digs: [Dig]) -> Visit? {
+  claim match result {
+    some(visit) => column.visits.has(visit)
+    none => every at in 1..column.visits.size {
+      (before, now) = (column.visits[at - 1], column.visits[at])
+      before.height <= column.liner
+        or now.change is :dug
+        or every dig in digs { dig.to <= before.date or now.date < dig.from }
+    }
+  }
+
   for at in reverse 1..column.visits.size {
     had_waste = column.visits[at - 1].height > column.liner
     if had_waste
@@ -130,4 +142,9 @@ fn refill(column: Column, digs: [Dig]) -> Visit? {
   }
 
   none
+}
+
+// Returns the latest visit that found a dig with waste left in it, which may be a refill.
+fn partial_dig(column: Column) -> Visit? {
+  column.visits.last_where(visit => visit.change is :dug and column.depth_on(visit) > 0)
 }

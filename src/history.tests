@@ -32,9 +32,9 @@ test "a record is named at each survey that it spans, and only where it was dug"
     == "2012-06-01     15.000  settled 5.000"
 }
 
-test "filling, gentle settling, digging and an old gap need no warning" {
+test "filling, gentle settling and an old gap need no warning" {
   expect warnings(spot([14, 20, 18]), only_cell).is_empty()
-  expect warnings(small_site(), Cell { column: each(0, 2), row: 1 }).is_empty()
+  expect warnings(small_site(), Cell { column: 0, row: 1 }).is_empty()
   expect warnings(small_site(), Cell { column: each(0..2), row: 0 }).is_empty()
 }
 
@@ -47,9 +47,11 @@ test "a surface that may be out of date has a warning" {
     == ["Dug since the last survey: the surface may be lower"]
 }
 
-test "only the spot that settles by half has a steep drop" {
+test "the same drop is steep outside a record's area, and may hide a refill inside it" {
   expect warnings(small_site(), Cell { column: 1, row: 1 })
     == ["Steep drop by 2012-06-01 with no digging recorded"]
+  expect warnings(small_site(), Cell { column: 2, row: 1 })
+    == ["Dug by 2012-06-01: may hide newer waste"]
 }
 
 test "a survey below the liner has a warning" {
@@ -76,6 +78,13 @@ test "a warning outlasts later surveys, and names the latest one that it's about
   ]
   expect warnings(spot([30, 20, 30, 20, 19]), only_cell)
     == ["Steep drop by 2013-06-01 with no digging recorded"]
+}
+
+test "the latest dig that leaves waste is named, unless one had no drop" {
+  expect warnings(spot([18, 16, 14, 10, 15], "2011-01-01", "2013-01-01"), only_cell)
+    == ["Dug by 2012-06-01: may hide newer waste"]
+  expect warnings(spot([18, 18, 14], "2011-01-01", "2012-01-01"), only_cell)
+    == ["Dug with no drop by 2011-06-01: may hide newer waste"]
 }
 
 test "digging is only warned of where it was done" {

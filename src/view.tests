@@ -177,6 +177,14 @@ test "from 10 rows up, all five warnings and the selected layer are whole, howev
   ]
 }
 
+test "at 80 by 10, a partly refilled hole fits with the four other warnings" {
+  site = spot_since_2015("110 0 120 119.5 -9999", "2018-01-01,2018-07-01,100,200,110,210,\n")
+  screen = frame_after("", site, (80, 10)).text()
+  expect selected_row(screen) == "0.000 19.500 19.500 2016-06-01 to 2017-06-01"
+  expect warnings_on(screen).lines().size == 5
+  expect warnings_on(screen).ends_with("Dug by 2018-06-01: may hide newer waste")
+}
+
 test "a spot with no waste still has its warnings" {
   site = site_of(asc(["10"]), [asc(["9"])])
   expect frame_after("", site).text().contains("! Below the liner on 2010-06-01")
@@ -219,7 +227,8 @@ test "every key is listed at 80 columns, and ? explains them" {
 }
 
 test "at 80 by 24, the help explains the warnings without scrolling" {
-  expect screen_after("?").contains(each("Steep drop: ", "so doubt the dates."))
+  expect screen_after("?")
+    .contains(each("Steep drop: ", "doubt the dates.", "Dug by", "may be newer."))
 }
 
 // Each key that moves the cursor, with its steps along the section and across it.
