@@ -77,3 +77,13 @@ test "a notice is shown before anything else" {
   Stdin.after(2s, "q")
   expect main() == 0 and Stdout.out.contains("There's no digging.csv")
 }
+
+test "a survey in the future has a notice, and is then the latest surface" {
+  run_as_written()
+  Fs.files["site/surveys/2091-06-01.asc"] = copy asc(["17"]).bytes
+  Stdin.after(1s, "\r")
+  Stdin.after(2s, "q")
+  expect main() == 0
+  expect Stdout.out.contains("surveys/2091-06-01.asc is dated in the future")
+  expect Stdout.out.contains("7.000 ft of waste")
+}
