@@ -1,4 +1,5 @@
 import system { FakeDisk }
+import tasks
 import ./extent { Cell }
 import ./fixtures { asc, records_header }
 
@@ -47,6 +48,46 @@ test "there's a notice for a survey or a record that has no effect" {
     "surveys/2012-06-01.tif was left out, because it isn't an .asc file.",
     "This digging record covers no cell of the site: Pit, 2011-01-01.",
   ]
+}
+
+// Adds a survey that's dated this many days from today, and returns its file.
+fn add_survey_in(days: Int) -> Text {
+  date = time.date(Clock.now()).plus_days(days) else panic("that's a date")
+  write("surveys/{date}.asc", asc(["15 15"]))
+  "surveys/{date}.asc"
+}
+
+test "at any hour, a survey has a notice from two days ahead" {
+  _ = tasks.sleep(1h * each(0..24))
+  days = each(-1..=3)
+  expect is_doubted(add_survey_in(days)) == (days >= 2)
+}
+
+type DaysAhead = Int where -5000 <= it <= 2_000_000
+type DaysLater = Int where 0 <= it <= 4000
+
+test "on any day, the notices name just the surveys after tomorrow, and all are loaded" (
+  later: DaysLater,
+  offsets: Set<DaysAhead>,
+) {
+  _ = tasks.sleep(24h * later)
+  var future = List<Text>()
+  for days in offsets.keys().sorted() {
+    file = add_survey_in(days)
+    if days > 1 { future.push(file) }
+  }
+
+  loaded = load("site")
+  expect loaded.site.surveys.size == 2 + offsets.size
+  expect loaded.notices.size == future.size
+  for i, file in future {
+    expect loaded.notices[i].starts_with(file) and loaded.notices[i].contains("in the future")
+  }
+}
+
+test "digging that's planned has no notice" {
+  write("digging.csv", "{records_header}2091-01-01,2091-01-09,100,200,110,210,\n")
+  expect load("site").notices.is_empty()
 }
 
 test "a survey that can't be used is refused" {
