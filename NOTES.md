@@ -2,7 +2,6 @@
 
 ## Open questions
 - **How is settling shared out?** The spec doesn't say, so every layer loses the same fraction. Settling under new fill can't be told from less fill, so only the net change between two surveys counts.
-- **Should a survey that's dated in the future be refused?** It's taken as the latest surface, so 2091 typed for 2019 changes every depth without a notice. The viewer doesn't look at today's date.
 - **May a grid be in degrees?** Coordinates are taken to be in the heights' unit, and nothing checks that. One in degrees loads with the right depths, but its spots are named only to 0.001, which is about 100 m.
 - **Should a file that may be damaged be refused?** Where a whole file could look the same, such as a grid whose rows wrap, it gets a notice and is drawn. Rule 7 can't catch damage that leaves no trace at all, such as a changed digit, swapped ncols and nrows in a wrapped grid, or a digging.csv that has lost whole rows. That would take a checksum or a count from the site.
 
@@ -33,6 +32,7 @@
 - Grids line up if they're within a hundredth of a cell at every edge, and their cells' sizes differ by no more than that over the survey's longer side. They're never resampled, and a survey that doesn't overlap the liner's grid is refused.
 - A refused site prints the file and the reason, and exits with 1. So does one with no surveys, or two on one day.
 - A notice at the start names a missing digging.csv, a record that covers no cell, a quote that may have swallowed a record, a grid or a digging.csv that may be cut off in its last line, and any file in surveys/ that isn't a grid. Hidden files and .prj, .xml and .ovr files are passed over silently.
+- A survey that's dated more than one day after today loads like any other, with a notice at the start. Today is the date in UTC. A record gets no such notice, since digging may be planned.
 - A grid's rows may wrap. But if it has as many lines of heights as ncols or nrows, there's a notice unless each is one row.
 - A spot is a whole cell, with no interpolation, and its coordinates are its center's. Sections follow the grid's rows and columns.
 - A step is one cell, or about a hundredth of what's shown if that's more. Zoom doubles up to 256x, where a step is always one cell.

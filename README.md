@@ -62,6 +62,8 @@ The log lists its warnings above a spot's layers, and `h` shows the surveys behi
 - **Dug by DATE: may hide newer waste.** That survey found a recorded dig, with waste left under it. The hole may have gone deeper and been partly refilled, so waste that reads as old may be newer.
 - **Dug with no drop by DATE: may hide newer waste.** Digging is recorded, but the surface was no lower, so the hole was probably refilled. This takes the place of "Dug by".
 
+A survey that's dated more than one day after today, by UTC, gets a notice at the start, since its year may be mistyped. It's still loaded in order of date.
+
 A spot with no warning can still be wrong:
 - A bad height that makes no steep drop goes unnoticed, such as one that's a little low, or too high in the latest survey.
 

@@ -56,6 +56,7 @@ fn read_grid(path: Path, file: Str, edit notices: List<Text>) -> Grid {
 
 fn read_surveys(folder: Path, liner: Extent, edit notices: List<Text>) -> List<Survey> {
   names = io.list_names(folder) catch e { fail unreadable("surveys", e) }
+  today = time.date(Clock.now())
   var surveys = List<Survey>()
   for name in names {
     (file, lower) = ("surveys/{name}", name.lower_ascii())
@@ -67,6 +68,12 @@ fn read_surveys(folder: Path, liner: Extent, edit notices: List<Text>) -> List<S
 
     date = Date.parse(stem)
       else fail Refusal { file, reason: "its name isn't a date such as 2019-06-30" }
+
+    // `today` is in UTC, so it may already be tomorrow at the site.
+    if time.days_between(today, date) > 1 {
+      notices.push("{file} is dated in the future. If that's a slip, every depth may be wrong.")
+    }
+
     heights = read_grid("{folder}/{name}", file, edit notices)
     survey = Survey.new(date, heights, liner) catch e { fail Refusal { file, reason: e.message } }
     surveys.push(survey)
