@@ -65,6 +65,18 @@ test "a damaged file is named, and nothing is drawn" {
   expect Log.lines == ["landfill: surveys/2010-06-01.asc: line 6: expected a name and a number"]
 }
 
+test "a site in degrees is refused" {
+  in_degrees = "ncols 2\nnrows 1\nxllcorner -93.25\nyllcorner 44.9\ncellsize 0.00002\n10 10\n"
+  Fs.files["site/liner.asc"] = copy in_degrees.bytes
+  Fs.files["site/surveys/2010-06-01.asc"] = copy in_degrees.bytes
+  Stdin.after(1s, "q")
+  expect main() == 1 and Stdout.out.is_empty()
+  expect Log.lines == [
+    "landfill: liner.asc: its cells are smaller than 0.001, so it may be in degrees. "
+      + "Its coordinates need the same unit as its heights",
+  ]
+}
+
 test "it needs either a site or the demo" {
   Env.arguments = if each(true, false) { [] } else { ["site", "--demo"] }
   expect main() == 2 and Log.lines.any(line => line.contains("either a SITE folder or --demo"))
