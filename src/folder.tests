@@ -138,6 +138,41 @@ test "a liner that's damaged or has no heights is refused" {
   expect refusal() == "liner.asc: {reason}"
 }
 
+// Gives the liner and both surveys nine cells of this size, in a row.
+fn write_cells_of(size: Str, survey_size: Str) {
+  header = "ncols 9\nnrows 1\nxllcorner -93.25\nyllcorner 44.9\ncellsize "
+  write("liner.asc", "{header}{size}\n{"10 ".repeat(9)}\n")
+  for name in ["2010-06-01.asc", "2011-06-01.ASC"] {
+    write("surveys/{name}", "{header}{survey_size}\n{"14 ".repeat(9)}\n")
+  }
+}
+
+type Digits = Int where 1 <= it <= 9999
+
+test "a site is refused as in degrees, or else its spots can be told apart" (digits: Digits) {
+  places = each(0..=9)
+  write_cells_of("{digits}e-{places}", "{digits}e-{places}")
+  if 1000 * digits < 10.pow(places) {
+    expect refusal().starts_with("liner.asc: ") and refusal().contains("degrees")
+    return
+  }
+
+  extent = load("site").site.extent()
+  names = List.filled_by(9, column => extent.center_of(Cell { column, row: 0 }).text())
+
+  // At exactly 0.001, each center is a tie for rounding, so two may share a name (see NOTES.md).
+  apart = if 1000 * digits == 10.pow(places) { 2 } else { 1 }
+  for column in apart..9 { expect not names[..=column - apart].has(names[column]) }
+}
+
+test "it's the liner's cells that have to be at least 0.001" {
+  write_cells_of("0.001", each("0.001", "0.0009999"))
+  expect refusal() == "accepted"
+
+  write_cells_of("0.0009999", each("0.001", "10"))
+  expect refusal().starts_with("liner.asc: ") and refusal().contains("degrees")
+}
+
 test "a survey that can't be read isn't taken for a missing one" {
   Fs.denied = ["site/surveys/2010-06-01.asc"]
   expect refusal() == "surveys/2010-06-01.asc: access is denied"
