@@ -1,8 +1,8 @@
 # Notes
 
 ## Open questions
+- **Should a spot be named more finely on cells of exactly 0.001?** They load, but a center is named to 0.001 and can fall halfway, so two neighbors may share a name. Any larger cells have a name each.
 - **How is settling shared out?** The spec doesn't say, so every layer loses the same fraction. Settling under new fill can't be told from less fill, so only the net change between two surveys counts.
-- **May a grid be in degrees?** Coordinates are taken to be in the heights' unit, and nothing checks that. One in degrees loads with the right depths, but its spots are named only to 0.001, which is about 100 m.
 - **Should a file that may be damaged be refused?** Where a whole file could look the same, such as a grid whose rows wrap, it gets a notice and is drawn. Rule 7 can't catch damage that leaves no trace at all, such as a changed digit, swapped ncols and nrows in a wrapped grid, or a digging.csv that has lost whole rows. That would take a checksum or a count from the site.
 
 ## Rules that must always hold
@@ -30,6 +30,7 @@
 - Heights are rounded to 0.001 of the unit, and have to be within a million units of zero. Settling rounds each boundary to 0.001, so a layer that thin may vanish.
 - A grid with no NODATA_value uses -9999, and `nan` is always missing.
 - Grids line up if they're within a hundredth of a cell at every edge, and their cells' sizes differ by no more than that over the survey's longer side. They're never resampled, and a survey that doesn't overlap the liner's grid is refused.
+- A liner whose cells are smaller than 0.001 is refused, as it may be in degrees. Nothing else checks that coordinates are in the heights' unit.
 - A refused site prints the file and the reason, and exits with 1. So does one with no surveys, or two on one day.
 - A notice at the start names a missing digging.csv, a record that covers no cell, a quote that may have swallowed a record, a grid or a digging.csv that may be cut off in its last line, and any file in surveys/ that isn't a grid. Hidden files and .prj, .xml and .ovr files are passed over silently.
 - A survey that's dated more than one day after today loads like any other, with a notice at the start. Today is the date in UTC. A record gets no such notice, since digging may be planned.

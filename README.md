@@ -37,7 +37,7 @@ It's best at 80 by 24 or more. The map or the section shrinks or goes if the log
     SITE/surveys/2019-06-30.asc    one for each survey, named by its date
     SITE/digging.csv
 
-The grids are ESRI ASCII rasters, which survey and mapping software can export. The northern row comes first, and the NODATA value marks a cell with no liner, or one that a survey missed. A survey may cover a different area from the liner's, but its cells have to be the same size and line up. Heights and coordinates share one unit.
+The grids are ESRI ASCII rasters, which survey and mapping software can export. The northern row comes first, and the NODATA value marks a cell with no liner, or one that a survey missed. A survey may cover a different area from the liner's, but its cells have to be the same size and line up. Heights and coordinates share one unit, so a liner whose cells are smaller than 0.001 is refused as likely to be in degrees.
 
     ncols 3
     nrows 2

@@ -15,9 +15,20 @@ pub data Loaded { site: Site, notices: List<Text> }
 // Mapping software writes these beside a grid.
 const sidecar_endings = [".prj", ".xml", ".ovr"]
 
+// A spot is named to a thousandth, so smaller cells couldn't be told apart.
+const min_cell_size = 0.001
+
 pub fn load(folder: Path) -> Loaded {
   var notices = List<Text>()
   liner = read_grid("{folder}/liner.asc", "liner.asc", edit notices)
+  if liner.extent.cell_size < min_cell_size {
+    fail Refusal {
+      file: "liner.asc",
+      reason: "its cells are smaller than {min_cell_size}, so it may be in degrees. "
+        + "Its coordinates need the same unit as its heights",
+    }
+  }
+
   surveys = read_surveys("{folder}/surveys", liner.extent, edit notices)
   digs = read_digs("{folder}/digging.csv", edit notices)
   site = Site.new(liner, surveys, digs) catch e {
