@@ -2,8 +2,6 @@
 
 ## Open questions
 - **Should a spot be named more finely on cells of exactly 0.001?** They load, but a center is named to 0.001 and can fall halfway, so two neighbors may share a name. Any larger cells have a name each.
-- **How is settling shared out?** The spec doesn't say, so every layer loses the same fraction. Settling under new fill can't be told from less fill, so only the net change between two surveys counts.
-- **Should a file that may be damaged be refused?** Where a whole file could look the same, such as a grid whose rows wrap, it gets a notice and is drawn. Rule 7 can't catch damage that leaves no trace at all, such as a changed digit, swapped ncols and nrows in a wrapped grid, or a digging.csv that has lost whole rows. That would take a checksum or a count from the site.
 
 ## Rules that must always hold
 1. The layers at a spot add up exactly to the distance from the liner to the latest surveyed surface.
@@ -12,12 +10,13 @@
 4. A drop is digging only if the records have digging at that spot, between the two surveys that show the drop.
 5. A layer's dates run from the last survey that saw the spot to the one that found the layer, so a missing survey widens them.
 6. What I read is the spot and the layer under my cursor, at any zoom.
-7. A file that's damaged or doesn't line up with the liner is refused, and never drawn as if it were right.
+7. A file that's certainly damaged, or doesn't line up with the liner, is refused. One that looks damaged but could be whole gets a notice and is drawn.
 8. Wherever a drop is steep, or recorded digging may hide a refill, the log warns me. A warning never changes the layers.
 9. On a screen 80 wide and at least 10 high, I can read all of a spot's warnings and its selected layer.
 
 ## Other rules
 - A survey counts as taken at the end of its day, so digging on that day explains a drop that it shows, and not one that the next shows.
+- Settling takes the same fraction from every layer. Settling under new fill can't be told from less fill, so only the net change between two surveys counts.
 - If a record falls between two surveys, the whole drop between them is digging, with no part left to settling.
 - A record is an area and its dates, with no depth. So a hole that's refilled between two surveys can't be seen, and the refill keeps the older dates.
 - A spot has at most one warning of newer waste. It's "Dug with no drop" if digging is recorded over waste and the next survey found no drop. Otherwise it's "Dug by" if a drop counts as digging and its survey still found waste. Each names the latest such survey, and stays whatever is found later.

@@ -61,11 +61,15 @@ The log lists its warnings above a spot's layers, and `h` shows the surveys behi
 - **Steep drop by DATE with no digging recorded.** That survey found that more than a quarter of the waste had gone, and more than 2.000 in either unit. Waste doesn't settle like that, so it or the survey before it is wrong, or a record is missing. The layers' dates may be far out.
 - **Dug by DATE: may hide newer waste.** That survey found a recorded dig, with waste left under it. The hole may have gone deeper and been partly refilled, so waste that reads as old may be newer.
 - **Dug with no drop by DATE: may hide newer waste.** Digging is recorded, but the surface was no lower, so the hole was probably refilled. This takes the place of "Dug by".
+- **Below the liner on DATE: taken as no waste.** If that height is wrong, the waste that was there reads as newer than it is.
+- **Not surveyed here since DATE**, and **Dug since the last survey.** The surface may have changed since it was last seen.
 
 A survey that's dated more than one day after today, by UTC, gets a notice at the start, since its year may be mistyped. It's still loaded in order of date.
 
 A spot with no warning can still be wrong:
 - A bad height that makes no steep drop goes unnoticed, such as one that's a little low, or too high in the latest survey.
+- So does damage that leaves a valid file, such as a changed digit, swapped ncols and nrows in a grid whose rows wrap, or a digging.csv that has lost whole rows.
+- A grid in degrees loads if its cells are 0.001 or more.
 
 ## What's proved
 For any site that has been loaded, and any spot on it:
@@ -76,6 +80,8 @@ For any site that has been loaded, and any spot on it:
 - A drop counts as digging if, and only if, a record that covers the spot has a day after the earlier survey and by the later one.
 - A layer's dates are those of the survey that found it and the last one before it that saw the spot, however many missed it in between.
 - The surveys are in order of date, and sorting them loses none.
+- If any drop is steep, the spot's warnings include one that names the latest steep drop.
+- If digging is recorded between one survey of the spot and the next, and both found waste, the spot's warnings include one that it may hide newer waste.
 
 For the cursor, at any zoom:
 - It stays on the grid, and zooming or turning doesn't move it.
@@ -89,7 +95,8 @@ The proofs start once the files are read, and stop before anything is drawn. The
 - Reading the files, lining the grids up, and accepting good sites and refusing bad ones. Generated sites, with sloping liners, shifted surveys and digging that lasts for years, are compared with a plain model from their text to their layers.
 - Drawing. The section is compared with a plain model pixel by pixel, in both directions and at every zoom, in color and in characters, and so is the drill's line in color. The scales and the map are checked against the site too.
 - The keys and the drill log. Generated keys have to lead to the right spot and layer on the screen. At 80 by 24, the selected layer's row is whole for waste up to the deepest allowed, and from 10 rows up it fits along with all five warnings that a spot can have.
-- When each warning and notice is given, and a spot's history.
+- That a warning is given only where it's due, which survey a warning of newer waste names, and when the other warnings are given. A spot's warnings are compared with a plain model.
+- When each notice is given, and a spot's history.
 - Size: a script runs the built program on 20 surveys of a million cells. By hand, 30 surveys of four million cells loaded in about 3 seconds and 550 MB, and a key then took about 5 ms.
 
 ## What's checked as it runs
