@@ -9,7 +9,9 @@ pub data Reading { date: Date, height: Height? }
 // The first and last days of some recorded digging.
 pub data Period { from: Date, to: Date }
 
-pub type Change = filled | unchanged | settled | dug
+// What became of the waste since the spot's previous survey. Any digging comes first, and then
+// what's left either settles or is filled over.
+pub data Change { dug: Thickness = 0, settled: Thickness = 0, filled: Thickness = 0 }
 
 // A survey that saw the spot. `survey` is its position among all of the site's surveys.
 pub data Visit { survey: Size, date: Date, height: Height, change: Change }
@@ -31,26 +33,28 @@ pub type Column {
 
   // However much is dug or settles later, a layer never has more waste than its survey found.
   claim every i in 0..@visits.size {
-    @thicknesses[i] <= max(depth_at(i, @visits, @liner) - depth_at(i - 1, @visits, @liner), 0)
+    @thicknesses[i] <= max(depth_at(i, @visits, @liner) - left_at(i, @visits, @liner), 0)
   }
 
 pub spec fn depth_at(visit: Int, visits: [Visit], liner: Int) -> Int {
   if 0 <= visit < visits.size { max(visits[visit].height - liner, 0) } else { 0 }
 }
 
+// How much of the previous visit's waste was left by the digging before this one.
+pub spec fn left_at(visit: Int, visits: [Visit], liner: Int) -> Int {
+  depth_at(visit - 1, visits, liner) - (visits.get(visit)?.change.dug else 0)
+}
+
 // How far above the liner a layer's top is, after all of these visits. It starts at the surface
-// that its survey found, and each later survey leaves it, cuts it off or lowers it in proportion.
+// that its survey found. Each later dig cuts it off, and each settling lowers it in proportion.
 spec fn top_of(layer: Int, visits: [Visit], liner: Int) -> Int {
   last = visits.size - 1
   depth = depth_at(last, visits, liner)
   if last <= max(layer, 0) { return depth }
 
-  before = top_of(layer, visits[..last], liner)
-  match visits[last].change {
-    :filled | :unchanged => before
-    :dug => min(before, depth)
-    :settled => stack.lowered(before, depth_at(last - 1, visits, liner), depth)
-  }
+  left = left_at(last, visits, liner)
+  cut = min(top_of(layer, visits[..last], liner), left)
+  if depth < left { stack.lowered(cut, left, depth) } else { cut }
 }
 
 // A survey counts as taken at the end of its day, so it shows that day's digging.
@@ -94,16 +98,15 @@ spec fn follow_the_records(visits: [Visit], liner: Int, digs: [Period]) -> Bool 
 }
 
 spec fn is_explained(visit: Visit, previous: Visit?, liner: Int, digs: [Period]) -> Bool {
-  now = max(visit.height, liner)
-  last = previous else return visit.change == if now > liner { :filled } else { :unchanged }
+  (change, now) = (visit.change, max(visit.height, liner))
+  last =
+    previous else return change.dug == 0 and change.settled == 0 and change.filled == now - liner
   before = max(last.height, liner)
+  left = before - change.dug
   is_recorded = any dig in digs { last.date < dig.to and dig.from <= visit.date }
-  match visit.change {
-    :filled => now > before
-    :unchanged => now == before
-    :settled => now < before and not is_recorded
-    :dug => now < before and is_recorded
-  }
+  left == (if is_recorded { min(before, now) } else { before })
+    and change.settled == max(left - now, 0)
+    and change.filled == max(now - left, 0)
 }
 
 fn Column.record(edit self, survey: Size, date: Date, height: Height, digs: [Period]) {
@@ -115,35 +118,36 @@ fn Column.record(edit self, survey: Size, date: Date, height: Height, digs: [Per
     and @visits == old @visits + [visit]
 
   spec count = (old @thicknesses).size
-  claim match @visits[count].change {
-    :filled | :unchanged => @thicknesses[..count] == old @thicknesses
-    :dug => stack.is_dug(old @thicknesses, @thicknesses[..count], @depth)
-    :settled => stack.is_settled(old @thicknesses, @thicknesses[..count], @depth)
+  claim if @visits[count].change is Change { dug, settled, .. } {
+    (kept, left) = (@thicknesses[..count], old @depth - dug)
+    match (dug > 0, settled > 0) {
+      (false, false) => kept == old @thicknesses
+      (true, false) => stack.is_dug(old @thicknesses, kept, left)
+      (false, true) => stack.is_settled(old @thicknesses, kept, @depth)
+      (true, true) => stack.is_settled(stack.dug(old @thicknesses, left), kept, @depth)
+    }
   }
 
-  // A survey that finds no rise has no layer.
-  claim @thicknesses.last() == max(@depth - old @depth, 0)
+  // A survey that's no higher than what the digging left has no layer.
+  claim @thicknesses.last() == max(@depth - (old @depth - @visits[count].change.dug), 0)
 
   // A survey below the liner finds no waste. `is_below_liner` reports it.
   depth: Thickness = max(height - @liner, 0)
-  change = @change_to(depth, date, digs)
-  match change {
-    :filled | :unchanged => {}
-    :dug => @thicknesses = stack.dug(@thicknesses, depth)
-    :settled => @thicknesses = stack.settled(@thicknesses, @depth, depth)
-  }
+  left = @left_by(digs, date, depth)
+  (settled, filled) = (max(left - depth, 0), max(depth - left, 0))
+  dug = @depth - left
+  if dug > 0 { @thicknesses = stack.dug(@thicknesses, left) }
+  if settled > 0 { @thicknesses = stack.settled(@thicknesses, left, depth) }
 
-  @thicknesses.push(max(depth - @depth, 0))
-  @visits.push(Visit { survey, date, height, change })
+  @thicknesses.push(filled)
+  @visits.push(Visit { survey, date, height, change: Change { dug, settled, filled } })
   @depth = depth
 }
 
-fn Column.change_to(self, depth: Thickness, date: Date, digs: [Period]) -> Change {
-  if depth > @depth { return :filled }
-  if depth == @depth { return :unchanged }
-
-  last = @visits.last() else panic("waste is only there if a survey found it")
-  if digs.any(dig => dig.falls_between(last.date, date)) { :dug } else { :settled }
+// How much of the waste is left by the digging before a survey that finds it `depth` deep.
+fn Column.left_by(self, digs: [Period], date: Date, depth: Thickness) -> Thickness {
+  last = @visits.last() else return 0
+  if digs.any(dig => dig.falls_between(last.date, date)) { min(@depth, depth) } else { @depth }
 }
 
 pub fn Column.is_below_liner(self, visit: Visit) -> Bool { visit.height < @liner }

@@ -125,9 +125,9 @@ fn thousandths(height: F64) -> Height { length.from_units(height) else panic("th
 test "the demo has filling, settling, digging and a gap" {
   demo = site()
   column = demo.column(Cell { column: 27, row: 35 }) else panic("that's inside")
-  expect column.visits.any(visit => visit.change is :filled)
-  expect column.visits.any(visit => visit.change is :settled)
-  expect column.visits.count(visit => visit.change is :dug) == 2
+  expect column.visits.any(visit => visit.change.filled > 0)
+  expect column.visits.any(visit => visit.change.settled > 0)
+  expect column.visits.count(visit => visit.change.dug > 0) == 2
 
   middle = demo.column(Cell { column: 60, row: 35 }) else panic("that's inside")
   expect middle.visits.size == demo.surveys.size - 1

@@ -1,5 +1,6 @@
 import system { FakeDisk }
 import tasks
+import ./column { Change }
 import ./extent { Cell }
 import ./fixtures { asc, records_header }
 
@@ -32,7 +33,7 @@ test "a folder is loaded, without its hidden files and sidecars" {
   write(each("surveys/.DS_Store", "surveys/2010-06-01.prj", "surveys/2010-06-01.asc.aux.xml"), "?")
   loaded = load("site")
   expect loaded.notices.is_empty() and loaded.site.surveys.size == 2
-  expect loaded.site.column(Cell { column: 0, row: 0 })?.visits[1].change == :dug
+  expect loaded.site.column(Cell { column: 0, row: 0 })?.visits[1].change == Change { dug: 2000 }
 }
 
 test "there's a notice if there are no records" {

@@ -1,5 +1,5 @@
 // What the surveys and the records say about one spot, and the reasons to doubt its layers.
-import ./column { Column, Visit, depth_at }
+import ./column { Column, Visit, depth_at, left_at }
 import ./digging { Dig }
 import ./extent { Cell }
 import ./site { Site }
@@ -23,15 +23,12 @@ pub fn lines(site: Site, cell: Cell) -> List<Text> {
 
 fn describe(column: Column, at: Size, digs: [Dig]) -> Text {
   visit = column.visits[at]
-  before = column.visits.get(at - 1)?.height else column.liner
-  amount = length.text((max(visit.height, column.liner) - max(before, column.liner)).abs())
-  var text = match visit.change {
-    :filled => "filled {amount}"
-    :unchanged => "no change"
-    :settled => "settled {amount}"
-    :dug => "dug {amount}"
-  }
+  change = visit.change
+  parts = [("dug", change.dug), ("settled", change.settled), ("filled", change.filled)]
+    .filter(((_, amount)) => amount > 0)
+    .map(((word, amount)) => "{word} {length.text(amount)}")
 
+  var text = if parts.is_empty() { "no change" } else { parts.join(", ") }
   if column.is_below_liner(visit) { text.add(", below the liner") }
   for dig in digs_before(column, at, digs) { text.add(" ({dig.title()})") }
   text
@@ -102,22 +99,20 @@ fn steep_drop(column: Column) -> Size? {
 
   for at in reverse 1..column.visits.size {
     visit = column.visits[at]
-    before = column.depth_on(column.visits[at - 1])
-    drop = before - column.depth_on(visit)
-    if visit.change is :settled and 4 * drop > before and drop > max_gentle_drop { return at }
+    left = column.depth_on(column.visits[at - 1]) - visit.change.dug
+    drop = left - column.depth_on(visit)
+    if 4 * drop > left and drop > max_gentle_drop { return at }
   }
 
   none
 }
 
-// The visit finds that more than a quarter of the waste has settled away, and more than 2.000.
+// The visit finds that more than a quarter of the waste that wasn't dug has settled away, and more
+// than 2.000.
 spec fn drops_steeply(column: Column, at: Int) -> Bool {
-  before = depth_at(at - 1, column.visits, column.liner)
+  before = left_at(at, column.visits, column.liner)
   after = depth_at(at, column.visits, column.liner)
-  0 < at < column.visits.size
-    and column.visits[at].change is :settled
-    and 4 * after < 3 * before
-    and after + 2000 < before
+  0 < at < column.visits.size and 4 * after < 3 * before and after + 2000 < before
 }
 
 // Returns the latest visit that found no drop, though the records say that waste was dug out.
@@ -127,7 +122,7 @@ fn refill(column: Column, digs: [Dig]) -> Visit? {
     none => every at in 1..column.visits.size {
       (before, now) = (column.visits[at - 1], column.visits[at])
       before.height <= column.liner
-        or now.change is :dug
+        or now.change.dug > 0
         or every dig in digs { dig.to <= before.date or now.date < dig.from }
     }
   }
@@ -135,7 +130,7 @@ fn refill(column: Column, digs: [Dig]) -> Visit? {
   for at in reverse 1..column.visits.size {
     had_waste = column.visits[at - 1].height > column.liner
     if had_waste
-        and column.visits[at].change is not :dug
+        and column.visits[at].change.dug == 0
         and not digs_before(column, at, digs).is_empty() {
       return column.visits[at]
     }
@@ -146,5 +141,5 @@ fn refill(column: Column, digs: [Dig]) -> Visit? {
 
 // Returns the latest visit that found a dig with waste left in it, which may be a refill.
 fn partial_dig(column: Column) -> Visit? {
-  column.visits.last_where(visit => visit.change is :dug and column.depth_on(visit) > 0)
+  column.visits.last_where(visit => visit.change.dug > 0 and column.depth_on(visit) > 0)
 }

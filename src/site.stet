@@ -96,11 +96,10 @@ pub fn Site.column(self, cell: Cell) -> Column? {
   claim if result is some(column) {
     every i in 1..column.visits.size {
       (before, now) = (column.visits[i - 1], column.visits[i])
-      if max(now.height, column.liner) < max(before.height, column.liner) {
-        now.change == if @was_dug(cell, before.date, now.date) { :dug } else { :settled }
-      } else {
-        now.change is :filled | :unchanged
-      }
+      rise = max(now.height, column.liner) - max(before.height, column.liner)
+      now.change.dug == (if @was_dug(cell, before.date, now.date) { max(-rise, 0) } else { 0 })
+        and now.change.settled == max(-rise - now.change.dug, 0)
+        and now.change.filled == max(rise + now.change.dug, 0)
     }
   }
 

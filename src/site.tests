@@ -28,10 +28,11 @@ fn drops_with(dates: Str) -> List<Change> {
 }
 
 test "digging that goes on past a survey explains each drop while it lasts" {
-  expect drops_with("2012-09-01,2013-06-01") == [:settled, :dug, :settled, :settled]
-  expect drops_with("2012-09-01,2013-06-02") == [:settled, :dug, :dug, :settled]
-  expect drops_with("2012-06-01,2014-06-01") == [:dug, :dug, :dug, :settled]
-  expect drops_with("2013-09-01,9999-12-31") == [:settled, :settled, :dug, :dug]
+  (settled, dug) = (Change { settled: 1000 }, Change { dug: 1000 })
+  expect drops_with("2012-09-01,2013-06-01") == [settled, dug, settled, settled]
+  expect drops_with("2012-09-01,2013-06-02") == [settled, dug, dug, settled]
+  expect drops_with("2012-06-01,2014-06-01") == [dug, dug, dug, settled]
+  expect drops_with("2013-09-01,9999-12-31") == [settled, settled, dug, dug]
 }
 
 test "there's no column where there's no liner" {
@@ -177,7 +178,7 @@ test "from its files to its layers, a site matches a plain model" (
     expect tops.last() == F64(layers.sum(layer => layer.thickness()))
 
     // Each settling moves a boundary to the nearest thousandth.
-    slack = 0.5 * F64(column.visits.count(visit => visit.change is :settled)) + 1e-6
+    slack = 0.5 * F64(column.visits.count(visit => visit.change.settled > 0)) + 1e-6
     for i, top in tops {
       placed = layers.filter(layer => layer.by <= june(2010 + i)).sum(layer => layer.thickness())
       expect (F64(placed) - top).abs() <= slack
