@@ -3,9 +3,37 @@ import csv
 import time { Date }
 import ./column { Period }
 import ./extent { Point, rounding_error }
+import ./length { Height }
+
+// The height that a rectangle was dug down to, which is none if it was left blank.
+pub data Floor { height: Height? = none }
+
+Floor is Shown {
+  fn text(self) -> Text {
+    if @height is some(height) { length.text(height) } else { "" }
+  }
+}
+
+Floor is FromText {
+  misfit = "must be a height, within a million units of zero"
+
+  fn read(text: Str) -> Floor? {
+    if text.is_blank() { return Floor {} }
+    Floor { height: try length.from_units(try text.trim().to_float()) }
+  }
+}
 
 // A rectangle that was dug between two dates, which are both included.
-pub data Dig { from: Date, to: Date, west: F64, south: F64, east: F64, north: F64, note: Text? }
+pub data Dig {
+  from: Date,
+  to: Date,
+  west: F64,
+  south: F64,
+  east: F64,
+  north: F64,
+  note: Text?,
+  floor: Floor = Floor {},
+}
   where from <= to, "the digging ends before it starts",
     [west, south, east, north].all(edge => edge.is_finite()), "an edge is out of range",
     west < east, "west has to be less than east",
@@ -13,7 +41,9 @@ pub data Dig { from: Date, to: Date, west: F64, south: F64, east: F64, north: F6
 
 Dig is csv.Csv
 
-pub fn parse(text: Str) -> List<Dig> { csv.decode<Dig>(text, ',') }
+pub fn parse(text: Str) -> List<Dig> {
+  csv.decode<Dig>(text, ',', csv.RecordOptions { allow_missing: ["floor"] })
+}
 
 // Returns the line of each row that may have swallowed the next. Between two stray quotes, one cell
 // takes in a line break and a whole row's commas.
@@ -45,5 +75,6 @@ pub fn Dig.has_northing(self, north: F64) -> Bool {
 
 pub fn Dig.title(self) -> Text {
   dates = if @from == @to { "{@from}" } else { "{@from} to {@to}" }
-  if @note is some(note) { "{note}, {dates}" } else { dates }
+  floor = if @floor.height is none { "" } else { ", floor {@floor}" }
+  if @note is some(note) { "{note}, {dates}{floor}" } else { "{dates}{floor}" }
 }

@@ -1,3 +1,7 @@
+import ./extent { Cell }
+import ./fixtures { asc, floors_header }
+import ./grid
+
 const header = "from,to,west,south,east,north,note\n"
 
 fn refusal(text: Str) -> Text {
@@ -45,4 +49,40 @@ test "a record is accepted just if its edges are finite and in order" {
   area = each("{low},0,{high},1", "0,{low},1,{high}")
   expect (refusal("{header}2015-03-01,2015-03-01,{area},\n") == "accepted")
     == (low == "-5" and high == "5")
+}
+
+fn with_floor(floor: Str) -> Text {
+  "{floors_header}2015-03-01,2015-03-01,0,0,1,1,Fire,{floor}\n"
+}
+
+test "a floor may be in any column, and is given in the record's title" {
+  var names = header.trim().split(',').list()
+  var cells = "2015-03-01,2015-03-01,0,0,1,1,Fire".split(',').list()
+  at = each(0..=names.size)
+  names.insert(at, "floor")
+  cells.insert(at, "105")
+  expect parse("{names.join(",")}\n{cells.join(",")}\n").map(dig => dig.title())
+    == ["Fire, 2015-03-01, floor 105.000"]
+}
+
+test "a blank floor is the same as no such column" {
+  expect parse(with_floor(each("", "  ", "\"\"")))
+    == parse("{header}2015-03-01,2015-03-01,0,0,1,1,Fire\n")
+}
+
+test "a floor is rounded and limited like the liner's heights" {
+  word = each("105", " 105 ", "0", "-3.0004", "104.9996", "1.05e2", "1000000", "-1000000.0004")
+  expect parse(with_floor(word))[0].floor.height
+    == grid.parse(asc([word])).at(Cell { column: 0, row: 0 })
+}
+
+test "a floor that isn't a height is refused, with its line" {
+  word = each("deep", "105 m", "nan", "inf", "-1e999", "2000000", "1000000.001", "-1000000.001")
+  expect refusal(with_floor("105") + "2015-03-01,2015-03-01,0,0,1,1,,{word}\n")
+    == "floor: must be a height, within a million units of zero, on line 3"
+}
+
+test "only the floor's column may be left out" {
+  expect refusal("from,to,west,south,east,north,floor\n2015-03-01,2015-03-01,0,0,1,1,105\n")
+    .starts_with("note: there's no column")
 }

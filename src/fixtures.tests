@@ -27,6 +27,7 @@ pub fn asc(rows: [Str], west: Int = 100, south: Int = 200) -> Text {
 }
 
 pub const records_header = "from,to,west,south,east,north,note\n"
+pub const floors_header = "from,to,west,south,east,north,note,floor\n"
 
 // Builds a site from the text of its files. The surveys are yearly.
 pub fn site_of(

@@ -2,7 +2,7 @@
 import sockets { FakeSignals }
 import system { FakeDisk, FakeEnv, FakeLog, FakeStdin, FakeStdout }
 import unix { FakeTerminal }
-import ./fixtures { asc, records_header }
+import ./fixtures { asc, floors_header, records_header }
 
 fn disk_with_site() -> FakeDisk {
   var disk = FakeDisk.new()
@@ -63,6 +63,14 @@ test "a damaged file is named, and nothing is drawn" {
   Fs.files["site/surveys/2010-06-01.asc"] = copy asc(["high"]).bytes
   expect main() == 1 and Stdout.out.is_empty()
   expect Log.lines == ["landfill: surveys/2010-06-01.asc: line 6: expected a name and a number"]
+}
+
+test "a floor that isn't a height is refused" {
+  record = "2018-01-01,2018-02-01,100,200,110,210,,{each("deep", "nan", "2000000")}\n"
+  Fs.files["site/digging.csv"] = concat([floors_header, record])
+  expect main() == 1 and Stdout.out.is_empty()
+  expect Log.lines
+    == ["landfill: digging.csv: floor: must be a height, within a million units of zero, on line 2"]
 }
 
 test "a site in degrees is refused" {
