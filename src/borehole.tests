@@ -22,12 +22,12 @@ test "a boundary belongs to the layer below it" {
 }
 
 type Amount = Int where 0 <= it <= 12
-type Work = fill(Amount) | dig(Amount)
+type Work = fill(Amount) | dig(Amount) | dig_to_floor(dug: Amount, refilled: Amount)
 data Year { work: Work, is_surveyed: Bool }
 
 // The model knows the truth: the day on which each grain of waste, one thousandth thick, arrived.
-// Refilling a hole before any survey has seen it can't be detected (see NOTES.md), so a year of
-// digging is always surveyed.
+// With no floor, refilling a hole before any survey has seen it can't be detected (see NOTES.md),
+// so a year of such digging is always surveyed.
 test "each grain of waste really arrived within its layer's dates" (years: List<Year>) {
   var grains = List<Date>(), heights = List<Height?>(), digs = List<Period>()
   var surveyed = List<Date>()
@@ -38,6 +38,11 @@ test "each grain of waste really arrived within its layer's dates" (years: List<
       :dig(amount) => {
         grains.truncate(max(grains.size - amount, 0))
         digs.push(Period { from: today, to: today })
+      }
+      :dig_to_floor(dug, refilled) => {
+        grains.truncate(max(grains.size - dug, 0))
+        digs.push(Period { from: today, to: today, floor: 1000 + grains.size })
+        grains.grow_by(refilled, today)
       }
     }
 

@@ -6,8 +6,9 @@ import ./stack
 // One survey's height at the spot, which is none if the survey missed it.
 pub data Reading { date: Date, height: Height? }
 
-// The first and last days of some recorded digging.
-pub data Period { from: Date, to: Date }
+// The first and last days of some recorded digging, and the height that it reached, if that's
+// known.
+pub data Period { from: Date, to: Date, floor: Height? = none }
 
 // What became of the waste since the spot's previous survey. Any digging comes first, and then
 // what's left either settles or is filled over.
@@ -62,6 +63,13 @@ pub fn Period.falls_between(self, earlier: Date, later: Date) -> Bool {
   earlier < @to and @from <= later
 }
 
+// The height that this digging had reached by a survey on `date`, which found `surface`. A floor
+// counts as reached on the last day. Until then, the survey shows how far the digging has got.
+fn Period.cut_by(self, date: Date, surface: Height) -> Height {
+  floor = @floor else return surface
+  if @to <= date { floor } else { max(floor, surface) }
+}
+
 // Builds the column from the spot's readings, oldest first, and the digging that's recorded there.
 pub fn Column.new(liner: Height, readings: [Reading], digs: [Period]) -> Column {
   claim result.liner == liner
@@ -98,15 +106,34 @@ spec fn follow_the_records(visits: [Visit], liner: Int, digs: [Period]) -> Bool 
 }
 
 spec fn is_explained(visit: Visit, previous: Visit?, liner: Int, digs: [Period]) -> Bool {
-  (change, now) = (visit.change, max(visit.height, liner))
-  last =
-    previous else return change.dug == 0 and change.settled == 0 and change.filled == now - liner
-  before = max(last.height, liner)
-  left = before - change.dug
-  is_recorded = any dig in digs { last.date < dig.to and dig.from <= visit.date }
-  left == (if is_recorded { min(before, now) } else { before })
-    and change.settled == max(left - now, 0)
-    and change.filled == max(now - left, 0)
+  last = previous else return visit.change.dug == 0 and makes_up_the_rest(visit, liner, liner)
+  cut = max(last.height, liner) - visit.change.dug
+  makes_up_the_rest(visit, cut, liner)
+    and (every dig in digs {
+      not comes_between(dig, last, visit) or cut <= reach(dig, visit, liner)
+    })
+    and (visit.change.dug == 0 or any dig in digs {
+      comes_between(dig, last, visit) and cut == reach(dig, visit, liner)
+    })
+}
+
+spec fn comes_between(dig: Period, earlier: Visit, later: Visit) -> Bool {
+  earlier.date < dig.to and dig.from <= later.date
+}
+
+// The height down to which one record takes the waste, at this visit.
+pub spec fn reach(dig: Period, visit: Visit, liner: Int) -> Int {
+  surface = max(visit.height, liner)
+  match dig.floor {
+    none => surface
+    some(floor) => if visit.date < dig.to and surface > floor { surface } else { max(floor, liner) }
+  }
+}
+
+// From the height that the digging left, the surface was reached by settling or by filling.
+pub spec fn makes_up_the_rest(visit: Visit, cut: Int, liner: Int) -> Bool {
+  rise = max(visit.height, liner) - cut
+  visit.change.filled == max(rise, 0) and visit.change.settled == max(-rise, 0)
 }
 
 fn Column.record(edit self, survey: Size, date: Date, height: Height, digs: [Period]) {
@@ -133,7 +160,7 @@ fn Column.record(edit self, survey: Size, date: Date, height: Height, digs: [Per
 
   // A survey below the liner finds no waste. `is_below_liner` reports it.
   depth: Thickness = max(height - @liner, 0)
-  left = @left_by(digs, date, depth)
+  left = @left_by(digs, date, height)
   (settled, filled) = (max(left - depth, 0), max(depth - left, 0))
   dug = @depth - left
   if dug > 0 { @thicknesses = stack.dug(@thicknesses, left) }
@@ -144,10 +171,17 @@ fn Column.record(edit self, survey: Size, date: Date, height: Height, digs: [Per
   @depth = depth
 }
 
-// How much of the waste is left by the digging before a survey that finds it `depth` deep.
-fn Column.left_by(self, digs: [Period], date: Date, depth: Thickness) -> Thickness {
+// How much of the waste is left by the digging before this survey. The deepest cut wins.
+fn Column.left_by(self, digs: [Period], date: Date, height: Height) -> Thickness {
   last = @visits.last() else return 0
-  if digs.any(dig => dig.falls_between(last.date, date)) { min(@depth, depth) } else { @depth }
+  var left = @depth
+  for dig in digs {
+    if dig.falls_between(last.date, date) {
+      left = min(left, max(dig.cut_by(date, height) - @liner, 0))
+    }
+  }
+
+  left
 }
 
 pub fn Column.is_below_liner(self, visit: Visit) -> Bool { visit.height < @liner }

@@ -1,6 +1,8 @@
 import ./fixtures { day, yearly }
 
-fn dig(from: Str, to: Str) -> Period { Period { from: day(from), to: day(to) } }
+fn dig(from: Str, to: Str, floor: Height? = none) -> Period {
+  Period { from: day(from), to: day(to), floor }
+}
 
 test "each rise is a layer" {
   column = yearly([1400, 1700, 1700, 1900])
@@ -48,4 +50,43 @@ test "a survey below the liner finds no waste" {
 test "a spot that no survey saw has no waste" {
   column = yearly(each([], [none, none]))
   expect column.depth == 0 and column.visits.is_empty()
+}
+
+// The waste is 600 and then 400 thick, up to 2000, when this digging begins.
+fn dug_to(floor: Height, until: Str, surface: Height) -> Column {
+  yearly([1600, 2000, surface], [dig("2012-01-01", until, floor)])
+}
+
+test "the waste above a floor goes first, and the rest is a refill or settling" {
+  (floor, surface, change, thicknesses) = each(
+    (1500, 1900, Change { dug: 500, filled: 400 }, [500, 0, 400]),
+    (1800, 1800, Change { dug: 200 }, [600, 200, 0]),
+    (1800, 1400, Change { dug: 200, settled: 400 }, [300, 100, 0]),
+    (2000, 1500, Change { settled: 500 }, [300, 200, 0]),
+    (2500, 2100, Change { filled: 100 }, [600, 400, 100]),
+    (1000, 2000, Change { dug: 1000, filled: 1000 }, [0, 0, 1000]),
+    (-5, 900, Change { dug: 1000 }, [0, 0, 0]),
+  )
+  column = dug_to(floor, each("2012-01-01", "2012-06-01"), surface)
+  expect column.visits[2].change == change and column.thicknesses == thicknesses
+}
+
+test "a survey before a record's last day finds digging down to the floor, and no refill" {
+  (surface, change) = each(
+    (2100, Change { filled: 100 }),
+    (1900, Change { dug: 100 }),
+    (1400, Change { dug: 500, settled: 100 }),
+  )
+  expect dug_to(1500, each("2012-06-02", "9999-12-31"), surface).visits[2].change == change
+}
+
+test "a floor is cut just once, and not from waste that's found after it" {
+  expect yearly([1600, 2000, 2100], [dig("2011-06-01", "2011-06-01", 1500)]).thicknesses
+    == [500, 500, 100]
+  expect yearly([none, 2000, 2100], [dig("2011-01-01", "2011-01-01", 1500)]).thicknesses
+    == [1000, 100]
+}
+
+test "the order of the records doesn't matter" (heights: List<Height?>, digs: List<Period>) {
+  expect yearly(heights, digs) == yearly(heights, digs.reversed())
 }

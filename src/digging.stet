@@ -59,7 +59,7 @@ pub fn runaway_quotes(text: Str) -> List<Size> {
   lines
 }
 
-pub fn Dig.period(self) -> Period { Period { from: @from, to: @to } }
+pub fn Dig.period(self) -> Period { Period { from: @from, to: @to, floor: @floor.height } }
 
 pub fn Dig.covers(self, point: Point) -> Bool {
   @has_easting(point.east) and @has_northing(point.north)

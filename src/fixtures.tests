@@ -35,6 +35,7 @@ pub fn site_of(
   survey_texts: [Text],
   records: Str = "",
   since: Int = 2010,
+  header: Str = records_header,
 ) -> Site {
   liner = grid.parse(liner_text)
   var surveys = List<Survey>()
@@ -42,12 +43,19 @@ pub fn site_of(
     surveys.push(Survey.new(june(since + i), grid.parse(text), liner.extent))
   }
 
-  Site.new(liner, surveys, digging.parse(records_header + records))
+  Site.new(liner, surveys, digging.parse(header + records))
 }
 
 // One spot on a liner at 100. Each word of `heights` is a yearly survey, beginning in 2015.
 pub fn spot_since_2015(heights: Str, records: Str = "") -> Site {
   site_of(asc(["100"]), heights.words().map(height => asc([height])), records, since: 2015)
+}
+
+// The same, with a record for each of the `floors`, which lasts from 2018-01-01 to `until`.
+pub fn spot_dug_to(floors: [Str], heights: Str, until: Str = "2018-02-01") -> Site {
+  records = floors.map(floor => "2018-01-01,{until},100,200,110,210,,{floor}\n").join("")
+  surveys = heights.words().map(height => asc([height]))
+  site_of(asc(["100"]), surveys, records, since: 2015, header: floors_header)
 }
 
 // In the northern row, the western cell only fills, the middle one settles and the eastern one is

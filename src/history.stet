@@ -56,7 +56,7 @@ pub fn warnings(site: Site, cell: Cell) -> List<Text> {
     every at in 1..column.visits.size {
       (before, now) = (column.visits[at - 1], column.visits[at])
       if min(before.height, now.height) > column.liner
-          and site.was_dug(cell, before.date, now.date) {
+          and (any dig in site.digs { site.was_dug_by(dig, cell, before, now) }) {
         any named in column.visits {
           result.has("Dug by {named.date}: may hide newer waste")
             or result.has("Dug with no drop by {named.date}: may hide newer waste")

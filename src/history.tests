@@ -1,5 +1,5 @@
 import ./borehole
-import ./fixtures { asc, june, site_of, small_site, spot_since_2015 }
+import ./fixtures { asc, june, site_of, small_site, spot_dug_to, spot_since_2015 }
 
 const only_cell = Cell { column: 0, row: 0 }
 
@@ -30,6 +30,16 @@ test "a record is named at each survey that it spans, and only where it was dug"
 
   expect lines(small_site(), Cell { column: 1, row: 1 })[0]
     == "2012-06-01     15.000  settled 5.000"
+}
+
+test "a survey gives both parts of its change, and each record's floor" {
+  record = "2018-01-01 to 2018-02-01"
+  expect lines(spot_dug_to(["105"], "100 110 120 119.5"), only_cell)[0]
+    == "2018-06-01    119.500  dug 15.000, filled 14.500 ({record}, floor 105.000)"
+  expect lines(spot_dug_to(["115"], "100 110 120 114.25"), only_cell)[0]
+    == "2018-06-01    114.250  dug 5.000, settled 0.750 ({record}, floor 115.000)"
+  expect lines(spot_dug_to(["125", ""], "100 110 120 120"), only_cell)[0]
+    == "2018-06-01    120.000  no change ({record}, floor 125.000) ({record})"
 }
 
 test "filling, gentle settling and an old gap need no warning" {

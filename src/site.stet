@@ -92,14 +92,10 @@ pub fn Site.column(self, cell: Cell) -> Column? {
   claim if result is some(column) { are_sightings(column.visits, @surveys, cell) }
   claim if result is some(column) { column.depth == @depth(cell) }
 
-  // A drop is digging if, and only if, a record has digging here between the two surveys.
+  // The waste is dug as far as the deepest cut that's recorded here between the two surveys.
   claim if result is some(column) {
     every i in 1..column.visits.size {
-      (before, now) = (column.visits[i - 1], column.visits[i])
-      rise = max(now.height, column.liner) - max(before.height, column.liner)
-      now.change.dug == (if @was_dug(cell, before.date, now.date) { max(-rise, 0) } else { 0 })
-        and now.change.settled == max(-rise - now.change.dug, 0)
-        and now.change.filled == max(rise + now.change.dug, 0)
+      @explains(cell, column.visits[i - 1], column.visits[i], column.liner)
     }
   }
 
@@ -111,11 +107,9 @@ pub fn Site.column(self, cell: Cell) -> Column? {
 }
 
 fn Site.periods_at(self, cell: Cell) -> List<Period> {
-  claim every after: Date {
-    every by: Date {
-      (any period in result { after < period.to and period.from <= by })
-        == @was_dug(cell, after, by)
-    }
+  claim every dig in @digs { not @covers(dig, cell) or result.has(dig.period()) }
+  claim every period in result {
+    any dig in @digs { @covers(dig, cell) and dig.period() == period }
   }
 
   @digs_at(cell).map(dig => dig.period())
@@ -143,10 +137,23 @@ proof fn visits_are_sightings(visits: [Visit], readings: [Reading], surveys: [Su
   claim visits.last()?.height == latest_height(surveys, cell)
 }
 
-pub spec fn Site.was_dug(self, cell: Cell, after: Date, by: Date) -> Bool {
-  any dig in @digs {
-    dig.covers(@extent().center_of(cell)) and after < dig.to and dig.from <= by
-  }
+pub spec fn Site.covers(self, dig: Dig, cell: Cell) -> Bool {
+  dig.covers(@extent().center_of(cell))
+}
+
+pub spec fn Site.was_dug_by(self, dig: Dig, cell: Cell, before: Visit, now: Visit) -> Bool {
+  @covers(dig, cell) and before.date < dig.to and dig.from <= now.date
+}
+
+spec fn Site.explains(self, cell: Cell, before: Visit, now: Visit, liner: Int) -> Bool {
+  cut = max(before.height, liner) - now.change.dug
+  column.makes_up_the_rest(now, cut, liner)
+    and (every dig in @digs {
+      not @was_dug_by(dig, cell, before, now) or cut <= column.reach(dig.period(), now, liner)
+    })
+    and (now.change.dug == 0 or any dig in @digs {
+      @was_dug_by(dig, cell, before, now) and cut == column.reach(dig.period(), now, liner)
+    })
 }
 
 // Rule 1, from the loaded grids to the layers that the log lists. `Site.column` claims that a cell

@@ -1,5 +1,5 @@
 import ./column { Change }
-import ./fixtures { asc, june, site_of, small_site }
+import ./fixtures { asc, floors_header, june, site_of, small_site }
 import ./borehole
 
 fn thicknesses(site: Site, column: Int, row: Int) -> List<Thickness>? {
@@ -95,13 +95,13 @@ test "the map's depth is the column's" {
 // A generated site is 3 cells by 2, and its liner has a height of its own in each. Each survey is
 // the same size, but may be shifted, and has a hole wherever its level is 0. A dig covers the cells
 // from `first` to the east or west end of one row. It starts in the winter before the survey, and
-// ends in that winter or a later one.
+// ends in that winter or a later one. It may have a floor.
 type Level = Int where 0 <= it <= 9
 type Base = Int where 0 <= it <= 4
 type Shift = Int where -1 <= it <= 1
 type Across = Int where 0 <= it <= 2
 type Years = Int where 0 <= it <= 2
-data Trench { first: Across, is_north: Bool, goes_east: Bool, more_years: Years }
+data Trench { first: Across, is_north: Bool, goes_east: Bool, more_years: Years, floor: Level? }
 data Season { levels: [Level; 6], east: Shift, north: Shift, trench: Trench? }
 
 fn grid_text(words: [Text], east: Shift = 0, north: Shift = 0) -> Text {
@@ -118,11 +118,12 @@ fn site_from(liner: [Base], seasons: [Season]) -> Site {
       (edge, south) = (100 + 10 * trench.first, if trench.is_north { 210 } else { 200 })
       (west, east) = if trench.goes_east { (edge, 130) } else { (100, edge + 10) }
       dates = "{2010 + i}-01-01,{2010 + i + trench.more_years}-02-01"
-      records.add("{dates},{west},{south},{east},{south + 10},\n")
+      floor = trench.floor.map(level => "{level}") else ""
+      records.add("{dates},{west},{south},{east},{south + 10},,{floor}\n")
     }
   }
 
-  site_of(grid_text(liner.map(base => "{base}")), surveys, records)
+  site_of(grid_text(liner.map(base => "{base}")), surveys, records, header: floors_header)
 }
 
 fn Season.level_at(self, cell: Cell) -> Int? {
@@ -137,26 +138,31 @@ fn Trench.has(self, cell: Cell) -> Bool {
 
 // The spec in floats, with no rounding: how far above the liner each year's waste now reaches.
 fn model_tops(base: Base, seasons: [Season], cell: Cell) -> List<F64> {
-  var tops = List<F64>(), was_dug = false, dug_until = -1
+  var tops = List<F64>(), open = List<(Int, Level?)>()  // each dig's last year and floor
   for i, season in seasons {
     if season.trench is some(trench) and trench.has(cell) {
-      dug_until = max(dug_until, i + trench.more_years)
+      open.push((i + trench.more_years, trench.floor))
     }
 
-    if i <= dug_until { was_dug = true }
-    before = tops.last() else 0.0
     level = season.level_at(cell) else {
-      tops.push(before)
+      tops.push(tops.last() else 0.0)
       continue
     }
 
     now = 1000.0 * F64(max(level - base, 0))
-    if now < before {
-      tops = tops.map(top => if was_dug { min(top, now) } else { top * now / before })
+    for (last_year, floor) in open {
+      bottom = floor.map(height => 1000.0 * F64(max(height - base, 0))) else now
+      if last_year <= i or now <= bottom {
+        tops = tops.map(top => min(top, bottom))
+      } else {
+        tops = tops.map(top => min(top, now))
+      }
     }
 
+    left = tops.last() else 0.0
+    if now < left { tops = tops.map(top => top * now / left) }
     tops.push(now)
-    was_dug = false
+    open.retain(((last_year, _)) => last_year > i)
   }
 
   tops
