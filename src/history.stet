@@ -51,12 +51,14 @@ pub fn warnings(site: Site, cell: Cell) -> List<Text> {
     }
   }
 
-  // Digging between two surveys that both found waste may have been refilled, whatever they show.
+  // Digging with no floor, between two surveys that both found waste, may have been refilled.
   claim if site.column(cell) is some(column) {
     every at in 1..column.visits.size {
       (before, now) = (column.visits[at - 1], column.visits[at])
       if min(before.height, now.height) > column.liner
-          and (any dig in site.digs { site.was_dug_by(dig, cell, before, now) }) {
+          and (any dig in site.digs {
+            dig.floor.height is none and site.was_dug_by(dig, cell, before, now)
+          }) {
         any named in column.visits {
           result.has("Dug by {named.date}: may hide newer waste")
             or result.has("Dug with no drop by {named.date}: may hide newer waste")
@@ -83,9 +85,11 @@ pub fn warnings(site: Site, cell: Cell) -> List<Text> {
     found.push("Below the liner on {visit.date}: taken as no waste")
   }
 
-  if refill(column, digs) is some(visit) {
+  // A floor says how deep the hole went, so it hides nothing.
+  floorless = digs.filter(dig => dig.floor.height is none)
+  if hidden_refill(column, floorless) is some(visit) {
     found.push("Dug with no drop by {visit.date}: may hide newer waste")
-  } else if partial_dig(column) is some(visit) {
+  } else if partial_dig(column, floorless) is some(visit) {
     found.push("Dug by {visit.date}: may hide newer waste")
   }
 
@@ -115,31 +119,47 @@ spec fn drops_steeply(column: Column, at: Int) -> Bool {
   0 < at < column.visits.size and 4 * after < 3 * before and after + 2000 < before
 }
 
-// Returns the latest visit that found no drop, though the records say that waste was dug out.
-fn refill(column: Column, digs: [Dig]) -> Visit? {
+// Returns the latest visit that found no drop, though these records say that waste was dug out.
+fn hidden_refill(column: Column, digs: [Dig]) -> Visit? {
   claim match result {
     some(visit) => column.visits.has(visit)
     none => every at in 1..column.visits.size {
       (before, now) = (column.visits[at - 1], column.visits[at])
       before.height <= column.liner
-        or now.change.dug > 0
+        or now.height < before.height
         or every dig in digs { dig.to <= before.date or now.date < dig.from }
     }
   }
 
   for at in reverse 1..column.visits.size {
-    had_waste = column.visits[at - 1].height > column.liner
-    if had_waste
-        and column.visits[at].change.dug == 0
-        and not digs_before(column, at, digs).is_empty() {
-      return column.visits[at]
+    (before, now) = (column.visits[at - 1], column.visits[at])
+    if column.liner < before.height <= now.height and not digs_before(column, at, digs).is_empty() {
+      return now
     }
   }
 
   none
 }
 
-// Returns the latest visit that found a dig with waste left in it, which may be a refill.
-fn partial_dig(column: Column) -> Visit? {
-  column.visits.last_where(visit => visit.change.dug > 0 and column.depth_on(visit) > 0)
+// Returns the latest visit that found a drop after one of these records, with waste left in the
+// hole, which may be a refill.
+fn partial_dig(column: Column, digs: [Dig]) -> Visit? {
+  claim match result {
+    some(visit) => column.visits.has(visit)
+    none => every at in 1..column.visits.size {
+      (before, now) = (column.visits[at - 1], column.visits[at])
+      now.height <= column.liner
+        or before.height <= now.height
+        or every dig in digs { dig.to <= before.date or now.date < dig.from }
+    }
+  }
+
+  for at in reverse 1..column.visits.size {
+    (before, now) = (column.visits[at - 1], column.visits[at])
+    if column.liner < now.height < before.height and not digs_before(column, at, digs).is_empty() {
+      return now
+    }
+  }
+
+  none
 }

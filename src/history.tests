@@ -1,5 +1,5 @@
 import ./borehole
-import ./fixtures { asc, june, site_of, small_site, spot_dug_to, spot_since_2015 }
+import ./fixtures { asc, floors_header, june, site_of, small_site, spot_dug_to, spot_since_2015 }
 
 const only_cell = Cell { column: 0, row: 0 }
 
@@ -141,30 +141,61 @@ test "a dig down to the liner has no warning, and one with no drop has only its 
     == ["Dug with no drop by 2018-06-01: may hide newer waste"]
 }
 
-// A year at a spot whose liner is at 10: what its survey found, and whether January was dug.
+test "a record with a floor gives no warning of newer waste, but a blank one beside it does" {
+  (surface, warning) = each(
+    ("130", "Dug with no drop by 2018-06-01: may hide newer waste"),
+    ("120", "Dug with no drop by 2018-06-01: may hide newer waste"),
+    ("119.5", dug_by_2018),
+    ("110", dug_by_2018),
+  )
+  (floor, heights) = (each("112", "100"), "100 110 120 {surface}")
+  expect warnings(spot_dug_to([floor], heights), only_cell).is_empty()
+  expect warnings(spot_dug_to(each([floor, ""], ["", floor]), heights), only_cell) == [warning]
+}
+
+test "under a floor, just the settling can be steep, against the waste that the cut left" {
+  expect warnings(spot_dug_to(["115"], "100 110 120 111.25"), only_cell).is_empty()
+  expect warnings(spot_dug_to(["115"], "100 110 120 111.249"), only_cell) == [steep_by_2018]
+  expect warnings(spot_dug_to(["104"], "100 110 120 102"), only_cell).is_empty()
+  expect warnings(spot_dug_to(["104"], "100 110 120 101.999"), only_cell) == [steep_by_2018]
+}
+
+// A year at a spot whose liner is at 10: what its survey found, whether January was dug with no
+// floor, and the floor of any digging in March.
 type Level = Int where 8 <= it <= 26
-data Year { level: Level?, is_dug: Bool }
+data Year { level: Level?, is_dug: Bool, floor: Level? = none }
 
 fn spot_of(years: [Year]) -> Site {
   var records = ""
   for i, year in years {
     if year.is_dug {
-      records.add("{2010 + i}-01-01,{2010 + i}-02-01,100,200,110,210,\n")
+      records.add("{2010 + i}-01-01,{2010 + i}-02-01,100,200,110,210,,\n")
+    }
+
+    if year.floor is some(floor) {
+      records.add("{2010 + i}-03-01,{2010 + i}-04-01,100,200,110,210,,{floor}\n")
     }
   }
 
-  site_of(asc(["10"]), years.map(year => asc(["{year.level else -9999}"])), records)
+  site_of(
+    asc(["10"]),
+    years.map(year => asc(["{year.level else -9999}"])),
+    records,
+    header: floors_header,
+  )
 }
 
 // The rules for warnings, worked forward through the years, in whole units.
 fn model_warnings(years: [Year]) -> List<Text> {
-  var waste = 0, is_dug = false, seen: Int? = none
+  var waste = 0, is_dug = false, seen: Int? = none, floors = List<Int>()
   var steep: Text? = none, below: Text? = none, no_drop: Text? = none, dug: Text? = none
   for i, year in years {
     if year.is_dug { is_dug = true }
+    if year.floor is some(floor) { floors.push(max(floor - 10, 0)) }
     level = year.level else continue
     (date, drop) = (june(2010 + i), waste - max(level - 10, 0))
-    if not is_dug and F64(drop) > max(F64(waste) / 4.0, 2.0) {
+    left = min(waste, floors.min() else waste)
+    if not is_dug and F64(left - (waste - drop)) > max(F64(left) / 4.0, 2.0) {
       steep = "Steep drop by {date} with no digging recorded"
     }
 
@@ -175,11 +206,12 @@ fn model_warnings(years: [Year]) -> List<Text> {
 
     if is_dug and drop > 0 and level > 10 { dug = "Dug by {date}: may hide newer waste" }
     (waste, is_dug, seen) = (waste - drop, false, i)
+    floors.clear()
   }
 
   last = seen else return []
   var found = List<Text>()
-  if is_dug {
+  if is_dug or not floors.is_empty() {
     found.push("Dug since the last survey: the surface may be lower")
   }
 
@@ -188,7 +220,8 @@ fn model_warnings(years: [Year]) -> List<Text> {
 }
 
 test "a spot has just the warnings of a plain model" (first: Year, rest: List<Year>) {
-  years = [first] + rest
+  has_floors = each(true, false)
+  years = ([first] + rest).map(year => if has_floors { year } else { Year { ..year, floor: none } })
   expect warnings(spot_of(years), only_cell) == model_warnings(years)
 }
 
@@ -207,7 +240,7 @@ test "with no warning, a bad height redates at most a quarter of the older waste
   expect redated <= max(250 * older, 2000) or not warnings(site, only_cell).is_empty()
 }
 
-data Work { dug: Lift, filled: Lift, is_surveyed: Bool }
+data Work { dug: Lift, filled: Lift, is_surveyed: Bool, has_floor: Bool }
 
 // The truth is the year in which each unit of waste arrived. A hole may be refilled at once,
 // and the site is full at 16.
@@ -218,10 +251,11 @@ test "unless the log warns of newer waste, all the waste arrived within its laye
   var arrivals = List<Int>(), surveyed = List<Int>(), years = List<Year>()
   for i, work in [first] + rest {
     arrivals.truncate(max(arrivals.size - work.dug, 0))
+    floor: Level? = if work.has_floor { 10 + arrivals.size } else { none }
     arrivals.grow_by(min(work.filled, 16 - arrivals.size), 2010 + i)
     if work.is_surveyed { surveyed = arrivals }
     level: Level? = if work.is_surveyed { 10 + arrivals.size } else { none }
-    years.push(Year { level, is_dug: work.dug > 0 })
+    years.push(Year { level, is_dug: work.dug > 0 and not work.has_floor, floor })
   }
 
   site = spot_of(years)
