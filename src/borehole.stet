@@ -5,7 +5,8 @@ import ./length { Thickness }
 
 // `top` and `bottom` are depths below the surface. The waste was placed after one survey and by
 // another, whose position is `survey`. `missed` counts the surveys between those two, which didn't
-// see the spot. The layer that the spot's first survey found has no `after`.
+// see the spot. The layer that the spot's first survey found has no `after`. A refill lies in a
+// hole that was dug to a recorded floor, after the first of those two surveys.
 pub data Layer {
   top: Thickness,
   bottom: Thickness,
@@ -13,6 +14,7 @@ pub data Layer {
   by: Date,
   survey: Size,
   missed: Size,
+  is_refill: Bool = false,
 }
 
 pub fn Layer.thickness(self) -> Int { @bottom - @top }
@@ -45,6 +47,7 @@ pub fn layers(column: Column) -> List<Layer> {
       by: visit.date,
       survey: visit.survey,
       missed,
+      is_refill: visit.change.dug > 0,
     })
 
     top += thickness
@@ -67,6 +70,7 @@ spec fn is_layer_of(layer: Layer, column: Column, at: Int) -> Bool {
     and layer.bottom - layer.top == column.thicknesses[at]
     and layer.survey == column.visits[at].survey
     and layer.missed == layer.survey - if at > 0 { column.visits[at - 1].survey + 1 } else { 0 }
+    and layer.is_refill == (column.visits[at].change.dug > 0)
     and layer.by == column.visits[at].date
     and layer.after == if at > 0 { some(column.visits[at - 1].date) } else { none }
 }

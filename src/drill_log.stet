@@ -18,6 +18,7 @@ const min_width = 56
 const indent = 3
 const longest_dates = "2010-06-01 to 2012-06-01"
 const gap_mark = " gap"
+const refill_mark = " refill"
 
 // The columns that the log needs at any spot of the site, so that the layout holds still as the
 // cursor moves.
@@ -30,7 +31,9 @@ pub fn width(site: Site, look: Look) -> Int {
   }
 
   top_line = summary(relief.deepest, longest_height, longest_height, look)
-  longest_row = row_text(["", "", ""], number_width(relief.deepest), longest_dates + gap_mark)
+  has_floors = site.digs.any(dig => dig.floor.height is not none)
+  marks = gap_mark + if has_floors { refill_mark } else { "" }
+  longest_row = row_text(["", "", ""], number_width(relief.deepest), longest_dates + marks)
   max(max(top_line.size, indent + longest_row.size), min_width)
 }
 
@@ -108,7 +111,8 @@ fn describe(layer: Layer, digits: Size) -> Text {
   depths = [length.text(layer.top), length.text(layer.bottom), length.text(layer.thickness())]
   dates = if layer.after is some(after) { "{after} to {layer.by}" } else { "by {layer.by}" }
   gap = if layer.missed > 0 { gap_mark } else { "" }
-  row_text(depths, digits, "{dates.pad_start(longest_dates.size)}{gap}")
+  refill = if layer.is_refill { refill_mark } else { "" }
+  row_text(depths, digits, "{dates.pad_start(longest_dates.size)}{gap}{refill}")
 }
 
 fn number_width(depth: Int) -> Size { max(length.text(depth).size, 6) }

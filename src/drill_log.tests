@@ -1,5 +1,5 @@
 import ./extent { Cell }
-import ./fixtures { asc, cells_of, halves, site_of }
+import ./fixtures { asc, cells_of, halves, site_of, spot_dug_to }
 
 // Draws four rows of the table for six layers, of which the third has a gap in its surveys.
 fn table_at(selected: Size) -> List<Text> {
@@ -41,4 +41,9 @@ test "only the selected row is highlighted, however far the table has scrolled" 
     is_marked = row[0].text == "▶"
     expect row[indent].style.reverse == is_marked and (halves(row[1])[0] == lit) == is_marked
   }
+}
+
+test "the log takes room from the map for a refill's mark only if the site has a floor" {
+  look = Look { unit: :m, has_color: true }
+  expect ["", "105"].map(floor => width(spot_dug_to([floor], "100 120 119"), look)) == [56, 61]
 }

@@ -1,6 +1,8 @@
 import extra/tui { Color }
 import ./extent { Cell }
-import ./fixtures { Viewpoint, asc, cells_of, halves, site_of, small_site, uneven_site }
+import ./fixtures {
+  Viewpoint, asc, cells_of, halves, site_of, small_site, spot_dug_to, uneven_site,
+}
 import ./span { Span }
 
 fn picture(site: Site, app: App, size: (Int, Int), has_color: Bool = false) -> Frame {
@@ -41,6 +43,14 @@ test "the picture shows no liner, a gap and an old surface" {
     "   0│0000",
     "   ======",
   ]
+}
+
+test "a refill is drawn like any other layer of its date" {
+  refilled = spot_dug_to(["105"], "100 110 120 120")
+  filled = spot_dug_to([], "100 105 105 120")
+  has_color = each(true, false)
+  expect picture(refilled, App.new(refilled), (9, 12), has_color).runs()
+    == picture(filled, App.new(filled), (9, 12), has_color).runs()
 }
 
 test "a south-to-north section has the south on the left, and follows a sloping liner" {

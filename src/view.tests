@@ -1,7 +1,9 @@
 // A Session runs the view with no terminal.
 import ./borehole
 import ./extent { Cell }
-import ./fixtures { asc, site_of, small_site, spot_since_2015, uneven_site }
+import ./fixtures {
+  asc, floors_header, site_of, small_site, spot_dug_to, spot_since_2015, uneven_site,
+}
 import ./history
 import ./length { Unit }
 
@@ -183,6 +185,101 @@ test "at 80 by 10, a partly refilled hole fits with the four other warnings" {
   expect selected_row(screen) == "0.000 19.500 19.500 2016-06-01 to 2017-06-01"
   expect warnings_on(screen).lines().size == 5
   expect warnings_on(screen).ends_with("Dug by 2018-06-01: may hide newer waste")
+}
+
+// The drill log's lines at 80 by 24: its warnings, and then each layer's thickness and dates.
+fn log_at(site: Site) -> List<Text> {
+  layers = borehole.layers(site.column(Cell { column: 0, row: 0 }) else panic("it has a liner"))
+  rows = List.filled_by(layers.size, at => {
+    reading_after(up.repeat(layers.size) + down.repeat(at), site).words().list()[2..].join(" ")
+  })
+
+  warnings_on(frame_after("", site).text()).lines().map(line => "! {line}") + rows
+}
+
+const in_2016 = "2015-06-01 to 2016-06-01"
+const in_2017 = "2016-06-01 to 2017-06-01"
+const in_2018 = "2017-06-01 to 2018-06-01"
+
+test "a refill is dated from its floor, and stays a refill as it settles" {
+  site = spot_dug_to(["105"], "100 110 120 119.5")
+  expect log_at(site) == ["14.500 {in_2018} refill", "5.000 {in_2016}"]
+  expect frame_after("h", site).text().contains(each("dug 15.000, filled 14.500", "floor 105.000"))
+  expect log_at(spot_dug_to(["105"], "100 110 120 119.5 117.55"))
+    == ["13.050 {in_2018} refill", "4.500 {in_2016}"]
+  expect log_at(spot_dug_to([""], "100 110 120 119.5"))
+    == ["! Dug by 2018-06-01: may hide newer waste", "9.500 {in_2017}", "10.000 {in_2016}"]
+}
+
+test "a drop below the floor is settling" {
+  (surface, upper, lower) =
+    each(("115", "5.000", "10.000"), ("114.25", "4.750", "9.500"), ("111.25", "3.750", "7.500"))
+  expect log_at(spot_dug_to(["115"], "100 110 120 {surface}"))
+    == ["{upper} {in_2017}", "{lower} {in_2016}"]
+  expect log_at(spot_dug_to(["115"], "100 110 120 111.249"))
+    == ["! Steep drop by 2018-06-01 with no digging recorded", "3.750 {in_2017}", "7.499 {in_2016}"]
+}
+
+test "a floor at or above the waste takes nothing, so new waste there is no refill" {
+  floor = each("120", "125")
+  expect log_at(spot_dug_to([floor], "100 110 120 119")) == ["9.500 {in_2017}", "9.500 {in_2016}"]
+  expect log_at(spot_dug_to([floor], "100 110 120 130"))
+    == ["10.000 {in_2018}", "10.000 {in_2017}", "10.000 {in_2016}"]
+}
+
+test "a floor at or below the liner takes everything" {
+  expect log_at(spot_dug_to([each("5", "100")], "100 110 120 119.5")) == ["19.500 {in_2018} refill"]
+}
+
+test "the deepest cut wins, whatever the records' order" {
+  expect log_at(spot_dug_to(each(["112", "108"], ["108", "112"]), "100 110 120 130"))
+    == ["22.000 {in_2018} refill", "8.000 {in_2016}"]
+  expect log_at(spot_dug_to(each(["112", ""], ["", "112"]), "100 110 120 130")) == [
+    "! Dug with no drop by 2018-06-01: may hide newer waste",
+    "18.000 {in_2018} refill",
+    "2.000 {in_2017}",
+    "10.000 {in_2016}",
+  ]
+}
+
+test "a refill is found by the first survey on or after its record's last day" {
+  expect log_at(spot_dug_to(["105"], "100 110 120 116", until: "2018-12-01")) == [
+    "! Dug since the last survey: the surface may be lower",
+    "6.000 {in_2017}",
+    "10.000 {in_2016}",
+  ]
+  expect log_at(spot_dug_to(["105"], "100 110 120 116 119", until: "2018-12-01"))
+    == ["14.000 2018-06-01 to 2019-06-01 refill", "5.000 {in_2016}"]
+  expect log_at(spot_dug_to(["105"], "100 110 120 116", until: "2018-06-01"))
+    == ["11.000 {in_2018} refill", "5.000 {in_2016}"]
+}
+
+test "a floor waits for a survey that sees the spot" {
+  expect log_at(spot_dug_to(["105"], "100 110 120 -9999")) == [
+    "! Dug since the last survey: the surface may be lower",
+    "! Not surveyed here since 2017-06-01",
+    "10.000 {in_2017}",
+    "10.000 {in_2016}",
+  ]
+
+  site = spot_dug_to(["105"], "100 110 120 -9999 119.5")
+  refill = "14.500 2017-06-01 to 2019-06-01 gap refill"
+  expect log_at(site) == [refill, "5.000 {in_2016}"]
+  expect selected_row(frame_after(up, site, (80, each(10, 24))).text()) == "0.000 14.500 {refill}"
+}
+
+test "from 10 rows up, a refill after a gap is whole with all five warnings, however deep" {
+  (liner, lift) = each((10, 4), (5180, 50), (-999_999, 666_666))
+  heights = [liner + lift, liner - 1, liner + 2 * lift, -9999, liner + 3 * lift, -9999]
+  records = "2013-01-01,2014-07-01,100,200,110,210,,\n"
+    + "2013-01-01,2013-02-01,100,200,110,210,,{liner + lift}\n"
+  surveys = heights.map(height => asc(["{height}"]))
+  site = site_of(asc(["{liner}"]), surveys, records, header: floors_header)
+
+  screen = frame_after(up, site, (80, each(10..=24))).text()
+  expect selected_row(screen)
+    == "0.000 {2 * lift}.000 {2 * lift}.000 2012-06-01 to 2014-06-01 gap refill"
+  expect warnings_on(screen).lines().size == 5
 }
 
 test "a spot with no waste still has its warnings" {
