@@ -43,6 +43,10 @@ pub fn load(folder: Path) -> Loaded {
     if not site.is_touched_by(dig) {
       notices.push("This digging record covers no cell of the site: {dig.title()}.")
     }
+
+    if site.is_undercut_by(dig) {
+      notices.push("This record's floor is below the liner, so it may be a depth: {dig.title()}.")
+    }
   }
 
   Loaded { site, notices }

@@ -2,7 +2,7 @@ import system { FakeDisk }
 import tasks
 import ./column { Change }
 import ./extent { Cell }
-import ./fixtures { asc, records_header }
+import ./fixtures { asc, floors_header, records_header }
 
 fn disk_with_site() -> FakeDisk {
   var disk = FakeDisk.new()
@@ -49,6 +49,29 @@ test "there's a notice for a survey or a record that has no effect" {
     "surveys/2012-06-01.tif was left out, because it isn't an .asc file.",
     "This digging record covers no cell of the site: Pit, 2011-01-01.",
   ]
+}
+
+// The notices for one record, which covers the cells from the west edge to `east`.
+fn notices_for(floor: Str, liner: Str, east: Int = 120) -> List<Text> {
+  write("liner.asc", asc([liner]))
+  write("digging.csv", "{floors_header}2011-01-01,2011-01-01,100,200,{east},210,Pit,{floor}\n")
+  load("site").notices
+}
+
+test "a floor that's below the liner wherever it was dug has a notice" {
+  (liner, east) = each(("100 100", 120), ("5.001 -9999", 120), ("100 4", 110))
+  expect notices_for("5", liner, east) == [
+    "This record's floor is below the liner, so it may be a depth: "
+      + "Pit, 2011-01-01, floor 5.000.",
+  ]
+}
+
+test "a floor has no notice if it's blank, is on or above the liner anywhere, or is over none" {
+  expect notices_for(each("", "100"), "100 100").is_empty()
+  expect notices_for("5", each("100 4", "4 100")).is_empty()
+  expect notices_for("5", "-9999 100", east: 110).is_empty()
+  expect notices_for("5", "100 100", east: 101)
+    == ["This digging record covers no cell of the site: Pit, 2011-01-01, floor 5.000."]
 }
 
 // Adds a survey that's dated this many days from today, and returns its file.

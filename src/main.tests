@@ -98,6 +98,17 @@ test "a notice is shown before anything else" {
   expect main() == 0 and Stdout.out.contains("There's no digging.csv")
 }
 
+test "a floor that may be a depth has a notice, and is still used" {
+  run_as_written()
+  Fs.files["site/surveys/2011-06-01.asc"] = copy asc(["14"]).bytes
+  Fs.files["site/digging.csv"] =
+    concat([floors_header, "2011-01-01,2011-02-01,100,200,110,210,Pit,5\n"])
+  Stdin.after(1s, "\r")
+  Stdin.after(2s, "q")
+  expect main() == 0 and Stdout.out.contains("may be a depth")
+  expect Stdout.out.contains("0.000  4.000  4.000  2010-06-01 to 2011-06-01 refill")
+}
+
 test "a survey in the future has a notice, and is then the latest surface" {
   run_as_written()
   Fs.files["site/surveys/2091-06-01.asc"] = copy asc(["17"]).bytes

@@ -211,3 +211,14 @@ test "the relief is that of the site's columns" (
   expect columns.map(column => column.surface()).max() == site.relief.highest
   expect columns.map(column => column.depth).max() == site.relief.deepest
 }
+
+test "a floor undercuts the site just if it's below the liner at each cell that was dug" (
+  liner: [Base; 6],
+  first: Season,
+  trench: Trench,
+) {
+  site = site_from(liner, [Season { ..first, trench }])
+  dug = List.filled_by(6, at => at).filter(at => trench.has(Cell { column: at % 3, row: at / 3 }))
+  expect site.is_undercut_by(site.digs[0])
+    == (trench.floor is some(floor) and dug.all(at => floor < liner[at]))
+}
