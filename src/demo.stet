@@ -41,9 +41,10 @@ const lifts = [
 ]
 
 const records = """
-  from,to,west,south,east,north,note
-  2016-03-07,2016-04-15,70,90,150,190,Fire dug out
-  2025-02-03,2025-03-14,90,40,130,240,Pipe trench
+  from,to,west,south,east,north,floor,note
+  2016-03-07,2016-04-15,70,90,150,190,,Fire dug out
+  2023-02-06,2023-03-17,320,110,360,170,110,Sump rebuilt
+  2025-02-03,2025-03-14,90,40,130,240,,Pipe trench
   """
 
 pub fn site() -> Site {
@@ -105,8 +106,12 @@ fn surface(spot: Point, done: [Lift], digs: [Dig]) -> F64 {
     outside = max(max(lift.west - spot.east, spot.east - lift.east), 0.0)
     bumps = 0.5 * (spot.east / 31.0 + F64(lift.year)).sin() * (spot.north / 43.0).cos()
     top = max(top, min(lift.level + bumps - outside / 3.0, rim_height + inset(spot) / 3.0))
+
+    // The hole that has a floor is refilled by its year's lift, so no survey sees it.
     for dig in digs {
-      if dig.from.year == lift.year and dig.covers(spot) { top = max(top - cut(dig, spot), base) }
+      if dig.floor.height is none and dig.from.year == lift.year and dig.covers(spot) {
+        top = max(top - cut(dig, spot), base)
+      }
     }
   }
 
@@ -131,4 +136,10 @@ test "the demo has filling, settling, digging and a gap" {
 
   middle = demo.column(Cell { column: 60, row: 35 }) else panic("that's inside")
   expect middle.visits.size == demo.surveys.size - 1
+}
+
+test "the demo has a refilled hole, on the section that it starts with" {
+  column = site().column(Cell { column: 85, row: 35 }) else panic("that's inside")
+  refills = column.visits.filter(visit => visit.change.dug > 0 and visit.change.filled > 0)
+  expect refills.map(visit => visit.date.year) == [2023]
 }

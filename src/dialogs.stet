@@ -22,11 +22,13 @@ const help_lines: List<Text> = [
   "A layer was placed after its first date, and by its second.",
   "Those are further apart at a gap, where a survey missed the spot.",
   "A ? on the surface means that the latest survey missed it.",
+  "A floor in digging.csv is the height that a hole was dug down to.",
+  "Waste that's found above it afterward is a new layer, a refill.",
   "",
   "Steep drop: over a quarter of the waste went, and over 2.000.",
   "A survey may be wrong or a record missing, so doubt the dates.",
-  "Dug by, or dug with no drop: the hole may have gone deeper and",
-  "been refilled, so waste that reads as old may be newer.",
+  "Dug by, or dug with no drop: with no floor, the hole may have gone",
+  "deeper and been refilled, so waste that reads as old may be newer.",
 ]
 
 pub fn help() -> Bool { reader("help", "Keys", help_lines) }

@@ -328,6 +328,10 @@ test "at 80 by 24, the help explains the warnings without scrolling" {
     .contains(each("Steep drop: ", "doubt the dates.", "Dug by", "may be newer."))
 }
 
+test "at 80 by 24, the help explains floors too" {
+  expect screen_after("?").contains(each("A floor in digging.csv is the height", "a refill."))
+}
+
 // Each key that moves the cursor, with its steps along the section and across it.
 table Move   | keys: Str   | along: Int | across: Int {
   left       | "\x1b[D"    | -1         | 0
