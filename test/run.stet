@@ -32,8 +32,9 @@ fn write_site() {
   }
 
   save_level_grid("site/surveys/2020-06-01.asc", 28)
-  trench = "2020-01-06,2020-02-14,0,0,50,1000,Trench"
-  io.save("site/digging.csv", "from,to,west,south,east,north,note\n{trench}\n")
+  trench = "2020-01-06,2020-02-14,0,0,50,1000,Trench,"
+  pit = "2020-01-06,2020-02-14,100,0,400,1000,Pit,15.5"
+  io.save("site/digging.csv", "from,to,west,south,east,north,note,floor\n{trench}\n{pit}\n")
 }
 
 fn main() {
@@ -59,6 +60,10 @@ fn main() {
   wait_for(terminal, edit screen, "E 20.5, N 500.5, zoom 8x")
   terminal.add("\x1b[A".repeat(20).bytes)
   wait_for(terminal, edit screen, "0.000  1.000  1.000  2017-06-01 to 2018-06-01")
+
+  // In the pit, all that's above its floor is new.
+  terminal.add("g200 500\r".bytes)
+  wait_for(terminal, edit screen, "0.000 12.500 12.500  2019-06-01 to 2020-06-01 refill")
   terminal.add("q".bytes)
 
   // Read to the end, since it can't end while the terminal's buffer is full.
