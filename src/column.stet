@@ -48,7 +48,7 @@ pub spec fn left_at(visit: Int, visits: [Visit], liner: Int) -> Int {
 
 // How far above the liner a layer's top is, after all of these visits. It starts at the surface
 // that its survey found. Each later dig cuts it off, and each settling lowers it in proportion.
-spec fn top_of(layer: Int, visits: [Visit], liner: Int) -> Int {
+pub spec fn top_of(layer: Int, visits: [Visit], liner: Int) -> Int {
   last = visits.size - 1
   depth = depth_at(last, visits, liner)
   if last <= max(layer, 0) { return depth }
@@ -56,6 +56,15 @@ spec fn top_of(layer: Int, visits: [Visit], liner: Int) -> Int {
   left = left_at(last, visits, liner)
   cut = min(top_of(layer, visits[..last], liner), left)
   if depth < left { stack.lowered(cut, left, depth) } else { cut }
+}
+
+// An older layer never rises above what a dig left.
+pub proof fn stays_cut(layer: Int, visit: Int, visits: [Visit], liner: Int) {
+  require 0 <= layer < visit < visits.size
+  claim top_of(layer, visits, liner) <= max(left_at(visit, visits, liner), 0)
+
+  last = visits.size - 1
+  if visit < last { stays_cut(layer, visit, visits[..last], liner) }
 }
 
 // A survey counts as taken at the end of its day, so it shows that day's digging.

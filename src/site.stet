@@ -192,6 +192,110 @@ spec fn is_dated(layer: Layer, surveys: [Survey], cell: Cell) -> Bool {
     }
 }
 
+// Rule 10, likewise. Once the spot has been seen on or after the record's last day, each layer that
+// was found before that day lies wholly at or below the floor.
+pub proof fn no_older_waste_tops_a_floor(
+  site: Site,
+  cell: Cell,
+  record: Size,
+  floor: Height,
+  seen: Size,
+) {
+  require record < site.digs.size and site.covers(site.digs[record], cell)
+  require site.digs[record].floor.height == floor
+  require seen < site.surveys.size and site.surveys[seen].at(cell) is not none
+  require site.digs[record].to <= site.surveys[seen].date
+
+  claim if site.column(cell) is some(column) {
+    every layer in borehole.layers(column) {
+      layer.by >= site.digs[record].to or column.liner + column.depth - layer.top <= floor
+    }
+  }
+
+  if site.column(cell) is some(spot) {
+    dig = site.digs[record]
+    prove any later in 0..spot.visits.size { dig.to <= spot.visits[later].date }
+    prove every at in 0..spot.visits.size {
+      every later in 0..spot.visits.size {
+        if spot.visits[at].date < dig.to <= spot.visits[later].date {
+          spot.thicknesses[..at + 1].sum() <= max(floor - spot.liner, 0)
+        }
+      }
+    } by {
+      is_cut_by_then(site, cell, spot, record, floor, at, later)
+    }
+
+    prove every layer in borehole.layers(spot) {
+      any at in 0..spot.visits.size {
+        layer.by == spot.visits[at].date
+          and spot.depth - layer.top == spot.thicknesses[..at + 1].sum()
+      }
+    }
+  }
+}
+
+// Some visit after `at`, and no later than `later`, is the first on or after the record's last day.
+proof fn is_cut_by_then(
+  site: Site,
+  cell: Cell,
+  spot: Column,
+  record: Size,
+  floor: Height,
+  at: Int,
+  later: Int,
+) {
+  require record < site.digs.size and site.covers(site.digs[record], cell)
+  require site.digs[record].floor.height == floor
+  require every i in 1..spot.visits.size {
+    site.explains(cell, spot.visits[i - 1], spot.visits[i], spot.liner)
+  }
+
+  require 0 <= at < later < spot.visits.size
+  require spot.visits[at].date < site.digs[record].to <= spot.visits[later].date
+  claim spot.thicknesses[..at + 1].sum() <= max(floor - spot.liner, 0)
+
+  if site.digs[record].to <= spot.visits[later - 1].date {
+    is_cut_by_then(site, cell, spot, record, floor, at, later - 1)
+  } else {
+    column.stays_cut(at, later, spot.visits, spot.liner)
+  }
+}
+
+// Rule 11. Whatever a survey counts as dug lies above the floor of a record that was dug then,
+// unless that record has none.
+pub proof fn no_record_digs_below_its_floor(site: Site, cell: Cell) {
+  claim if site.column(cell) is some(column) {
+    every i in 1..column.visits.size {
+      (before, now) = (column.visits[i - 1], column.visits[i])
+      now.change.dug == 0 or any dig in site.digs {
+        site.was_dug_by(dig, cell, before, now)
+          and if dig.floor.height is some(floor) {
+            floor <= before.height - now.change.dug
+          } else {
+            true
+          }
+      }
+    }
+  }
+}
+
+// Rule 12. With no floors, a drop is all digging if a record has digging here between the two
+// surveys, and all settling if not. Only a rise is a layer.
+pub proof fn with_no_floors_a_drop_is_all_one_kind(site: Site, cell: Cell) {
+  require every dig in site.digs { dig.floor.height is none }
+
+  claim if site.column(cell) is some(column) {
+    every i in 1..column.visits.size {
+      (before, now) = (column.visits[i - 1], column.visits[i])
+      rise = max(now.height, column.liner) - max(before.height, column.liner)
+      was_dug = any dig in site.digs { site.was_dug_by(dig, cell, before, now) }
+      now.change.filled == max(rise, 0)
+        and now.change.dug == (if was_dug { max(-rise, 0) } else { 0 })
+        and now.change.settled == (if was_dug { 0 } else { max(-rise, 0) })
+    }
+  }
+}
+
 // The same as the column's depth, without working out its layers.
 pub fn Site.depth(self, cell: Cell) -> Thickness? {
   base = try @liner.at(cell)
