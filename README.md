@@ -15,7 +15,7 @@ A terminal viewer that stacks years of surface surveys into dated layers, and sh
 ## Running it
 Build it with `stet build`, and then:
 
-    tmp/main --demo            # a made-up site
+    tmp/main --demo            # a made-up site, with a refilled hole at 340 140
     tmp/main SITE              # your own, in meters
     tmp/main SITE --unit ft    # or in feet
 
@@ -50,17 +50,28 @@ The grids are ESRI ASCII rasters, which survey and mapping software can export. 
 
 Each row of digging.csv is a rectangle, and the first and last days on which it was dug. The note may be blank. Use several rows for other shapes.
 
-    from,to,west,south,east,north,note
-    2020-03-02,2020-04-15,100,200,120,220,Fire dug out
+    from,to,west,south,east,north,floor,note
+    2020-03-02,2020-04-15,100,200,120,220,105.5,Fire dug out
+    2021-08-09,2021-08-13,120,200,130,210,,Pipe trench
 
-A rise between two surveys is a new layer. A drop is digging if a record covers that spot and time, and settling otherwise. NOTES.md has the finer rules.
+With no floor, a rise between two surveys is a new layer. A drop is digging if a record covers that spot and time, and settling otherwise. NOTES.md has the finer rules.
+
+## Floors
+A record's `floor` is the height that its rectangle was dug down to, measured like the liner's heights. It isn't a depth, so a floor that's below the liner wherever it was dug gets a notice at the start. It may be blank, and the column may be anywhere or left out. A column with any other name, even `Floor`, isn't read.
+
+A floor counts as reached on the record's last day. At the first survey of a spot on or after that day, the waste above the floor goes. Whatever that survey finds above what's left is a new layer, whose row ends in "refill" if the floor took any waste. If the survey is lower than what's left, the rest of the drop is settling. Where several records fall between two surveys, the deepest cut wins. `h` gives both parts of the change, as in "dug 15.000, filled 14.500", and each record's floor.
+
+Floors have limits:
+- A floor is level. Use several rows for a hole that slopes or steps.
+- Old waste that's put back reads as new.
+- A refill before a record's last day may be dated too late, so long digs are best split into several rows.
 
 ## When to doubt the layers
 The log lists its warnings above a spot's layers, and `h` shows the surveys behind them. A warning doesn't change the layers.
 
-- **Steep drop by DATE with no digging recorded.** That survey found that more than a quarter of the waste had gone, and more than 2.000 in either unit. Waste doesn't settle like that, so it or the survey before it is wrong, or a record is missing. The layers' dates may be far out.
-- **Dug by DATE: may hide newer waste.** That survey found a recorded dig, with waste left under it. The hole may have gone deeper and been partly refilled, so waste that reads as old may be newer.
-- **Dug with no drop by DATE: may hide newer waste.** Digging is recorded, but the surface was no lower, so the hole was probably refilled. This takes the place of "Dug by".
+- **Steep drop by DATE with no digging recorded.** That survey found that more than a quarter of the waste had gone, and more than 2.000 in either unit. Where there's a floor, only the drop below it counts, against the waste that it left. Waste doesn't settle like that, so it or the survey before it is wrong, or a record is missing. The layers' dates may be far out.
+- **Dug by DATE: may hide newer waste.** That survey found a drop where a record has no floor, with waste left under it. The hole may have gone deeper and been partly refilled, so waste that reads as old may be newer.
+- **Dug with no drop by DATE: may hide newer waste.** Digging is recorded with no floor, but the surface was no lower, so the hole was probably refilled. This takes the place of "Dug by".
 - **Below the liner on DATE: taken as no waste.** If that height is wrong, the waste that was there reads as newer than it is.
 - **Not surveyed here since DATE**, and **Dug since the last survey.** The surface may have changed since it was last seen.
 
@@ -69,6 +80,7 @@ A survey that's dated more than one day after today, by UTC, gets a notice at th
 A spot with no warning can still be wrong:
 - A bad height that makes no steep drop goes unnoticed, such as one that's a little low, or too high in the latest survey.
 - So does damage that leaves a valid file, such as a changed digit, swapped ncols and nrows in a grid whose rows wrap, or a digging.csv that has lost whole rows.
+- A wrong floor misdates the waste, and has a notice only if it's below the liner wherever it was dug.
 - A grid in degrees loads if its cells are 0.001 or more.
 
 ## What's proved
@@ -76,12 +88,15 @@ For any site that has been loaded, and any spot on it:
 - The layers run from the latest surveyed surface down to that spot's own liner with no gap or overlap, and their thicknesses add up to that distance exactly. If that survey is below the liner, there are none.
 - Digging takes nothing from a layer while any of a newer one is left, and leaves what's under the cut as it was.
 - Settling keeps the layers' order and dates and thickens none, and each time leaves every layer within 0.001 of its proportional share.
-- After any number of surveys, a layer's top is the surface that its survey found, cut off by each later dig and lowered in proportion by each settling, to the nearest 0.001. No layer has more waste than its survey found, and newer waste never lies under older.
-- A drop counts as digging if, and only if, a record that covers the spot has a day after the earlier survey and by the later one.
+- After any number of surveys, a layer's top is the surface that its survey found, cut off by each later dig and lowered in proportion by each settling, to the nearest 0.001. No layer has more waste than its survey found above what any digging left, and newer waste never lies under older.
+- Between two surveys, the waste is dug to the deepest cut of the records that cover the spot and have a day after the earlier survey and by the later one. The rest of the change is settling or one new layer, which counts as a refill just if waste was dug.
+- Once the spot is surveyed on or after a record's last day, no layer that was found before that day reaches above its floor.
+- Nothing counts as dug unless one of those records has no floor, or has a floor that's no higher than the cut.
+- With no floors, a drop is all digging if there's such a record, and all settling if not, and only a rise is a layer.
 - A layer's dates are those of the survey that found it and the last one before it that saw the spot, however many missed it in between.
 - The surveys are in order of date, and sorting them loses none.
 - If any drop is steep, the spot's warnings include one that names the latest steep drop.
-- If digging is recorded between one survey of the spot and the next, and both found waste, the spot's warnings include one that it may hide newer waste.
+- If digging with no floor is recorded between one survey of the spot and the next, and both found waste, the spot's warnings include one that it may hide newer waste.
 
 For the cursor, at any zoom:
 - It stays on the grid, and zooming or turning doesn't move it.
@@ -92,14 +107,14 @@ For the cursor, at any zoom:
 The proofs start once the files are read, and stop before anything is drawn. They take as given which height a grid has at a spot, whether a record's rectangle covers a spot, and how much of the site a zoom shows. They're about calls that return, so they don't rule out a panic.
 
 ## What's only tested
-- Reading the files, lining the grids up, and accepting good sites and refusing bad ones. Generated sites, with sloping liners, shifted surveys and digging that lasts for years, are compared with a plain model from their text to their layers.
+- Reading the files, lining the grids up, and accepting good sites and refusing bad ones. Generated sites, with sloping liners, shifted surveys and digging that lasts for years, with and without floors, are compared with a plain model from their text to their layers.
 - Drawing. The section is compared with a plain model pixel by pixel, in both directions and at every zoom, in color and in characters, and so is the drill's line in color. The scales and the map are checked against the site too.
-- The keys and the drill log. Generated keys have to lead to the right spot and layer on the screen. At 80 by 24, the selected layer's row is whole for waste up to the deepest allowed, and from 10 rows up it fits along with all five warnings that a spot can have.
-- That a warning is given only where it's due, which survey a warning of newer waste names, and when the other warnings are given. A spot's warnings are compared with a plain model.
+- The keys and the drill log. Generated keys have to lead to the right spot and layer on the screen. At 80 by 24, the selected layer's row is whole, with its "gap" and "refill", for waste up to the deepest allowed, and from 10 rows up it fits along with all five warnings that a spot can have.
+- That a warning is given only where it's due, so never one of newer waste for a record with a floor, which survey a warning of newer waste names, and when the other warnings are given. A spot's warnings are compared with a plain model.
 - When each notice is given, and a spot's history.
 - Size: a script runs the built program on 20 surveys of a million cells. By hand, 30 surveys of four million cells loaded in about 3 seconds and 550 MB, and a key then took about 5 ms.
 
 ## What's checked as it runs
 - The program can only read the folder that it's given.
-- A record's dates and edges are in order, its edges are finite, and each height is in range.
+- A record's dates and edges are in order, its edges are finite, and each height and floor is in range.
 - Any index or sum that the compiler couldn't prove safe is tested, and panics rather than giving a wrong answer.
