@@ -4,7 +4,7 @@
 None.
 
 ## Rules that must always hold
-1. The layers at a spot add up exactly to the distance from the liner to the latest surveyed surface, which a floor never moves.
+1. The layers at a spot add up exactly to the distance from the liner to the height that counted for its latest survey, which a floor never moves.
 2. Recorded digging takes the newest layers first, and leaves what's under the cut as it was.
 3. Settling only thins layers. It never thickens, reorders or redates one.
 4. A drop is digging only if the records have digging at that spot, between the two surveys that show the drop.
@@ -15,9 +15,14 @@ None.
 9. On a screen 80 wide and at least 10 high, I can read all of a spot's warnings and its selected layer.
 10. Once a spot is surveyed on or after a record's last day, no waste that was found before that day is left above its floor.
 11. A record never takes waste from below its floor.
-12. A site with no floors has exactly the layers and warnings that it had before records could have one.
+12. A site with no floors and no tolerance has exactly the layers and warnings that it had before records could have a floor.
+13. With no tolerance, or one of 0, each survey counts at its own height, so every spot reads as it did before there was the option.
+14. The height that counts for a survey is never further from its own than the tolerance.
 
 ## Other rules
+- A survey that's no further than the tolerance from the top of the waste that the earlier ones left, or from the liner while there's none, counts as having found that height. Any other counts at its own. It's compared with that top before any digging is cut from it, and never with a floor.
+- Every other rule goes by the heights that counted, and so do the log's surface, the map and the scales. A survey that's within tolerance has still seen the spot.
+- The tolerance is rounded to 0.001 before it's checked to be from 0 to 2, so 2.0004 is taken as 2. A bad one exits with 2.
 - A survey counts as taken at the end of its day, so digging on that day explains a drop that it shows, and not one that the next shows.
 - Settling takes the same fraction from every layer. Settling under new fill can't be told from less fill, so only the net change between two surveys counts.
 - A record with no floor cuts down to the later of the two surveys that it falls between, with no part of the drop left to settling. So a hole that's refilled between them can't be seen, and the refill keeps the older dates.
@@ -25,7 +30,7 @@ None.
 - A survey during the digging, before its last day, finds no refill from that record. Its drop is digging as far down as the floor, and settling below that.
 - Where several records fall between two surveys of a spot, the deepest cut wins, whatever their order.
 - A layer is marked "refill", after any "gap", if a floor took waste at the survey that found it. The mark lasts as long as the layer, and the section draws it like any other of its date.
-- `h` gives each part of a change, and the floor of each record that it names.
+- `h` gives each survey's own height, each part of the change that counted, and the floor of each record that it names. It says "within tolerance" only where a different height counted.
 - A spot has at most one warning of newer waste. Only a record with no floor gives one, and it goes by the two surveys' heights, even if another record there has a floor. It's "Dug with no drop" if the digging is recorded over waste and the next survey found no drop. Otherwise it's "Dug by" if that survey found a drop, and still found waste. Each names the latest such survey, and stays whatever is found later.
 - A height below the liner counts as no waste, and never as missing. So it erases the layers under it, and the spot has a warning.
 - A drop is steep if the part of it that counts as settling is more than a quarter of the waste that any digging left, and is more than 2.000 in either unit. It's measured no lower than the liner. The warning names the survey that showed the latest one, and stays whatever is found later.
