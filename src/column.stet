@@ -2,6 +2,7 @@
 import time { Date }
 import ./length { Height, Thickness }
 import ./stack
+import ./tolerance { Tolerance }
 
 // One survey's height at the spot, which is none if the survey missed it.
 pub data Reading { date: Date, height: Height? }
@@ -14,8 +15,9 @@ pub data Period { from: Date, to: Date, floor: Height? = none }
 // what's left either settles or is filled over.
 pub data Change { dug: Thickness = 0, settled: Thickness = 0, filled: Thickness = 0 }
 
-// A survey that saw the spot. `survey` is its position among all of the site's surveys.
-pub data Visit { survey: Size, date: Date, height: Height, change: Change }
+// A survey that saw the spot. `survey` is its position among all of the site's surveys. `measured`
+// is its own height, and `height` is the one that counted, which the layers and warnings go by.
+pub data Visit { survey: Size, date: Date, measured: Height, height: Height, change: Change }
 
 // `thicknesses[i]` is what's left of the waste that `visits[i]` was the first to see.
 pub type Column {
@@ -80,14 +82,22 @@ fn Period.cut_by(self, date: Date, surface: Height) -> Height {
 }
 
 // Builds the column from the spot's readings, oldest first, and the digging that's recorded there.
-pub fn Column.new(liner: Height, readings: [Reading], digs: [Period]) -> Column {
+pub fn Column.new(
+  liner: Height,
+  readings: [Reading],
+  digs: [Period],
+  tolerance: Tolerance,
+) -> Column {
   claim result.liner == liner
   claim are_visits_of(result.visits, readings)
+  claim are_counted(result.visits, liner, tolerance)
   claim follow_the_records(result.visits, liner, digs)
 
   var column = Column { liner }
   for survey, reading in readings {
-    if reading.height is some(height) { column.record(survey, reading.date, height, digs) }
+    measured = reading.height else continue
+    height = tolerance.counted(measured, column.surface())
+    column.record(survey, reading.date, measured, height, digs)
   }
 
   column
@@ -97,7 +107,7 @@ pub fn Column.new(liner: Height, readings: [Reading], digs: [Period]) -> Column 
 pub spec fn are_visits_of(visits: [Visit], readings: [Reading]) -> Bool {
   (every i in 0..visits.size {
     visits[i].survey < readings.size
-      and readings[visits[i].survey] == Reading { date: visits[i].date, height: visits[i].height }
+      and readings[visits[i].survey] == Reading { date: visits[i].date, height: visits[i].measured }
       and survey_after(visits, i) <= visits[i].survey
       and every k in survey_after(visits, i)..visits[i].survey { readings[k].height is none }
   }) and every k in survey_after(visits, visits.size)..readings.size { readings[k].height is none }
@@ -106,6 +116,16 @@ pub spec fn are_visits_of(visits: [Visit], readings: [Reading]) -> Bool {
 // The position of the survey that follows the first `count` visits.
 spec fn survey_after(visits: [Visit], count: Int) -> Int {
   if 0 < count <= visits.size { visits[count - 1].survey + 1 } else { 0 }
+}
+
+// A visit counts at the top of the waste that the previous one left if it's within tolerance of
+// that, and otherwise at its own height.
+pub spec fn are_counted(visits: [Visit], liner: Int, tolerance: Tolerance) -> Bool {
+  every i in 0..visits.size {
+    top = liner + depth_at(i - 1, visits, liner)
+    is_near = top - tolerance.margin <= visits[i].measured <= top + tolerance.margin
+    visits[i].height == if is_near { top } else { visits[i].measured }
+  }
 }
 
 spec fn follow_the_records(visits: [Visit], liner: Int, digs: [Period]) -> Bool {
@@ -145,11 +165,18 @@ pub spec fn makes_up_the_rest(visit: Visit, cut: Int, liner: Int) -> Bool {
   visit.change.filled == max(rise, 0) and visit.change.settled == max(-rise, 0)
 }
 
-fn Column.record(edit self, survey: Size, date: Date, height: Height, digs: [Period]) {
+fn Column.record(
+  edit self,
+  survey: Size,
+  date: Date,
+  measured: Height,
+  height: Height,
+  digs: [Period],
+) {
   proved require every visit in @visits { visit.survey < survey }
   claim @liner == old @liner
   claim @visits.last() is some(visit)
-    and visit == Visit { survey, date, height, change: visit.change }
+    and visit == Visit { survey, date, measured, height, change: visit.change }
     and is_explained(visit, (old @visits).last(), @liner, digs)
     and @visits == old @visits + [visit]
 
@@ -176,7 +203,7 @@ fn Column.record(edit self, survey: Size, date: Date, height: Height, digs: [Per
   if settled > 0 { @thicknesses = stack.settled(@thicknesses, left, depth) }
 
   @thicknesses.push(filled)
-  @visits.push(Visit { survey, date, height, change: Change { dug, settled, filled } })
+  @visits.push(Visit { survey, date, measured, height, change: Change { dug, settled, filled } })
   @depth = depth
 }
 
@@ -199,4 +226,4 @@ pub fn Column.is_below_liner(self, visit: Visit) -> Bool { visit.height < @liner
 pub fn Column.depth_on(self, visit: Visit) -> Thickness { max(visit.height - @liner, 0) }
 
 // The top of the waste, or the liner if there's none.
-pub fn Column.surface(self) -> Int { @liner + @depth }
+pub fn Column.surface(self) -> Height { @liner + @depth }

@@ -1,4 +1,5 @@
 import ./fixtures { day, yearly }
+import ./tolerance { Margin }
 
 fn dig(from: Str, to: Str, floor: Height? = none) -> Period {
   Period { from: day(from), to: day(to), floor }
@@ -89,4 +90,53 @@ test "a floor is cut just once, and not from waste that's found after it" {
 
 test "the order of the records doesn't matter" (heights: List<Height?>, digs: List<Period>) {
   expect yearly(heights, digs) == yearly(heights, digs.reversed())
+}
+
+// The heights that count with a tolerance of 50.
+fn counted(heights: [Height?], digs: [Period] = []) -> List<Height> {
+  yearly(heights, digs, margin: 50).visits.map(visit => visit.height)
+}
+
+test "a survey that's no further from the top than the tolerance counts as finding that top" {
+  expect counted([1400, each(1350, 1399, 1400, 1401, 1450)]) == [1400, 1400]
+  beyond = each(1349, 1451)
+  expect counted([1400, beyond]) == [1400, beyond]
+}
+
+test "small changes that keep going one way count in full once they pass the tolerance" {
+  expect counted([1400, 1440, none, 1480, 1520]) == [1400, 1400, 1480, 1480]
+  expect counted([1400, 1360, none, 1320, 1280]) == [1400, 1400, 1320, 1320]
+}
+
+test "while there's no waste, a survey is compared with the liner" {
+  expect counted([950, 1050, 1051]) == [1000, 1000, 1051]
+  expect counted([940, 930, 960]) == [940, 930, 1000]
+  expect counted([1400, 990, 990]) == [1400, 990, 1000]
+}
+
+test "a survey is compared with the top from before the digging, and not with its floor" {
+  pit = dig("2012-01-01", "2012-02-01", 1500)
+  expect yearly([1600, 2000, 1980], [pit], margin: 50).visits[2].change
+    == Change { dug: 500, filled: 500 }
+  expect yearly([1600, 2000, 1520], [pit], margin: 50).visits[2].change
+    == Change { dug: 500, filled: 20 }
+}
+
+test "a survey at the limit of the heights can be within tolerance" {
+  expect counted([1_000_000_000, 999_999_999, -1_000_000_000])
+    == [1_000_000_000, 1_000_000_000, -1_000_000_000]
+}
+
+type NearLiner = Int where -3000 <= it <= 9000
+
+test "each visit keeps its own height, and counts at one within the tolerance of it" (
+  heights: List<NearLiner?>,
+  digs: List<Period>,
+  margin: Margin,
+) {
+  readings = heights.map(height => height.map(near => Height(near)))
+  for visit in yearly(readings, digs, margin).visits {
+    expect visit.measured == heights[visit.survey]
+    expect (visit.height - visit.measured).abs() <= margin
+  }
 }

@@ -8,6 +8,7 @@ import ./extent { Cell }
 import ./grid
 import ./length { Height }
 import ./site { Site, Survey }
+import ./tolerance { Margin, Tolerance }
 
 pub fn day(text: Str) -> Date { Date.parse(text) else panic("that's a date") }
 
@@ -15,9 +16,9 @@ pub fn day(text: Str) -> Date { Date.parse(text) else panic("that's a date") }
 pub fn june(year: Int) -> Date { day("{year}-06-01") }
 
 // Builds a column on a liner at 1000, from yearly surveys that begin in 2010.
-pub fn yearly(heights: [Height?], digs: [Period] = []) -> Column {
+pub fn yearly(heights: [Height?], digs: [Period] = [], margin: Margin = 0) -> Column {
   readings = List.filled_by(heights.size, i => Reading { date: june(2010 + i), height: heights[i] })
-  Column.new(1000, readings, digs)
+  Column.new(1000, readings, digs, Tolerance { margin })
 }
 
 // The text of a grid of 10 by 10 cells, whose rows are given with the northern one first.

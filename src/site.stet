@@ -6,6 +6,7 @@ import ./digging { Dig }
 import ./extent { Cell, Extent }
 import ./grid { Grid }
 import ./length { Height, Thickness }
+import ./tolerance { Tolerance }
 
 // `offset` is the liner's cell on which the survey's south-west cell lies.
 pub type Survey { pub readonly date: Date, grid: Grid, offset: Cell }
@@ -101,7 +102,7 @@ pub fn Site.column(self, cell: Cell) -> Column? {
 
   base = try @liner.at(cell)
   readings = @surveys.map(survey => Reading { date: survey.date, height: survey.at(cell) })
-  column = Column.new(base, readings, @periods_at(cell))
+  column = Column.new(base, readings, @periods_at(cell), Tolerance {})
   proof visits_are_sightings(column.visits, readings, @surveys, cell)
   column
 }
