@@ -5,6 +5,7 @@ import ./extent { Cell, Extent, Point }
 import ./grid { Grid }
 import ./length { Height }
 import ./site { Site, Survey }
+import ./tolerance { Tolerance }
 
 const area = Extent {
   columns: 120,
@@ -73,7 +74,7 @@ fn build() -> Site {
     if inset(spot) < 0.0 { none } else { thousandths(liner_height(spot)) }
   })
 
-  Site.new(liner, surveys, digs)
+  Site.new(liner, surveys, digs, Tolerance {})
 }
 
 // Nobody surveyed in 2021. A strip was lost in 2013 and 2019, and a corner in 2026.

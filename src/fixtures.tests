@@ -37,6 +37,7 @@ pub fn site_of(
   records: Str = "",
   since: Int = 2010,
   header: Str = records_header,
+  margin: Margin = 0,
 ) -> Site {
   liner = grid.parse(liner_text)
   var surveys = List<Survey>()
@@ -44,19 +45,30 @@ pub fn site_of(
     surveys.push(Survey.new(june(since + i), grid.parse(text), liner.extent))
   }
 
-  Site.new(liner, surveys, digging.parse(header + records))
+  Site.new(liner, surveys, digging.parse(header + records), Tolerance { margin })
 }
 
 // One spot on a liner at 100. Each word of `heights` is a yearly survey, beginning in 2015.
-pub fn spot_since_2015(heights: Str, records: Str = "") -> Site {
-  site_of(asc(["100"]), heights.words().map(height => asc([height])), records, since: 2015)
+pub fn spot_since_2015(heights: Str, records: Str = "", margin: Margin = 0) -> Site {
+  site_of(
+    asc(["100"]),
+    heights.words().map(height => asc([height])),
+    records,
+    since: 2015,
+    margin: margin,
+  )
 }
 
 // The same, with a record for each of the `floors`, which lasts from 2018-01-01 to `until`.
-pub fn spot_dug_to(floors: [Str], heights: Str, until: Str = "2018-02-01") -> Site {
+pub fn spot_dug_to(
+  floors: [Str],
+  heights: Str,
+  until: Str = "2018-02-01",
+  margin: Margin = 0,
+) -> Site {
   records = floors.map(floor => "2018-01-01,{until},100,200,110,210,,{floor}\n").join("")
   surveys = heights.words().map(height => asc([height]))
-  site_of(asc(["100"]), surveys, records, since: 2015, header: floors_header)
+  site_of(asc(["100"]), surveys, records, since: 2015, header: floors_header, margin: margin)
 }
 
 // In the northern row, the western cell only fills, the middle one settles and the eastern one is

@@ -5,6 +5,7 @@ import ./digging { Dig }
 import ./extent { Extent }
 import ./grid { Grid }
 import ./site { Site, Survey }
+import ./tolerance { Tolerance }
 
 // `file` is relative to the site's folder.
 pub data Refusal { file: Text, reason: Text }
@@ -31,7 +32,7 @@ pub fn load(folder: Path) -> Loaded {
 
   surveys = read_surveys("{folder}/surveys", liner.extent, edit notices)
   digs = read_digs("{folder}/digging.csv", edit notices)
-  site = Site.new(liner, surveys, digs) catch e {
+  site = Site.new(liner, surveys, digs, Tolerance {}) catch e {
     fail match e {
       :no_liner => Refusal { file: "liner.asc", reason: "every height is missing" }
       :no_surveys => Refusal { file: "surveys", reason: "it has no file such as 2019-06-30.asc" }

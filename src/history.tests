@@ -1,5 +1,6 @@
 import ./borehole
 import ./fixtures { asc, floors_header, june, site_of, small_site, spot_dug_to, spot_since_2015 }
+import ./tolerance { Margin }
 
 const only_cell = Cell { column: 0, row: 0 }
 
@@ -165,7 +166,7 @@ test "under a floor, just the settling can be steep, against the waste that the 
 type Level = Int where 8 <= it <= 26
 data Year { level: Level?, is_dug: Bool, floor: Level? = none }
 
-fn spot_of(years: [Year]) -> Site {
+fn spot_of(years: [Year], margin: Margin = 0) -> Site {
   var records = ""
   for i, year in years {
     if year.is_dug {
@@ -182,17 +183,19 @@ fn spot_of(years: [Year]) -> Site {
     years.map(year => asc(["{year.level else -9999}"])),
     records,
     header: floors_header,
+    margin: margin,
   )
 }
 
 // The rules for warnings, worked forward through the years, in whole units.
-fn model_warnings(years: [Year]) -> List<Text> {
+fn model_warnings(years: [Year], tolerance: Int) -> List<Text> {
   var waste = 0, is_dug = false, seen: Int? = none, floors = List<Int>()
   var steep: Text? = none, below: Text? = none, no_drop: Text? = none, dug: Text? = none
   for i, year in years {
     if year.is_dug { is_dug = true }
     if year.floor is some(floor) { floors.push(max(floor - 10, 0)) }
-    level = year.level else continue
+    own = year.level else continue
+    level = if (own - 10 - waste).abs() <= tolerance { 10 + waste } else { own }
     (date, drop) = (june(2010 + i), waste - max(level - 10, 0))
     left = min(waste, floors.min() else waste)
     if not is_dug and F64(left - (waste - drop)) > max(F64(left) / 4.0, 2.0) {
@@ -222,7 +225,8 @@ fn model_warnings(years: [Year]) -> List<Text> {
 test "a spot has just the warnings of a plain model" (first: Year, rest: List<Year>) {
   has_floors = each(true, false)
   years = ([first] + rest).map(year => if has_floors { year } else { Year { ..year, floor: none } })
-  expect warnings(spot_of(years), only_cell) == model_warnings(years)
+  tolerance = each(0..=2)
+  expect warnings(spot_of(years, 1000 * tolerance), only_cell) == model_warnings(years, tolerance)
 }
 
 type Lift = Int where 0 <= it <= 12

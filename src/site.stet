@@ -27,6 +27,7 @@ pub type Site {
   pub readonly liner: Grid,
   pub readonly surveys: List<Survey>,  // oldest first
   pub readonly digs: List<Dig>,
+  pub readonly tolerance: Tolerance,
   pub readonly relief: Relief,
 } where not surveys.is_empty()
   claim every later in 0..@surveys.size {
@@ -35,11 +36,17 @@ pub type Site {
 
 pub type Unusable = no_liner | no_surveys | surveyed_twice(Date)
 
-pub fn Site.new(take liner: Grid, take surveys: List<Survey>, take digs: List<Dig>) -> Site {
+pub fn Site.new(
+  take liner: Grid,
+  take surveys: List<Survey>,
+  take digs: List<Dig>,
+  tolerance: Tolerance,
+) -> Site {
   claim if succeeds {
     identical(result.liner, old liner)
       and identical(result.digs, old digs)
       and is_permutation(result.surveys, old surveys)
+      and result.tolerance == tolerance
   }
 
   if surveys.is_empty() { fail Unusable.no_surveys }
@@ -48,17 +55,17 @@ pub fn Site.new(take liner: Grid, take surveys: List<Survey>, take digs: List<Di
     if surveys[i].date == surveys[i - 1].date { fail Unusable.surveyed_twice(surveys[i].date) }
   }
 
-  relief = measure(liner, surveys) else fail Unusable.no_liner
-  Site { liner, surveys, digs, relief }
+  relief = measure(liner, surveys, tolerance) else fail Unusable.no_liner
+  Site { liner, surveys, digs, tolerance, relief }
 }
 
-fn measure(liner: Grid, surveys: [Survey]) -> Relief? {
+fn measure(liner: Grid, surveys: [Survey], tolerance: Tolerance) -> Relief? {
   var relief: Relief? = none
   for row in 0..liner.extent.rows {
     for column in 0..liner.extent.columns {
       cell = Cell { column, row }
       base = liner.at(cell) else continue
-      top = max(latest_height(surveys, cell) else base, base)
+      top = surface_at(surveys, cell, base, tolerance)
       so_far = relief else Relief { lowest: base, highest: top, deepest: 0 }
       relief = Relief {
         lowest: min(so_far.lowest, base),
@@ -69,6 +76,19 @@ fn measure(liner: Grid, surveys: [Survey]) -> Relief? {
   }
 
   relief
+}
+
+// The top of the waste after all of the surveys, or the liner if there's none.
+fn surface_at(surveys: [Survey], cell: Cell, base: Height, tolerance: Tolerance) -> Height {
+  // With no tolerance the earlier surveys can't matter, so a large site needn't go through them.
+  if tolerance.margin == 0 { return max(latest_height(surveys, cell) else base, base) }
+
+  var top = base
+  for survey in surveys {
+    if survey.at(cell) is some(measured) { top = max(tolerance.counted(measured, top), base) }
+  }
+
+  top
 }
 
 fn latest_height(surveys: [Survey], cell: Cell) -> Height? {
@@ -91,6 +111,7 @@ pub fn Site.digs_at(self, cell: Cell) -> List<Dig> {
 pub fn Site.column(self, cell: Cell) -> Column? {
   claim result?.liner == @liner.at(cell)
   claim if result is some(column) { are_sightings(column.visits, @surveys, cell) }
+  claim if result is some(spot) { column.are_counted(spot.visits, spot.liner, @tolerance) }
   claim if result is some(column) { column.depth == @depth(cell) }
 
   // The waste is dug as far as the deepest cut that's recorded here between the two surveys.
@@ -102,7 +123,7 @@ pub fn Site.column(self, cell: Cell) -> Column? {
 
   base = try @liner.at(cell)
   readings = @surveys.map(survey => Reading { date: survey.date, height: survey.at(cell) })
-  column = Column.new(base, readings, @periods_at(cell), Tolerance {})
+  column = Column.new(base, readings, @periods_at(cell), @tolerance)
   proof visits_are_sightings(column.visits, readings, @surveys, cell)
   column
 }
@@ -121,7 +142,7 @@ spec fn are_sightings(visits: [Visit], surveys: [Survey], cell: Cell) -> Bool {
   (every visit in visits {
     visit.survey < surveys.size
       and visit.date == surveys[visit.survey].date
-      and visit.height == surveys[visit.survey].at(cell)
+      and visit.measured == surveys[visit.survey].at(cell)
   })
     and every k in 0..surveys.size {
       surveys[k].at(cell) is none or any visit in visits { visit.survey == k }
@@ -135,7 +156,7 @@ proof fn visits_are_sightings(visits: [Visit], readings: [Reading], surveys: [Su
   }
 
   claim are_sightings(visits, surveys, cell)
-  claim visits.last()?.height == latest_height(surveys, cell)
+  claim visits.last()?.measured == latest_height(surveys, cell)
 }
 
 pub spec fn Site.covers(self, dig: Dig, cell: Cell) -> Bool {
@@ -165,7 +186,11 @@ pub proof fn layers_add_up(site: Site, cell: Cell, latest: Size, surface: Height
   require every k in latest + 1..site.surveys.size { site.surveys[k].at(cell) is none }
 
   claim if site.column(cell) is some(column) {
-    borehole.layers(column).sum(layer => layer.bottom - layer.top) == max(surface - liner, 0)
+    column.visits.last() is some(visit)
+      and visit.survey == latest
+      and (visit.height - surface).abs() <= site.tolerance.margin
+      and borehole.layers(column).sum(layer => layer.bottom - layer.top)
+        == max(visit.height - liner, 0)
   }
 }
 
@@ -300,7 +325,7 @@ pub proof fn with_no_floors_a_drop_is_all_one_kind(site: Site, cell: Cell) {
 // The same as the column's depth, without working out its layers.
 pub fn Site.depth(self, cell: Cell) -> Thickness? {
   base = try @liner.at(cell)
-  max((latest_height(@surveys, cell) else base) - base, 0)
+  surface_at(@surveys, cell, base, @tolerance) - base
 }
 
 // Whether the latest survey saw this column.

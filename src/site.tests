@@ -1,5 +1,6 @@
 import ./column { Change }
 import ./fixtures { asc, floors_header, june, site_of, small_site }
+import ./tolerance { Margin }
 import ./borehole
 
 fn thicknesses(site: Site, column: Int, row: Int) -> List<Thickness>? {
@@ -50,9 +51,16 @@ test "the relief takes each cell's latest height" {
   expect small_site().relief == Relief { lowest: 10_000, highest: 20_000, deepest: 10_000 }
 }
 
+test "the relief and the map take the height that counted" {
+  surveys = [asc(["20 10.4"]), asc(["{each("19.5", "20.5")} 10.5"])]
+  site = site_of(asc(["10 10"]), surveys, margin: 500)
+  expect site.relief == Relief { lowest: 10_000, highest: 20_000, deepest: 10_000 }
+  expect [0, 1].map(column => site.depth(Cell { column, row: 0 })) == [10_000, 0]
+}
+
 fn site_surveyed_in(years: [Int]) -> Site {
   flat = grid.parse(asc(["1"]))
-  Site.new(flat, years.map(year => Survey.new(june(year), flat, flat.extent)), [])
+  Site.new(flat, years.map(year => Survey.new(june(year), flat, flat.extent)), [], Tolerance {})
 }
 
 test "surveys are put in order of date" {
@@ -109,7 +117,7 @@ fn grid_text(words: [Text], east: Shift = 0, north: Shift = 0) -> Text {
   asc([rows[0], rows[1]], 100 + 10 * east, 200 + 10 * north)
 }
 
-fn site_from(liner: [Base], seasons: [Season]) -> Site {
+fn site_from(liner: [Base], seasons: [Season], margin: Margin = 0) -> Site {
   var surveys = List<Text>(), records = ""
   for i, season in seasons {
     words = season.levels.map(level => if level == 0 { "-9999" } else { "{level}" })
@@ -123,7 +131,13 @@ fn site_from(liner: [Base], seasons: [Season]) -> Site {
     }
   }
 
-  site_of(grid_text(liner.map(base => "{base}")), surveys, records, header: floors_header)
+  site_of(
+    grid_text(liner.map(base => "{base}")),
+    surveys,
+    records,
+    header: floors_header,
+    margin: margin,
+  )
 }
 
 fn Season.level_at(self, cell: Cell) -> Int? {
@@ -137,7 +151,7 @@ fn Trench.has(self, cell: Cell) -> Bool {
 }
 
 // The spec in floats, with no rounding: how far above the liner each year's waste now reaches.
-fn model_tops(base: Base, seasons: [Season], cell: Cell) -> List<F64> {
+fn model_tops(base: Base, seasons: [Season], cell: Cell, margin: Margin) -> List<F64> {
   var tops = List<F64>(), open = List<(Int, Level?)>()  // each dig's last year and floor
   for i, season in seasons {
     if season.trench is some(trench) and trench.has(cell) {
@@ -149,7 +163,8 @@ fn model_tops(base: Base, seasons: [Season], cell: Cell) -> List<F64> {
       continue
     }
 
-    now = 1000.0 * F64(max(level - base, 0))
+    (own, before) = (1000.0 * F64(level - base), tops.last() else 0.0)
+    now = if (own - before).abs() <= F64(margin) { before } else { max(own, 0.0) }
     for (last_year, floor) in open {
       bottom = floor.map(height => 1000.0 * F64(max(height - base, 0))) else now
       if last_year <= i or now <= bottom {
@@ -173,13 +188,13 @@ test "from its files to its layers, a site matches a plain model" (
   first: Season,
   rest: List<Season>,
 ) {
-  seasons = [first] + rest
-  site = site_from(liner, seasons)
+  (seasons, margin) = ([first] + rest, each(0, 1000, 2000))
+  site = site_from(liner, seasons, margin)
   for at in 0..6 {
     cell = Cell { column: at % 3, row: at / 3 }
     column = site.column(cell) else panic("every cell has a liner")
     layers = borehole.layers(column)
-    tops = model_tops(liner[at], seasons, cell)
+    tops = model_tops(liner[at], seasons, cell, margin)
     expect column.liner == 1000 * liner[at] and site.depth(cell) == column.depth
     expect tops.last() == F64(layers.sum(layer => layer.thickness()))
 
@@ -204,7 +219,7 @@ test "the relief is that of the site's columns" (
   first: Season,
   rest: List<Season>,
 ) {
-  site = site_from(liner, [first] + rest)
+  site = site_from(liner, [first] + rest, each(0, 1000, 2000))
   cells = List.filled_by(6, at => Cell { column: at % 3, row: at / 3 })
   columns = cells.filter_map(cell => site.column(cell))
   expect columns.map(column => column.liner).min() == site.relief.lowest
