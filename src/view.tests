@@ -6,6 +6,7 @@ import ./fixtures {
 }
 import ./history
 import ./length { Unit }
+import ./tolerance { Margin }
 
 const up = "\x1b[A"
 const down = "\x1b[B"
@@ -280,6 +281,84 @@ test "from 10 rows up, a refill after a gap is whole with all five warnings, how
   expect selected_row(screen)
     == "0.000 {2 * lift}.000 {2 * lift}.000 2012-06-01 to 2014-06-01 gap refill"
   expect warnings_on(screen).lines().size == 5
+}
+
+const in_2019 = "2018-06-01 to 2019-06-01"
+
+// The log of a spot with these surveys, and a tolerance of 0.5.
+fn tolerant_log(heights: Str) -> List<Text> { log_at(spot_since_2015(heights, margin: 500)) }
+
+test "a wobble that's within tolerance makes no layer, and thins none" {
+  expect tolerant_log("100 110 {each("110.3", "110.5", "109.5")} 120")
+    == ["10.000 {in_2018}", "10.000 {in_2016}"]
+  expect log_at(spot_since_2015("100 110 110.3 120"))
+    == ["9.700 {in_2018}", "0.300 {in_2017}", "10.000 {in_2016}"]
+  expect log_at(spot_since_2015("100 110 112 120", margin: 2000))
+    == ["10.000 {in_2018}", "10.000 {in_2016}"]
+}
+
+test "a change that passes the tolerance counts in full, even if it took two surveys" {
+  expect tolerant_log("100 110 110.501 120")
+    == ["9.499 {in_2018}", "0.501 {in_2017}", "10.000 {in_2016}"]
+  expect tolerant_log("100 110 109.499 120") == ["10.501 {in_2018}", "9.499 {in_2016}"]
+  expect tolerant_log("100 110 110.4 110.8 120")
+    == ["9.200 {in_2019}", "0.800 {in_2018}", "10.000 {in_2016}"]
+}
+
+test "a survey is only below the liner if it's further than the tolerance" {
+  expect tolerant_log("99.7 100.4 110") == ["10.000 {in_2017}"]
+  expect tolerant_log("99.4 100.4 110")
+    == ["! Below the liner on 2015-06-01: taken as no waste", "10.000 {in_2017}"]
+}
+
+test "digging records apply at a survey that's within tolerance" {
+  heights = "100 110 120 119.8 130"
+  expect log_at(spot_dug_to(["105"], heights, margin: 500))
+    == ["10.000 {in_2019}", "15.000 {in_2018} refill", "5.000 {in_2016}"]
+  expect log_at(spot_dug_to([""], heights, margin: 500)) == [
+    "! Dug with no drop by 2018-06-01: may hide newer waste",
+    "10.000 {in_2019}",
+    "10.000 {in_2017}",
+    "10.000 {in_2016}",
+  ]
+}
+
+test "a survey that's within tolerance has still seen the spot" {
+  expect tolerant_log("100 110 110.3 -9999 120")
+    == ["10.000 2017-06-01 to 2019-06-01 gap", "10.000 {in_2016}"]
+  expect tolerant_log("100 110 110.3") == ["10.000 {in_2016}"]
+}
+
+// A row of three spots on a liner at 10, with a pit in the middle one and a trench in the last.
+fn three_spots(surveys: [List<Int?>], margin: Margin) -> Site {
+  texts = surveys.map(heights => {
+    asc([heights.map(height => length.text(height else -9_999_000)).join(" ")])
+  })
+
+  records = "2012-01-01,2012-02-01,110,200,120,210,,11\n2011-01-01,2013-02-01,120,200,130,210,,\n"
+  site_of(asc(["10 10 10"]), texts, records, header: floors_header, margin: margin)
+}
+
+type Measured = Int where 8000 <= it <= 16_000
+type Surveys = List<[Measured?; 3]> where 1 <= it.size <= 8
+
+test "the whole screen is that of a site whose surveys found the heights that counted" (
+  surveys: Surveys,
+  margin: Margin,
+) {
+  measured = surveys.map(heights => heights.map(height => height.map(own => Int(own))))
+  var counted = copy measured
+  for spot in 0..3 {
+    var top = 10_000
+    for edit heights in counted {
+      own = heights[spot] else continue
+      if (own - top).abs() <= margin { heights[spot] = top } else { top = max(own, 10_000) }
+    }
+  }
+
+  keys = each(left, down, right + "+")
+  expect frame_after(keys, three_spots(measured, margin)).runs()
+    == frame_after(keys, three_spots(counted, 0)).runs()
 }
 
 test "a spot with no waste still has its warnings" {
