@@ -14,7 +14,7 @@ pub fn lines(site: Site, cell: Cell) -> List<Text> {
   digs = site.digs_at(cell)
   var found = site.surveys.map(survey => "{survey.date}  {"-".pad_start(9)}  not surveyed here")
   for at, visit in column.visits {
-    height = length.text(visit.height).pad_start(9)
+    height = length.text(visit.measured).pad_start(9)
     found[visit.survey] = "{visit.date}  {height}  {describe(column, at, digs)}"
   }
 
@@ -29,6 +29,7 @@ fn describe(column: Column, at: Size, digs: [Dig]) -> Text {
     .map(((word, amount)) => "{word} {length.text(amount)}")
 
   var text = if parts.is_empty() { "no change" } else { parts.join(", ") }
+  if visit.height != visit.measured { text.add(", within tolerance") }
   if column.is_below_liner(visit) { text.add(", below the liner") }
   for dig in digs_before(column, at, digs) { text.add(" ({dig.title()})") }
   text

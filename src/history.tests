@@ -43,6 +43,24 @@ test "a survey gives both parts of its change, and each record's floor" {
     == "2018-06-01    120.000  no change ({record}, floor 125.000) ({record})"
 }
 
+test "a survey gives its own height, and says so if a different one counted" {
+  expect lines(spot_since_2015("100 110 110.3 120", margin: 500), only_cell) == [
+    "2018-06-01    120.000  filled 10.000",
+    "2017-06-01    110.300  no change, within tolerance",
+    "2016-06-01    110.000  filled 10.000",
+    "2015-06-01    100.000  no change",
+  ]
+
+  expect lines(spot_since_2015("99.4 99.7", margin: 500), only_cell) == [
+    "2016-06-01     99.700  no change, within tolerance",
+    "2015-06-01     99.400  no change, below the liner",
+  ]
+
+  expect lines(spot_dug_to(["105"], "100 110 120 119.8", margin: 500), only_cell)[0]
+    == "2018-06-01    119.800  dug 15.000, filled 15.000, within tolerance "
+      + "(2018-01-01 to 2018-02-01, floor 105.000)"
+}
+
 test "filling, gentle settling and an old gap need no warning" {
   expect warnings(spot([14, 20, 18]), only_cell).is_empty()
   expect warnings(small_site(), Cell { column: 0, row: 1 }).is_empty()

@@ -381,6 +381,12 @@ test "h shows the spot's history until it's closed" {
   expect screen_after("{right}h{each("\x1b", "\r", "q")}") == screen_after(right)
 }
 
+test "at 80 by 24, h says which survey was within tolerance" {
+  screen = frame_after("h", spot_dug_to(["105"], "100 110 120 119.8", margin: 500)).text()
+  expect screen.contains("119.800  dug 15.000, filled 15.000, within tolerance")
+  expect screen.count("within tolerance") == 1
+}
+
 test "h shows the history of the spot under the cursor" {
   (column, row) = (each(0..3), each(0..2))
   screen = screen_after("g{105 + 10 * column} {205 + 10 * row}\rh")
