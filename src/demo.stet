@@ -48,11 +48,11 @@ const records = """
   2025-02-03,2025-03-14,90,40,130,240,,Pipe trench
   """
 
-pub fn site() -> Site {
-  build() catch _ { panic("the demo's own data is valid") }
+pub fn site(tolerance: Tolerance = Tolerance {}) -> Site {
+  build(tolerance) catch _ { panic("the demo's own data is valid") }
 }
 
-fn build() -> Site {
+fn build(tolerance: Tolerance) -> Site {
   digs = digging.parse(records)
   var surveys = List<Survey>()
   for at, lift in lifts {
@@ -74,7 +74,7 @@ fn build() -> Site {
     if inset(spot) < 0.0 { none } else { thousandths(liner_height(spot)) }
   })
 
-  Site.new(liner, surveys, digs, Tolerance {})
+  Site.new(liner, surveys, digs, tolerance)
 }
 
 // Nobody surveyed in 2021. A strip was lost in 2013 and 2019, and a corner in 2026.

@@ -19,7 +19,7 @@ const sidecar_endings = [".prj", ".xml", ".ovr"]
 // A spot is named to a thousandth, so smaller cells couldn't be told apart.
 const min_cell_size = 0.001
 
-pub fn load(folder: Path) -> Loaded {
+pub fn load(folder: Path, tolerance: Tolerance = Tolerance {}) -> Loaded {
   var notices = List<Text>()
   liner = read_grid("{folder}/liner.asc", "liner.asc", edit notices)
   if liner.extent.cell_size < min_cell_size {
@@ -32,7 +32,7 @@ pub fn load(folder: Path) -> Loaded {
 
   surveys = read_surveys("{folder}/surveys", liner.extent, edit notices)
   digs = read_digs("{folder}/digging.csv", edit notices)
-  site = Site.new(liner, surveys, digs, Tolerance {}) catch e {
+  site = Site.new(liner, surveys, digs, tolerance) catch e {
     fail match e {
       :no_liner => Refusal { file: "liner.asc", reason: "every height is missing" }
       :no_surveys => Refusal { file: "surveys", reason: "it has no file such as 2019-06-30.asc" }

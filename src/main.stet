@@ -11,6 +11,7 @@ import ./demo
 import ./folder { Loaded }
 import ./length { Unit }
 import ./paint { Look }
+import ./tolerance { Tolerance }
 import ./view
 
 // Shows a landfill's layers by date. SITE holds liner.asc, surveys/YYYY-MM-DD.asc and digging.csv.
@@ -18,9 +19,14 @@ data Options {
   site: cli.File?,
   demo: Bool,       // show a made-up site
   unit: Unit = :m,  // the unit that the files use
+
+  // a survey this near the last surface counts as the same height: 0 to 2, in the site's unit
+  tolerance: Tolerance = Tolerance {},
 } where demo == (site is none), "give either a SITE folder or --demo"
 
-Options is cli.Cli { site as "SITE", unit as "--unit" }
+Options is cli.Cli {
+  site as "SITE", unit as "--unit", tolerance as "--tolerance HEIGHT"
+}
 
 // How long the program has to finish after a signal such as SIGTERM.
 const time_to_stop = 5s
@@ -42,9 +48,9 @@ fn run_on_screen(loaded: Loaded, unit: Unit) -> ui.Ending {
 
 fn load(options: Options) -> Loaded {
   if options.site is some(site) {
-    folder.load(site.path())
+    folder.load(site.path(), options.tolerance)
   } else {
-    Loaded { site: demo.site(), notices: [] }
+    Loaded { site: demo.site(options.tolerance), notices: [] }
   }
 }
 

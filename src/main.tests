@@ -90,6 +90,38 @@ test "it needs either a site or the demo" {
   expect main() == 2 and Log.lines.any(line => line.contains("either a SITE folder or --demo"))
 }
 
+test "the tolerance applies to a site in either unit, and is 0 unless it's given" {
+  run_as_written()
+  Fs.files["site/surveys/2011-06-01.asc"] = copy asc(["14.8"]).bytes
+  (option, depth) = each(
+    ("", "4.800"),
+    ("--tolerance 0", "4.800"),
+    ("--tolerance 0.299", "4.800"),
+    ("--tolerance 0.3", "4.500"),
+    ("--tolerance 2", "4.500"),
+  )
+  unit = each("m", "ft")
+  Env.arguments = "site --unit {unit} {option}".words().map(word => "{word}")
+  Stdin.after(1s, "q")
+  expect main() == 0 and Stdout.out.contains("{depth} {unit} of waste")
+}
+
+test "the tolerance applies to the demo" {
+  run_as_written()
+  tolerance = each("0", "0.5")
+  Env.arguments = ["--demo", "--tolerance", tolerance]
+  Stdin.after(1s, "h")
+  Stdin.after(2s, "q")
+  Stdin.after(3s, "q")
+  expect main() == 0 and Stdout.out.contains("tolerance") == (tolerance != "0")
+}
+
+test "a tolerance that isn't from 0 to 2 is refused" {
+  Env.arguments = ["site", "--tolerance", each("-0.1", "2.001", "nan", "wide")]
+  expect main() == 2 and Stdout.out.is_empty()
+  expect Log.lines == ["landfill: --tolerance has to be a height from 0 to 2 (see --help)"]
+}
+
 test "a notice is shown before anything else" {
   run_as_written()
   io.remove("site/digging.csv")

@@ -6,7 +6,25 @@ pub type Margin = Int where 0 <= it <= 2000
 // The margin is in thousandths of the site's unit, like a height.
 pub data Tolerance { margin: Margin = 0 }
 
+pub Tolerance is Shown {
+  fn text(self) -> Text { length.text(@margin) }
+}
+
+pub Tolerance is FromText {
+  misfit = "has to be a height from 0 to 2"
+
+  fn read(text: Str) -> Tolerance? {
+    Tolerance { margin: try Margin.of(try length.from_units(try text.to_float())) }
+  }
+}
+
 // The height that counts for a survey which measured this, where the earlier ones left `top`.
 pub fn Tolerance.counted(self, measured: Height, top: Height) -> Height {
   if (measured - top).abs() <= @margin { top } else { measured }
+}
+
+test "a tolerance is rounded like any height, and then has to be from 0 to 2" {
+  expect ["0", "0.5", "0.4996", "2", "2.0004", "-0.0004"].map(text => Tolerance.read(text)?.margin)
+    == [0, 500, 500, 2000, 2000, 0]
+  expect Tolerance.read(each("-0.001", "2.0006", "1e30", "inf", "0,5", "")) is none
 }
