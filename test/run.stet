@@ -3,7 +3,6 @@
 import exec
 import io
 import net
-import settings
 import tasks
 import extra/tui
 
@@ -37,8 +36,8 @@ fn write_site() {
   io.save("site/digging.csv", "from,to,west,south,east,north,note,floor\n{trench}\n{pit}\n")
 }
 
-fn main() {
-  program = settings.program("PROGRAM") else panic("PROGRAM isn't set")
+// Starts the program on a terminal, takes these steps, and then quits it.
+fn on_terminal<E>(command: exec.Command, steps: fn(net.Conn) fails E) {
   options = exec.Start {
     input: :terminal,
     output: :terminal,
@@ -47,26 +46,49 @@ fn main() {
     input_permit: exec.any_input(),
   }
 
-  write_site()
-  :started(child) = exec.start("{program} site", options) else panic("it didn't start")
+  :started(child) = exec.start(command, options) else panic("it didn't start")
   terminal = Exec.stream(child, :input) else panic("it has no terminal")
-  var screen = tui.Pane.new(80, 24, 0)
-  wait_for(terminal, edit screen, "18.000 m of waste")
-  terminal.add("\x1b[A".repeat(20).bytes)
-  wait_for(terminal, edit screen, "0.000  0.947  0.947  2018-06-01 to 2019-06-01")
-
-  // In the trench, the same drop has removed the newest layer and left the rest.
-  terminal.add("g20 500\r+++".bytes)
-  wait_for(terminal, edit screen, "E 20.5, N 500.5, zoom 8x")
-  terminal.add("\x1b[A".repeat(20).bytes)
-  wait_for(terminal, edit screen, "0.000  1.000  1.000  2017-06-01 to 2018-06-01")
-
-  // In the pit, all that's above its floor is new.
-  terminal.add("g200 500\r".bytes)
-  wait_for(terminal, edit screen, "0.000 12.500 12.500  2019-06-01 to 2020-06-01 refill")
+  steps(terminal)
   terminal.add("q".bytes)
 
   // Read to the end, since it can't end while the terminal's buffer is full.
   while tasks.limit_waits(60s, () => terminal.next()) is not none {}
   if not exec.wait_for_end(child) is :exited(0) { panic("it didn't end cleanly") }
+}
+
+fn main() {
+  program = Env.get("PROGRAM") else panic("PROGRAM isn't set")
+  help = exec.output("{program} --help", timeout: 60s)
+  if not (help.contains("--tolerance HEIGHT") and help.contains("0 to 2, in the site's unit")) {
+    panic("the help doesn't explain the tolerance: {help}")
+  }
+
+  write_site()
+  on_terminal("{program} site", terminal => {
+    var screen = tui.Pane.new(80, 24, 0)
+    wait_for(terminal, edit screen, "18.000 m of waste")
+    terminal.add("\x1b[A".repeat(20).bytes)
+    wait_for(terminal, edit screen, "0.000  0.947  0.947  2018-06-01 to 2019-06-01")
+
+    // In the trench, the same drop has removed the newest layer and left the rest.
+    terminal.add("g20 500\r+++".bytes)
+    wait_for(terminal, edit screen, "E 20.5, N 500.5, zoom 8x")
+    terminal.add("\x1b[A".repeat(20).bytes)
+    wait_for(terminal, edit screen, "0.000  1.000  1.000  2017-06-01 to 2018-06-01")
+
+    // In the pit, all that's above its floor is new.
+    terminal.add("g200 500\r".bytes)
+    wait_for(terminal, edit screen, "0.000 12.500 12.500  2019-06-01 to 2020-06-01 refill")
+  })
+
+  // With a tolerance of 1 m, each rise only counts together with the next.
+  on_terminal("{program} site --tolerance 1", terminal => {
+    var screen = tui.Pane.new(80, 24, 0)
+    wait_for(terminal, edit screen, "18.000 m of waste")
+    terminal.add("\x1b[A".repeat(20).bytes)
+    wait_for(terminal, edit screen, "0.000  2.000  2.000  2017-06-01 to 2018-06-01")
+    terminal.add("h".bytes)
+    wait_for(terminal, edit screen, "2019-06-01     29.000  no change, within tolerance")
+    terminal.add("\r".bytes)
+  })
 }
