@@ -80,15 +80,55 @@ fn measure(liner: Grid, surveys: [Survey], tolerance: Tolerance) -> Relief? {
 
 // The top of the waste after all of the surveys, or the liner if there's none.
 fn surface_at(surveys: [Survey], cell: Cell, base: Height, tolerance: Tolerance) -> Height {
+  claim result == top_after(surveys.size, surveys, cell, base, tolerance)
+
   // With no tolerance the earlier surveys can't matter, so a large site needn't go through them.
-  if tolerance.margin == 0 { return max(latest_height(surveys, cell) else base, base) }
+  if tolerance.margin == 0 {
+    proof only_the_latest_matters(surveys.size, surveys, cell, base, tolerance)
+    return max(latest_height(surveys, cell) else base, base)
+  }
 
   var top = base
-  for survey in surveys {
+  for at, survey in surveys {
+    invariant top == top_after(at, surveys, cell, base, tolerance)
+
     if survey.at(cell) is some(measured) { top = max(tolerance.counted(measured, top), base) }
   }
 
   top
+}
+
+// The top of the waste after the first `count` surveys.
+spec fn top_after(
+  count: Int,
+  surveys: [Survey],
+  cell: Cell,
+  base: Int,
+  tolerance: Tolerance,
+) -> Int {
+  claim result >= base
+
+  if not 0 < count <= surveys.size { return base }
+  top = top_after(count - 1, surveys, cell, base, tolerance)
+  own = surveys[count - 1].at(cell) else return top
+  if top - tolerance.margin <= own <= top + tolerance.margin { top } else { max(own, base) }
+}
+
+proof fn only_the_latest_matters(
+  count: Size,
+  surveys: [Survey],
+  cell: Cell,
+  base: Height,
+  tolerance: Tolerance,
+) {
+  require tolerance.margin == 0 and count <= surveys.size
+  require every k in count..surveys.size { surveys[k].at(cell) is none }
+  claim top_after(count, surveys, cell, base, tolerance)
+    == max(latest_height(surveys, cell) else base, base)
+
+  if count > 0 and surveys[count - 1].at(cell) is none {
+    only_the_latest_matters(count - 1, surveys, cell, base, tolerance)
+  }
 }
 
 fn latest_height(surveys: [Survey], cell: Cell) -> Height? {
@@ -125,6 +165,7 @@ pub fn Site.column(self, cell: Cell) -> Column? {
   readings = @surveys.map(survey => Reading { date: survey.date, height: survey.at(cell) })
   column = Column.new(base, readings, @periods_at(cell), @tolerance)
   proof visits_are_sightings(column.visits, readings, @surveys, cell)
+  proof visits_reach_the_top(column.visits.size, @surveys.size, column, self, cell)
   column
 }
 
@@ -157,6 +198,22 @@ proof fn visits_are_sightings(visits: [Visit], readings: [Reading], surveys: [Su
 
   claim are_sightings(visits, surveys, cell)
   claim visits.last()?.measured == latest_height(surveys, cell)
+}
+
+// The first `seen` visits, which are those of the first `count` surveys, leave the same top as they
+// do.
+proof fn visits_reach_the_top(seen: Size, count: Size, spot: Column, site: Site, cell: Cell) {
+  require are_sightings(spot.visits, site.surveys, cell)
+  require column.are_counted(spot.visits, spot.liner, site.tolerance)
+  require seen <= spot.visits.size and count <= site.surveys.size
+  require every i in 0..spot.visits.size { (i < seen) == (spot.visits[i].survey < count) }
+  claim spot.liner + column.depth_at(seen - 1, spot.visits, spot.liner)
+    == top_after(count, site.surveys, cell, spot.liner, site.tolerance)
+
+  if count > 0 {
+    is_visit = seen > 0 and spot.visits[seen - 1].survey == count - 1
+    visits_reach_the_top(if is_visit { seen - 1 } else { seen }, count - 1, spot, site, cell)
+  }
 }
 
 pub spec fn Site.covers(self, dig: Dig, cell: Cell) -> Bool {
@@ -318,6 +375,28 @@ pub proof fn with_no_floors_a_drop_is_all_one_kind(site: Site, cell: Cell) {
       now.change.filled == max(rise, 0)
         and now.change.dug == (if was_dug { max(-rise, 0) } else { 0 })
         and now.change.settled == (if was_dug { 0 } else { max(-rise, 0) })
+    }
+  }
+}
+
+// Rules 13 and 14. However many surveys were within tolerance, the height that counts never drifts
+// further than that from the survey's own. So with no tolerance, it is the survey's own.
+pub proof fn no_height_drifts(site: Site, cell: Cell) {
+  claim if site.column(cell) is some(column) {
+    every visit in column.visits {
+      site.surveys[visit.survey].at(cell) is some(own)
+        and (visit.height - own).abs() <= site.tolerance.margin
+    }
+  }
+}
+
+// Where nothing was dug, a survey only finds a layer that's thicker than the tolerance. And it only
+// counts as below the liner if it really was.
+pub proof fn no_wobble_is_a_layer(site: Site, cell: Cell) {
+  claim if site.column(cell) is some(column) {
+    every visit in column.visits {
+      (visit.change.dug > 0 or not 0 < visit.change.filled <= site.tolerance.margin)
+        and (visit.height >= column.liner or visit.measured < column.liner)
     }
   }
 }
