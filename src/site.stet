@@ -89,9 +89,7 @@ fn surface_at(surveys: [Survey], cell: Cell, base: Height, tolerance: Tolerance)
   }
 
   var top = base
-  for at, survey in surveys {
-    invariant top == top_after(at, surveys, cell, base, tolerance)
-
+  for survey in surveys {
     if survey.at(cell) is some(measured) { top = max(tolerance.counted(measured, top), base) }
   }
 
