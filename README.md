@@ -15,9 +15,10 @@ A terminal viewer that stacks years of surface surveys into dated layers, and sh
 ## Running it
 Build it with `stet build`, and then:
 
-    tmp/main --demo            # a made-up site, with a refilled hole at 340 140
-    tmp/main SITE              # your own, in meters
-    tmp/main SITE --unit ft    # or in feet
+    tmp/main --demo                  # a made-up site, with a refilled hole at 340 140
+    tmp/main SITE                    # your own, in meters
+    tmp/main SITE --unit ft          # or in feet
+    tmp/main SITE --tolerance 0.5    # passing over wobbles of up to 0.5
 
 | Key | What it does |
 |-|-|
@@ -66,6 +67,18 @@ Floors have limits:
 - Old waste that's put back reads as new.
 - A refill before a record's last day may be dated too late, so long digs are best split into several rows.
 
+## Tolerance
+Surveys are only good to a few tenths, and without a tolerance every wobble reads as a layer, as settling or as a height below the liner. `--tolerance HEIGHT` is in the site's unit, from 0 to 2, and is rounded to 0.001. It's 0 unless it's given, and applies to the demo too.
+
+Each survey of a spot is compared with the top of the waste that the earlier ones left, or with the liner while there's none. If it's no further from that than the tolerance, up or down, it counts as having found that same height. Otherwise it counts at its own height, in full. So with 0.5, surveys of 110, 110.4 and 110.8 count as 110, 110 and 110.8.
+
+The layers, the warnings, the section, the map and the log's surface all go by the heights that counted. A survey that's within tolerance has still seen the spot, so it makes no gap, and digging records apply at it as usual. `h` gives each survey's own height, and says "within tolerance" where a different one counted.
+
+A tolerance has limits:
+- Real fill that's within the tolerance isn't shown at its own date. It joins the layer of the later survey that passes the tolerance, and until there is one it isn't shown at all. Small real drops wait in the same way.
+- A survey that counts brings its own error with it, and the next ones are compared with it. So two surveys that are each good to 0.2 may need a tolerance of 0.4.
+- The liner and the floors are exact. A survey that finds a hole just above its floor still shows a thin refill, and one that finds the waste gone, and is just below the liner, still has that warning.
+
 ## When to doubt the layers
 The log lists its warnings above a spot's layers, and `h` shows the surveys behind them. A warning doesn't change the layers.
 
@@ -84,7 +97,12 @@ A spot with no warning can still be wrong:
 - A grid in degrees loads if its cells are 0.001 or more.
 
 ## What's proved
-For any site that has been loaded, and any spot on it:
+For any site that has been loaded, with any tolerance, and any spot on it:
+- A survey counts at the top of the waste that the earlier ones left, or at the liner if there's none, when it's within tolerance of that. Otherwise it counts at its own height.
+- The height that counts is never further from the survey's own than the tolerance, so with 0 it's the survey's own.
+- A layer that isn't a refill is thicker than the tolerance when it's found, and a survey only counts as below the liner if its own height is.
+
+In the rest of these, what a survey found is the height that counted:
 - The layers run from the latest surveyed surface down to that spot's own liner with no gap or overlap, and their thicknesses add up to that distance exactly. If that survey is below the liner, there are none.
 - Digging takes nothing from a layer while any of a newer one is left, and leaves what's under the cut as it was.
 - Settling keeps the layers' order and dates and thickens none, and each time leaves every layer within 0.001 of its proportional share.
@@ -107,12 +125,13 @@ For the cursor, at any zoom:
 The proofs start once the files are read, and stop before anything is drawn. They take as given which height a grid has at a spot, whether a record's rectangle covers a spot, and how much of the site a zoom shows. They're about calls that return, so they don't rule out a panic.
 
 ## What's only tested
-- Reading the files, lining the grids up, and accepting good sites and refusing bad ones. Generated sites, with sloping liners, shifted surveys and digging that lasts for years, with and without floors, are compared with a plain model from their text to their layers.
+- Reading the files, lining the grids up, and accepting good sites and refusing bad ones. Generated sites, with sloping liners, shifted surveys and digging that lasts for years, with and without floors and a tolerance, are compared with a plain model from their text to their layers.
 - Drawing. The section is compared with a plain model pixel by pixel, in both directions and at every zoom, in color and in characters, and so is the drill's line in color. The scales and the map are checked against the site too.
 - The keys and the drill log. Generated keys have to lead to the right spot and layer on the screen. At 80 by 24, the selected layer's row is whole, with its "gap" and "refill", for waste up to the deepest allowed, and from 10 rows up it fits along with all five warnings that a spot can have.
 - That a warning is given only where it's due, so never one of newer waste for a record with a floor, which survey a warning of newer waste names, and when the other warnings are given. A spot's warnings are compared with a plain model.
-- When each notice is given, and a spot's history.
-- Size: a script runs the built program on 20 surveys of a million cells. By hand, 30 surveys of four million cells loaded in about 3 seconds and 550 MB, and a key then took about 5 ms.
+- When each notice is given, and a spot's history, with its "within tolerance".
+- Reading `--tolerance` and passing it to the site. With a tolerance, the whole screen is compared with that of a site whose surveys found the heights that counted.
+- Size: a script runs the built program on 20 surveys of a million cells. By hand, 30 surveys of four million cells loaded in about 3 seconds and 550 MB, and a key then took about 5 ms. A tolerance adds under a second to that start.
 
 ## What's checked as it runs
 - The program can only read the folder that it's given.
