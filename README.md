@@ -97,32 +97,46 @@ A spot with no warning can still be wrong:
 - A grid in degrees loads if its cells are 0.001 or more.
 
 ## What's proved
-For any site that has been loaded, with any tolerance, and any spot on it:
-- A survey counts at the top of the waste that the earlier ones left, or at the liner if there's none, when it's within tolerance of that. Otherwise it counts at its own height.
-- The height that counts is never further from the survey's own than the tolerance, so with 0 it's the survey's own.
-- A layer that isn't a refill is thicker than the tolerance when it's found, and a survey only counts as below the liner if its own height is.
+These hold at every spot of any site that has been loaded, with any tolerance.
 
-In the rest of these, what a survey found is the height that counted:
-- The layers run from the latest surveyed surface down to that spot's own liner with no gap or overlap, and their thicknesses add up to that distance exactly. If that survey is below the liner, there are none.
-- Digging takes nothing from a layer while any of a newer one is left, and leaves what's under the cut as it was.
-- Settling keeps the layers' order and dates and thickens none, and each time leaves every layer within 0.001 of its proportional share.
-- After any number of surveys, a layer's top is the surface that its survey found, cut off by each later dig and lowered in proportion by each settling, to the nearest 0.001. No layer has more waste than its survey found above what any digging left, and newer waste never lies under older.
-- Between two surveys, the waste is dug to the deepest cut of the records that cover the spot and have a day after the earlier survey and by the later one. The rest of the change is settling or one new layer, which counts as a refill just if waste was dug.
-- Once the spot is surveyed on or after a record's last day, no layer that was found before that day reaches above its floor.
-- Nothing counts as dug unless one of those records has no floor, or has a floor that's no higher than the cut.
-- With no floors, a drop is all digging if there's such a record, and all settling if not, and only a rise is a layer.
-- A layer's dates are those of the survey that found it and the last one before it that saw the spot, however many missed it in between.
-- The surveys are in order of date, and sorting them loses none.
-- If any drop is steep, the spot's warnings include one that names the latest steep drop.
-- If digging with no floor is recorded between one survey of the spot and the next, and both found waste, the spot's warnings include one that it may hide newer waste.
+The height that counts for a survey:
+- If the survey is within tolerance of the top of the waste that the earlier ones left, or of the liner if there's none, it counts at that height. Otherwise it counts at its own.
+- The height that counts is never further from the survey's own than the tolerance. With 0, they're the same.
+- A new layer is thicker than the tolerance, unless it's a refill. It may get thinner later.
+- A survey only counts as below the liner if its own height is below it.
 
-For the cursor, at any zoom:
+The rest go by the heights that counted, and by the surveys that saw the spot.
+
+The layers:
+- They run from the latest survey's surface down to the spot's own liner, with no gap or overlap, and add up to that distance exactly. With a tolerance, that can be more or less than the surveyed depth, by up to the tolerance. If the latest survey is below the liner, there are no layers.
+- Newer waste never lies under older.
+- A layer is dated from the previous survey to the one that found it, however many in between missed the spot.
+- A layer's top starts at the surface that its survey found. After that, only digging and settling move it, and the layer never grows.
+- The surveys are put in order of date, and none that was loaded is lost.
+
+Digging and settling:
+- Digging takes the newest layers first, and leaves what's under the cut as it was.
+- Settling keeps the layers' order and dates, and thins them in proportion. At each survey, every layer is left within 0.001 of its share. That rounding can add up over many surveys.
+- A record applies between two surveys if it covers the spot, and has a day after the first survey and no later than the second. Nothing counts as dug without such a record.
+- A record cuts down to its floor, and never below it. With no floor, it cuts down to the second survey's surface. So does one that hasn't reached its last day, if that surface is above its floor. Where several records apply, the deepest cut wins.
+- If the second survey is lower than the waste that's left, the difference is settling. If it's higher, the difference is one new layer, which is a refill if waste was dug, and otherwise isn't.
+- Once the spot is surveyed on or after a record's last day, no waste that was found before that day is left above the record's floor.
+- On a site with no floors, a drop is all digging if a record applies, and all settling if none does. Only a rise makes a layer.
+
+The warnings:
+- If the spot has had any steep drop, a warning names the latest.
+- If a record with no floor applies between two surveys that both found waste, there's a warning that it may hide newer waste.
+
+The cursor, at any zoom:
 - It stays on the grid, and zooming or turning doesn't move it.
-- Its column of the section is given its own cell. Every other column is given the cell at its middle, on the line through the cursor, with west or south on the left.
-- The selected layer is the one at the cursor's depth, and there is one wherever there's waste. Above or below the waste, the cursor rests on the nearer end, and its height always matches its depth.
+- The section runs through the cursor's spot, to scale, with west or south on the left. Where several spots share the cursor's column on the screen, the cursor's own is the one that's chosen.
+- The selected layer is the one at the cursor's depth, and there is one wherever there's waste. A cursor that would be above or below the waste rests on its top or its bottom.
 - Going up or down selects the next layer, however thin, until there are no more.
 
-The proofs start once the files are read, and stop before anything is drawn. They take as given which height a grid has at a spot, whether a record's rectangle covers a spot, and how much of the site a zoom shows. They're about calls that return, so they don't rule out a panic.
+The proofs start once the files are read, and stop before anything is drawn. They don't show that the files are right, and they don't rule out a panic. These steps are only tested:
+- finding a grid's height at a spot, and whether a record's rectangle covers it
+- matching a spot with its easting and northing, for `g` and for the title
+- what each key does, and how much of the site a zoom shows
 
 ## What's only tested
 - Reading the files, lining the grids up, and accepting good sites and refusing bad ones. Generated sites, with sloping liners, shifted surveys and digging that lasts for years, with and without floors and a tolerance, are compared with a plain model from their text to their layers.
