@@ -329,6 +329,37 @@ test "a survey that's within tolerance has still seen the spot" {
   expect tolerant_log("100 110 110.3") == ["10.000 {in_2016}"]
 }
 
+test "with a tolerance, the log gives the depth at which a drill would meet the liner" {
+  site = spot_since_2015("100 120 118", margin: 2000)
+  expect frame_after("", site).text().contains("18.000 m of waste: surface 118.000")
+  expect log_at(site) == ["18.000 {in_2016}"]
+}
+
+test "the latest survey that saw a spot counts at its own height, until there's another" {
+  (surface, depth, layers) = each(
+    ("110.3", "10.300", ["0.300 {in_2017}", "10.000 {in_2016}"]),
+    ("109.7", "9.700", ["9.700 {in_2016}"]),
+  )
+  (missed, warnings) = each(("", []), ("-9999", ["! Not surveyed here since 2017-06-01"]))
+  site = spot_since_2015("100 110 {surface} {missed}", margin: 500)
+  expect frame_after("", site).text().contains("{depth} m of waste: surface {surface}00")
+  expect log_at(site).join("\n") == (warnings + layers).join("\n")
+  expect not frame_after("h", site).text().contains("within tolerance")
+  expect tolerant_log("100 110 {surface} 120") == ["10.000 {in_2018}", "10.000 {in_2016}"]
+}
+
+test "the latest survey may find a thin first layer, but a dip in a bare liner is passed over" {
+  expect tolerant_log("100 100.3") == ["0.300 {in_2016}"]
+  expect tolerant_log("100 {each("99.7", "99.5", "100.3 99.7")}").is_empty()
+  expect tolerant_log("100 99.499") == ["! Below the liner on 2016-06-01: taken as no waste"]
+  expect tolerant_log("101 100.3 99.9") == ["! Below the liner on 2017-06-01: taken as no waste"]
+}
+
+test "a hole that the latest survey found open has no refill, though it's within tolerance" {
+  expect log_at(spot_dug_to(["119"], "100 110 120 119", margin: 1000))
+    == ["9.000 {in_2017}", "10.000 {in_2016}"]
+}
+
 // A row of three spots on a liner at 10, with a pit in the middle one and a trench in the last.
 fn three_spots(surveys: [List<Int?>], margin: Margin) -> Site {
   texts = surveys.map(heights => {
