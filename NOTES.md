@@ -4,7 +4,7 @@
 None.
 
 ## Rules that must always hold
-1. The layers at a spot add up exactly to the distance from the liner to the height that counted for its latest survey, which a floor never moves.
+1. With any tolerance, the layers at a spot add up exactly to the distance from the liner to the latest surveyed surface, which a floor never moves. If that's below the liner, there are none.
 2. Recorded digging takes the newest layers first, and leaves what's under the cut as it was.
 3. Settling only thins layers. It never thickens, reorders or redates one.
 4. A drop is digging only if the records have digging at that spot, between the two surveys that show the drop.

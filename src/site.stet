@@ -241,11 +241,8 @@ pub proof fn layers_add_up(site: Site, cell: Cell, latest: Size, surface: Height
   require every k in latest + 1..site.surveys.size { site.surveys[k].at(cell) is none }
 
   claim if site.column(cell) is some(column) {
-    column.visits.last() is some(visit)
-      and visit.survey == latest
-      and (visit.height - surface).abs() <= site.tolerance.margin
-      and borehole.layers(column).sum(layer => layer.bottom - layer.top)
-        == max(visit.height - liner, 0)
+    column.visits.last()?.survey == latest
+      and borehole.layers(column).sum(layer => layer.bottom - layer.top) == max(surface - liner, 0)
   }
 }
 
