@@ -20,8 +20,9 @@ None.
 14. The height that counts for a survey is never further from its own than the tolerance.
 
 ## Other rules
-- A survey that's no further than the tolerance from the top of the waste that the earlier ones left, or from the liner while there's none, counts as having found that height. Any other counts at its own. It's compared with that top before any digging is cut from it, and never with a floor.
-- Every other rule goes by the heights that counted, and so do the log's surface, the map and the scales. A survey that's within tolerance has still seen the spot.
+- The latest survey that saw a spot counts at its own height, unless the earlier ones left no waste and it's below the liner, within tolerance. Then it counts at the liner.
+- An earlier survey that's no further than the tolerance from the top of the waste that those before it left, or from the liner while there's none, counts as having found that height. Any other counts at its own. It's compared with that top before any digging is cut from it, and never with a floor.
+- Every other rule goes by the heights that counted. A survey that's within tolerance has still seen the spot.
 - The tolerance is rounded to 0.001 before it's checked to be from 0 to 2, so 2.0004 is taken as 2. A bad one exits with 2.
 - A survey counts as taken at the end of its day, so digging on that day explains a drop that it shows, and not one that the next shows.
 - Settling takes the same fraction from every layer. Settling under new fill can't be told from less fill, so only the net change between two surveys counts.

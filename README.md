@@ -70,12 +70,15 @@ Floors have limits:
 ## Tolerance
 Surveys are only good to a few tenths, and without a tolerance every wobble reads as a layer, as settling or as a height below the liner. `--tolerance HEIGHT` is in the site's unit, from 0 to 2, and is rounded to 0.001. It's 0 unless it's given, and applies to the demo too.
 
-Each survey of a spot is compared with the top of the waste that the earlier ones left, or with the liner while there's none. If it's no further from that than the tolerance, up or down, it counts as having found that same height. Otherwise it counts at its own height, in full. So with 0.5, surveys of 110, 110.4 and 110.8 count as 110, 110 and 110.8.
+A tolerance never changes the depth to the liner. The latest survey that saw a spot counts at its own height, in the log, the section, the map and `h`, so its layer may be thinner than the tolerance.
 
-The layers, the warnings, the section, the map and the log's surface all go by the heights that counted. A survey that's within tolerance has still seen the spot, so it makes no gap, and digging records apply at it as usual. `h` gives each survey's own height, and says "within tolerance" where a different one counted.
+Each earlier survey is compared with the top of the waste that those before it left, or with the liner while there's none. If it's no further from that than the tolerance, up or down, it counts as having found that same height. Otherwise it counts at its own height, in full. So with 0.5, surveys of 110, 110.4, 110.8 and 111 count as 110, 110, 110.8 and 111. Where there's no waste, a latest survey that's below the liner is compared in the same way, so a wobble there has no warning.
+
+The layers and the warnings go by the heights that counted. A survey that's within tolerance has still seen the spot, so it makes no gap, and digging records apply at it as usual. `h` gives each survey's own height, and says "within tolerance" where a different one counted.
 
 A tolerance has limits:
-- Real fill that's within the tolerance isn't shown at its own date. It joins the layer of the later survey that passes the tolerance, and until there is one it isn't shown at all. Small real drops wait in the same way.
+- Real fill that's within the tolerance isn't shown at its own date. It joins the layer of the next survey that passes the tolerance, or else of the latest. Small real drops wait in the same way.
+- The latest survey's own wobble shows, as a thin layer or as settling, until another survey sees the spot.
 - A survey that counts brings its own error with it, and the next ones are compared with it. So two surveys that are each good to 0.2 may need a tolerance of 0.4.
 - The liner and the floors are exact. A survey that finds a hole just above its floor still shows a thin refill, and one that finds the waste gone, and is just below the liner, still has that warning.
 
@@ -100,15 +103,17 @@ A spot with no warning can still be wrong:
 These hold at every spot of any site that has been loaded, with any tolerance.
 
 The height that counts for a survey:
-- If the survey is within tolerance of the top of the waste that the earlier ones left, or of the liner if there's none, it counts at that height. Otherwise it counts at its own.
+- The latest survey that saw the spot counts at its own height. But if there was no waste, and it's below the liner and within tolerance, it counts at the liner.
+- If an earlier survey is within tolerance of the top of the waste that those before it left, or of the liner if there's none, it counts at that height. Otherwise it counts at its own.
 - The height that counts is never further from the survey's own than the tolerance. With 0, they're the same.
-- A new layer is thicker than the tolerance, unless it's a refill. It may get thinner later.
+- A new layer is thicker than the tolerance, unless it's a refill or the latest survey's. It may get thinner later.
 - A survey only counts as below the liner if its own height is below it.
+
+With any tolerance, the layers run from the latest surveyed surface down to that spot's own liner with no gap or overlap, and their thicknesses add up to that distance exactly. If that survey is below the liner, there are none.
 
 The rest go by the heights that counted, and by the surveys that saw the spot.
 
 The layers:
-- They run from the latest survey's surface down to the spot's own liner, with no gap or overlap, and add up to that distance exactly. With a tolerance, that can be more or less than the surveyed depth, by up to the tolerance. If the latest survey is below the liner, there are no layers.
 - Newer waste never lies under older.
 - A layer is dated from the previous survey to the one that found it, however many in between missed the spot.
 - A layer's top starts at the surface that its survey found. After that, only digging and settling move it, and the layer never grows.

@@ -90,13 +90,20 @@ pub fn Column.new(
 ) -> Column {
   claim result.liner == liner
   claim are_visits_of(result.visits, readings)
-  claim are_counted(result.visits, liner, tolerance)
+  claim are_counted(result.visits, liner, tolerance, result.visits.last()?.survey)
   claim follow_the_records(result.visits, liner, digs)
 
+  latest = readings.find_last_where(reading => reading.height is not none)
   var column = Column { liner }
   for survey, reading in readings {
+    invariant are_counted(column.visits, liner, tolerance, latest)
+
     measured = reading.height else continue
-    height = tolerance.counted(measured, column.surface())
+
+    // The latest survey gives the depth to the liner, so no tolerance may move it. A dip in a bare
+    // liner is no waste either way.
+    is_exact = survey == latest and (column.depth > 0 or measured >= liner)
+    height = if is_exact { measured } else { tolerance.counted(measured, column.surface()) }
     column.record(survey, reading.date, measured, height, digs)
   }
 
@@ -119,12 +126,13 @@ spec fn survey_after(visits: [Visit], count: Int) -> Int {
 }
 
 // A visit counts at the top of the waste that the previous one left if it's within tolerance of
-// that, and otherwise at its own height.
-pub spec fn are_counted(visits: [Visit], liner: Int, tolerance: Tolerance) -> Bool {
+// that, and otherwise at its own height. The latest does so only if it's below a bare liner.
+pub spec fn are_counted(visits: [Visit], liner: Int, tolerance: Tolerance, latest: Size?) -> Bool {
   every i in 0..visits.size {
     top = liner + depth_at(i - 1, visits, liner)
     is_near = top - tolerance.margin <= visits[i].measured <= top + tolerance.margin
-    visits[i].height == if is_near { top } else { visits[i].measured }
+    may_move = visits[i].survey != latest or (top == liner and visits[i].measured < liner)
+    visits[i].height == if is_near and may_move { top } else { visits[i].measured }
   }
 }
 

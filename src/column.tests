@@ -92,9 +92,10 @@ test "the order of the records doesn't matter" (heights: List<Height?>, digs: Li
   expect yearly(heights, digs) == yearly(heights, digs.reversed())
 }
 
-// The heights that count with a tolerance of 50.
-fn counted(heights: [Height?], digs: [Period] = []) -> List<Height> {
-  yearly(heights, digs, margin: 50).visits.map(visit => visit.height)
+// The heights that count with a tolerance of 50, once a later survey has seen the spot.
+fn counted(heights: [Height?]) -> List<Height> {
+  visits = yearly(heights + [5000], margin: 50).visits
+  visits[..visits.size - 1].map(visit => visit.height)
 }
 
 test "a survey that's no further from the top than the tolerance counts as finding that top" {
@@ -116,9 +117,9 @@ test "while there's no waste, a survey is compared with the liner" {
 
 test "a survey is compared with the top from before the digging, and not with its floor" {
   pit = dig("2012-01-01", "2012-02-01", 1500)
-  expect yearly([1600, 2000, 1980], [pit], margin: 50).visits[2].change
+  expect yearly([1600, 2000, 1980, 2500], [pit], margin: 50).visits[2].change
     == Change { dug: 500, filled: 500 }
-  expect yearly([1600, 2000, 1520], [pit], margin: 50).visits[2].change
+  expect yearly([1600, 2000, 1520, 2500], [pit], margin: 50).visits[2].change
     == Change { dug: 500, filled: 20 }
 }
 

@@ -56,7 +56,7 @@ test "a survey gives its own height, and says so if a different one counted" {
     "2015-06-01     99.400  no change, below the liner",
   ]
 
-  expect lines(spot_dug_to(["105"], "100 110 120 119.8", margin: 500), only_cell)[0]
+  expect lines(spot_dug_to(["105"], "100 110 120 119.8 130", margin: 500), only_cell)[1]
     == "2018-06-01    119.800  dug 15.000, filled 15.000, within tolerance "
       + "(2018-01-01 to 2018-02-01, floor 105.000)"
 }
@@ -213,7 +213,9 @@ fn model_warnings(years: [Year], tolerance: Int) -> List<Text> {
     if year.is_dug { is_dug = true }
     if year.floor is some(floor) { floors.push(max(floor - 10, 0)) }
     own = year.level else continue
-    level = if (own - 10 - waste).abs() <= tolerance { 10 + waste } else { own }
+    is_earlier = years[i + 1..].any(later => later.level is not none)
+    is_near = (own - 10 - waste).abs() <= tolerance
+    level = if is_near and (is_earlier or (waste == 0 and own < 10)) { 10 + waste } else { own }
     (date, drop) = (june(2010 + i), waste - max(level - 10, 0))
     left = min(waste, floors.min() else waste)
     if not is_dug and F64(left - (waste - drop)) > max(F64(left) / 4.0, 2.0) {

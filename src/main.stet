@@ -20,7 +20,7 @@ data Options {
   demo: Bool,       // show a made-up site
   unit: Unit = :m,  // the unit that the files use
 
-  // a survey this near the last surface counts as the same height: 0 to 2, in the site's unit
+  // an older survey this near the last surface counts as unchanged: 0 to 2, in the site's unit
   tolerance: Tolerance = Tolerance {},
 } where demo == (site is none), "give either a SITE folder or --demo"
 

@@ -93,17 +93,19 @@ test "it needs either a site or the demo" {
 test "the tolerance applies to a site in either unit, and is 0 unless it's given" {
   run_as_written()
   Fs.files["site/surveys/2011-06-01.asc"] = copy asc(["14.8"]).bytes
-  (option, depth) = each(
-    ("", "4.800"),
-    ("--tolerance 0", "4.800"),
-    ("--tolerance 0.299", "4.800"),
-    ("--tolerance 0.3", "4.500"),
-    ("--tolerance 2", "4.500"),
+  Fs.files["site/surveys/2012-06-01.asc"] = copy asc(["15"]).bytes
+  (option, layers) = each(
+    ("", 3),
+    ("--tolerance 0", 3),
+    ("--tolerance 0.299", 3),
+    ("--tolerance 0.3", 2),
+    ("--tolerance 2", 2),
   )
   unit = each("m", "ft")
   Env.arguments = "site --unit {unit} {option}".words().map(word => "{word}")
   Stdin.after(1s, "q")
-  expect main() == 0 and Stdout.out.contains("{depth} {unit} of waste")
+  expect main() == 0 and Stdout.out.contains("5.000 {unit} of waste")
+  expect Stdout.out.contains("Placed, layer {layers} of {layers}")
 }
 
 test "the tolerance applies to the demo" {

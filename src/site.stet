@@ -55,17 +55,17 @@ pub fn Site.new(
     if surveys[i].date == surveys[i - 1].date { fail Unusable.surveyed_twice(surveys[i].date) }
   }
 
-  relief = measure(liner, surveys, tolerance) else fail Unusable.no_liner
+  relief = measure(liner, surveys) else fail Unusable.no_liner
   Site { liner, surveys, digs, tolerance, relief }
 }
 
-fn measure(liner: Grid, surveys: [Survey], tolerance: Tolerance) -> Relief? {
+fn measure(liner: Grid, surveys: [Survey]) -> Relief? {
   var relief: Relief? = none
   for row in 0..liner.extent.rows {
     for column in 0..liner.extent.columns {
       cell = Cell { column, row }
       base = liner.at(cell) else continue
-      top = surface_at(surveys, cell, base, tolerance)
+      top = surface_at(surveys, cell, base)
       so_far = relief else Relief { lowest: base, highest: top, deepest: 0 }
       relief = Relief {
         lowest: min(so_far.lowest, base),
@@ -79,54 +79,8 @@ fn measure(liner: Grid, surveys: [Survey], tolerance: Tolerance) -> Relief? {
 }
 
 // The top of the waste after all of the surveys, or the liner if there's none.
-fn surface_at(surveys: [Survey], cell: Cell, base: Height, tolerance: Tolerance) -> Height {
-  claim result == top_after(surveys.size, surveys, cell, base, tolerance)
-
-  // With no tolerance the earlier surveys can't matter, so a large site needn't go through them.
-  if tolerance.margin == 0 {
-    proof only_the_latest_matters(surveys.size, surveys, cell, base, tolerance)
-    return max(latest_height(surveys, cell) else base, base)
-  }
-
-  var top = base
-  for survey in surveys {
-    if survey.at(cell) is some(measured) { top = max(tolerance.counted(measured, top), base) }
-  }
-
-  top
-}
-
-// The top of the waste after the first `count` surveys.
-spec fn top_after(
-  count: Int,
-  surveys: [Survey],
-  cell: Cell,
-  base: Int,
-  tolerance: Tolerance,
-) -> Int {
-  claim result >= base
-
-  if not 0 < count <= surveys.size { return base }
-  top = top_after(count - 1, surveys, cell, base, tolerance)
-  own = surveys[count - 1].at(cell) else return top
-  if top - tolerance.margin <= own <= top + tolerance.margin { top } else { max(own, base) }
-}
-
-proof fn only_the_latest_matters(
-  count: Size,
-  surveys: [Survey],
-  cell: Cell,
-  base: Height,
-  tolerance: Tolerance,
-) {
-  require tolerance.margin == 0 and count <= surveys.size
-  require every k in count..surveys.size { surveys[k].at(cell) is none }
-  claim top_after(count, surveys, cell, base, tolerance)
-    == max(latest_height(surveys, cell) else base, base)
-
-  if count > 0 and surveys[count - 1].at(cell) is none {
-    only_the_latest_matters(count - 1, surveys, cell, base, tolerance)
-  }
+fn surface_at(surveys: [Survey], cell: Cell, base: Height) -> Height {
+  max(latest_height(surveys, cell) else base, base)
 }
 
 fn latest_height(surveys: [Survey], cell: Cell) -> Height? {
@@ -149,7 +103,10 @@ pub fn Site.digs_at(self, cell: Cell) -> List<Dig> {
 pub fn Site.column(self, cell: Cell) -> Column? {
   claim result?.liner == @liner.at(cell)
   claim if result is some(column) { are_sightings(column.visits, @surveys, cell) }
-  claim if result is some(spot) { column.are_counted(spot.visits, spot.liner, @tolerance) }
+  claim if result is some(spot) {
+    column.are_counted(spot.visits, spot.liner, @tolerance, spot.visits.last()?.survey)
+  }
+
   claim if result is some(column) { column.depth == @depth(cell) }
 
   // The waste is dug as far as the deepest cut that's recorded here between the two surveys.
@@ -163,7 +120,6 @@ pub fn Site.column(self, cell: Cell) -> Column? {
   readings = @surveys.map(survey => Reading { date: survey.date, height: survey.at(cell) })
   column = Column.new(base, readings, @periods_at(cell), @tolerance)
   proof visits_are_sightings(column.visits, readings, @surveys, cell)
-  proof visits_reach_the_top(column.visits.size, @surveys.size, column, self, cell)
   column
 }
 
@@ -196,22 +152,6 @@ proof fn visits_are_sightings(visits: [Visit], readings: [Reading], surveys: [Su
 
   claim are_sightings(visits, surveys, cell)
   claim visits.last()?.measured == latest_height(surveys, cell)
-}
-
-// The first `seen` visits, which are those of the first `count` surveys, leave the same top as they
-// do.
-proof fn visits_reach_the_top(seen: Size, count: Size, spot: Column, site: Site, cell: Cell) {
-  require are_sightings(spot.visits, site.surveys, cell)
-  require column.are_counted(spot.visits, spot.liner, site.tolerance)
-  require seen <= spot.visits.size and count <= site.surveys.size
-  require every i in 0..spot.visits.size { (i < seen) == (spot.visits[i].survey < count) }
-  claim spot.liner + column.depth_at(seen - 1, spot.visits, spot.liner)
-    == top_after(count, site.surveys, cell, spot.liner, site.tolerance)
-
-  if count > 0 {
-    is_visit = seen > 0 and spot.visits[seen - 1].survey == count - 1
-    visits_reach_the_top(if is_visit { seen - 1 } else { seen }, count - 1, spot, site, cell)
-  }
 }
 
 pub spec fn Site.covers(self, dig: Dig, cell: Cell) -> Bool {
@@ -385,12 +325,13 @@ pub proof fn no_height_drifts(site: Site, cell: Cell) {
   }
 }
 
-// Where nothing was dug, a survey only finds a layer that's thicker than the tolerance. And it only
-// counts as below the liner if it really was.
+// Where nothing was dug, a survey before the latest only finds a layer that's thicker than the
+// tolerance. And a survey only counts as below the liner if it really was.
 pub proof fn no_wobble_is_a_layer(site: Site, cell: Cell) {
   claim if site.column(cell) is some(column) {
-    every visit in column.visits {
-      (visit.change.dug > 0 or not 0 < visit.change.filled <= site.tolerance.margin)
+    every at in 0..column.visits.size {
+      (visit, is_latest) = (column.visits[at], at == column.visits.size - 1)
+      (is_latest or visit.change.dug > 0 or not 0 < visit.change.filled <= site.tolerance.margin)
         and (visit.height >= column.liner or visit.measured < column.liner)
     }
   }
@@ -399,7 +340,7 @@ pub proof fn no_wobble_is_a_layer(site: Site, cell: Cell) {
 // The same as the column's depth, without working out its layers.
 pub fn Site.depth(self, cell: Cell) -> Thickness? {
   base = try @liner.at(cell)
-  surface_at(@surveys, cell, base, @tolerance) - base
+  surface_at(@surveys, cell, base) - base
 }
 
 // Whether the latest survey saw this column.

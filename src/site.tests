@@ -51,11 +51,12 @@ test "the relief takes each cell's latest height" {
   expect small_site().relief == Relief { lowest: 10_000, highest: 20_000, deepest: 10_000 }
 }
 
-test "the relief and the map take the height that counted" {
-  surveys = [asc(["20 10.4"]), asc(["{each("19.5", "20.5")} 10.5"])]
+test "with a tolerance, the relief and the map still take the latest survey's own height" {
+  surface = each(19_500, 20_500)
+  surveys = [asc(["20 10.4"]), asc(["{length.text(surface)} 10.5"]), asc(["-9999 -9999"])]
   site = site_of(asc(["10 10"]), surveys, margin: 500)
-  expect site.relief == Relief { lowest: 10_000, highest: 20_000, deepest: 10_000 }
-  expect [0, 1].map(column => site.depth(Cell { column, row: 0 })) == [10_000, 0]
+  expect site.relief == Relief { lowest: 10_000, highest: surface, deepest: surface - 10_000 }
+  expect [0, 1].map(column => site.depth(Cell { column, row: 0 })) == [surface - 10_000, 500]
 }
 
 fn site_surveyed_in(years: [Int]) -> Site {
@@ -164,7 +165,8 @@ fn model_tops(base: Base, seasons: [Season], cell: Cell, margin: Margin) -> List
     }
 
     (own, before) = (1000.0 * F64(level - base), tops.last() else 0.0)
-    now = if (own - before).abs() <= F64(margin) { before } else { max(own, 0.0) }
+    is_earlier = seasons[i + 1..].any(later => later.level_at(cell) is not none)
+    now = if is_earlier and (own - before).abs() <= F64(margin) { before } else { max(own, 0.0) }
     for (last_year, floor) in open {
       bottom = floor.map(height => 1000.0 * F64(max(height - base, 0))) else now
       if last_year <= i or now <= bottom {

@@ -326,7 +326,7 @@ test "digging records apply at a survey that's within tolerance" {
 test "a survey that's within tolerance has still seen the spot" {
   expect tolerant_log("100 110 110.3 -9999 120")
     == ["10.000 2017-06-01 to 2019-06-01 gap", "10.000 {in_2016}"]
-  expect tolerant_log("100 110 110.3") == ["10.000 {in_2016}"]
+  expect tolerant_log("100 110 110.3 110") == ["10.000 {in_2016}"]
 }
 
 test "with a tolerance, the log gives the depth at which a drill would meet the liner" {
@@ -381,9 +381,12 @@ test "the whole screen is that of a site whose surveys found the heights that co
   var counted = copy measured
   for spot in 0..3 {
     var top = 10_000
-    for edit heights in counted {
+    latest = measured.find_last_where(heights => heights[spot] is not none)
+    for at, edit heights in counted {
       own = heights[spot] else continue
-      if (own - top).abs() <= margin { heights[spot] = top } else { top = max(own, 10_000) }
+      is_passed_over =
+        (own - top).abs() <= margin and (at != latest or (own < top and top == 10_000))
+      if is_passed_over { heights[spot] = top } else { top = max(own, 10_000) }
     }
   }
 
@@ -413,7 +416,7 @@ test "h shows the spot's history until it's closed" {
 }
 
 test "at 80 by 24, h says which survey was within tolerance" {
-  screen = frame_after("h", spot_dug_to(["105"], "100 110 120 119.8", margin: 500)).text()
+  screen = frame_after("h", spot_dug_to(["105"], "100 110 120 119.8 130", margin: 500)).text()
   expect screen.contains("119.800  dug 15.000, filled 15.000, within tolerance")
   expect screen.count("within tolerance") == 1
 }
