@@ -74,6 +74,57 @@ test "a floor has no notice if it's blank, is on or above the liner anywhere, or
     == ["This digging record covers no cell of the site: Pit, 2011-01-01, floor 5.000."]
 }
 
+// Makes the site a square of 3 by 3 cells from E 0, N 0, with no records and one survey, of 130.
+// The liner's rows are given with the northern one first.
+fn write_square(liner: [Text], cell_size: Str = "10") {
+  header = "ncols 3\nnrows 3\nxllcorner 0\nyllcorner 0\ncellsize {cell_size}\n"
+  write("liner.asc", "{header}{liner.join("\n")}\n")
+  io.remove("site/surveys/2011-06-01.ASC")
+  write("surveys/2010-06-01.asc", header + "130 130 130\n".repeat(3))
+  write("digging.csv", records_header)
+}
+
+fn with_middle(height: Str) -> List<Text> { ["100 100 100", "100 {height} 100", "100 100 100"] }
+
+fn step_notice(spot: Str, drop: Str) -> Text {
+  "A liner height may be wrong near {spot}. That cell is {drop} below one beside it."
+}
+
+test "a liner cell that's far below the others has a notice, and is still used" {
+  (height, drop, depth) = each(("0", "100.000", 130_000), ("89.999", "10.001", 40_001))
+  write_square(with_middle(height))
+  loaded = load("site")
+  expect loaded.notices == [step_notice("E 15, N 15", drop)]
+  expect loaded.site.depth(Cell { column: 1, row: 1 }) == depth
+}
+
+test "a step in the liner is more than the cell size, and more than 2.000" {
+  (cell_size, gentle, steep) = each(
+    ("10", "90", "89.999"),
+    ("10", "110", "110.001"),
+    ("10", "-9999", "-9998"),
+    ("1", "98", "97.999"),
+    ("2.01", "97.99", "97.989"),  // As floats, 2.01 times 1000 is less than 2010.
+    ("2.0006", "98", "97.999"),
+  )
+  write_square(with_middle(gentle), cell_size)
+  expect load("site").notices.is_empty()
+
+  write_square(with_middle(steep), cell_size)
+  expect load("site").notices is [notice] and notice.starts_with("A liner height may be wrong")
+}
+
+test "the liner's notice comes before all others, even those of its own file" {
+  write_square(with_middle("0"))
+  write("liner.asc", io.read_text("site/liner.asc").trim())
+  write("surveys/2010-06-01.tif", "?")
+  expect load("site").notices == [
+    step_notice("E 15, N 15", "100.000"),
+    "liner.asc doesn't end in a line break, so its south-east height may be cut short.",
+    "surveys/2010-06-01.tif was left out, because it isn't an .asc file.",
+  ]
+}
+
 // Adds a survey that's dated this many days from today, and returns its file.
 fn add_survey_in(days: Int) -> Text {
   date = time.date(Clock.now()).plus_days(days) else panic("that's a date")

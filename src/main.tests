@@ -132,6 +132,22 @@ test "a notice is shown before anything else" {
   expect main() == 0 and Stdout.out.contains("There's no digging.csv")
 }
 
+test "at 80 by 24, the liner's notice is in sight above 24 others" {
+  run_as_written()
+  Fs.files["site/liner.asc"] = copy asc(["100 100 100", "100 0 100", "100 100 100"], 0, 0).bytes
+  io.remove("site/surveys/2010-06-01.asc")
+  for year in 2015..2027 {
+    for ending in ["asc", "tif", "tfw"] {
+      Fs.files["site/surveys/{year}-06-01.{ending}"] = copy asc(["130 130 130"; 3], 0, 0).bytes
+    }
+  }
+
+  Stdin.after(1s, "\x03")
+  expect main() == 130 and Stdout.out.contains("surveys/2015-06-01.tfw was left out")
+  expect not Stdout.out.contains("surveys/2026-06-01.tif")
+  expect Stdout.out.contains("A liner height may be wrong near E 15, N 15.")
+}
+
 test "a floor that may be a depth has a notice, and is still used" {
   run_as_written()
   Fs.files["site/surveys/2011-06-01.asc"] = copy asc(["14"]).bytes
