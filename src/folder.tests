@@ -3,6 +3,7 @@ import tasks
 import ./column { Change }
 import ./extent { Cell }
 import ./fixtures { asc, floors_header, records_header }
+import ./length
 
 fn disk_with_site() -> FakeDisk {
   var disk = FakeDisk.new()
@@ -123,6 +124,44 @@ test "the liner's notice comes before all others, even those of its own file" {
     "liner.asc doesn't end in a line break, so its south-east height may be cut short.",
     "surveys/2010-06-01.tif was left out, because it isn't an .asc file.",
   ]
+}
+
+type Quarters = Int where -8 <= it <= 12
+type CellQuarters = Int where 1 <= it <= 16
+
+// Heights and the cell size are drawn in quarters of a unit, so that they often tie.
+test "any liner with a step has one notice, of its largest, and keeps its heights" (
+  levels: [Quarters?; 9],
+  size: CellQuarters,
+) {
+  words = levels.map(level => level.map(quarters => length.text(250 * quarters)) else "-9999")
+  write_square([6, 3, 0].map(at => words[at..at + 3].join(" ")), length.text(250 * size))
+  if levels.all(level => level is none) {
+    expect refusal() == "liner.asc: every height is missing"
+    return
+  }
+
+  loaded = load("site")
+  var steps = List<(Int, Text)>()
+  for low in 0..9 {
+    cell = Cell { column: low % 3, row: low / 3 }
+    expect loaded.site.column(cell)?.liner == levels[low].map(quarters => 250 * quarters)
+
+    spot = loaded.site.extent().center_of(cell).text()
+    for high in 0..9 {
+      (some(bottom), some(top)) = (levels[low], levels[high]) else continue
+      is_beside = (high % 3 - cell.column).abs() + (high / 3 - cell.row).abs() == 1
+      if is_beside and top - bottom > max(size, 8) {
+        steps.push((top - bottom, step_notice(spot, length.text(250 * (top - bottom)))))
+      }
+    }
+  }
+
+  if steps.map(step => step.0).max() is some(largest) {
+    expect loaded.notices is [notice] and steps.has((largest, notice))
+  } else {
+    expect loaded.notices.is_empty()
+  }
 }
 
 // Adds a survey that's dated this many days from today, and returns its file.
