@@ -11,7 +11,7 @@ None.
 5. A layer's dates run from the last survey that saw the spot to the one that found the layer, so a missing survey widens them.
 6. What I read is the spot and the layer under my cursor, at any zoom.
 7. A file that's certainly damaged, or doesn't line up with the liner, is refused. One that looks damaged but could be whole gets a notice and is drawn.
-8. Wherever a drop is steep, or a record with no floor may hide a refill, the log warns me. A warning never changes the layers.
+8. Wherever a drop is steep, or a record with no floor may hide a refill, the log warns me. A notice or a warning never changes the layers.
 9. On a screen 80 wide and at least 10 high, I can read all of a spot's warnings and its selected layer.
 10. Once a spot is surveyed on or after a record's last day, no waste that was found before that day is left above its floor.
 11. A record never takes waste from below its floor.
@@ -45,6 +45,7 @@ None.
 - A grid with no NODATA_value uses -9999, and `nan` is always missing.
 - Grids line up if they're within a hundredth of a cell at every edge, and their cells' sizes differ by no more than that over the survey's longer side. They're never resampled, and a survey that doesn't overlap the liner's grid is refused.
 - A liner whose cells are smaller than 0.001 is refused, as it may be in degrees. Nothing else checks that coordinates are in the heights' unit.
+- The liner's notice of a step says how large the step is. A cell with no liner makes no step, and a cell that no survey covers still can.
 - A refused site prints the file and the reason, and exits with 1. So does one with no surveys, or two on one day.
 - A notice at the start names a missing digging.csv, a record that covers no cell, a quote that may have swallowed a record, a grid or a digging.csv that may be cut off in its last line, and any file in surveys/ that isn't a grid. Hidden files and .prj, .xml and .ovr files are passed over silently.
 - A survey that's dated more than one day after today loads like any other, with a notice at the start. Today is the date in UTC. A record gets no such notice, since digging may be planned.

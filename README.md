@@ -91,6 +91,8 @@ The log lists its warnings above a spot's layers, and `h` shows the surveys behi
 - **Below the liner on DATE: taken as no waste.** If that height is wrong, the waste that was there reads as newer than it is.
 - **Not surveyed here since DATE**, and **Dug since the last survey.** The surface may have changed since it was last seen.
 
+A liner with any step gets one notice at the start, before all others, that a liner height may be wrong. A step is two cells that share a side, and differ in height by more than the cell size and more than 2.000, in either unit. The notice gives the easting and northing of the lower cell of the largest step, though it may be the higher one that's wrong. The heights are still used. A real wall gets the notice too, and a wrong liner with no step gets none.
+
 A survey that's dated more than one day after today, by UTC, gets a notice at the start, since its year may be mistyped. It's still loaded in order of date.
 
 A spot with no warning can still be wrong:

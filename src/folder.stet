@@ -4,7 +4,9 @@ import time { Date }
 import ./digging { Dig }
 import ./extent { Extent }
 import ./grid { Grid }
+import ./length
 import ./site { Site, Survey }
+import ./step
 import ./tolerance { Tolerance }
 
 // `file` is relative to the site's folder.
@@ -28,6 +30,15 @@ pub fn load(folder: Path, tolerance: Tolerance = Tolerance {}) -> Loaded {
       reason: "its cells are smaller than {min_cell_size}, so it may be in degrees. "
         + "Its coordinates need the same unit as its heights",
     }
+  }
+
+  // This one goes first, so that no number of others can push it out of sight.
+  if step.largest(liner) is some(largest) {
+    (spot, drop) = (liner.extent.center_of(largest.lower).text(), length.text(largest.drop))
+    notices.insert(
+      0,
+      "A liner height may be wrong near {spot}. That cell is {drop} below one beside it.",
+    )
   }
 
   surveys = read_surveys("{folder}/surveys", liner.extent, edit notices)

@@ -3,7 +3,6 @@ import tasks
 import ./column { Change }
 import ./extent { Cell }
 import ./fixtures { asc, floors_header, records_header }
-import ./length
 
 fn disk_with_site() -> FakeDisk {
   var disk = FakeDisk.new()
@@ -60,7 +59,7 @@ fn notices_for(floor: Str, liner: Str, east: Int = 120) -> List<Text> {
 }
 
 test "a floor that's below the liner wherever it was dug has a notice" {
-  (liner, east) = each(("100 100", 120), ("5.001 -9999", 120), ("100 4", 110))
+  (liner, east) = each(("100 100", 120), ("5.001 -9999", 120), ("14 4", 110))
   expect notices_for("5", liner, east) == [
     "This record's floor is below the liner, so it may be a depth: "
       + "Pit, 2011-01-01, floor 5.000.",
@@ -69,7 +68,7 @@ test "a floor that's below the liner wherever it was dug has a notice" {
 
 test "a floor has no notice if it's blank, is on or above the liner anywhere, or is over none" {
   expect notices_for(each("", "100"), "100 100").is_empty()
-  expect notices_for("5", each("100 4", "4 100")).is_empty()
+  expect notices_for("5", each("14 4", "4 14")).is_empty()
   expect notices_for("5", "-9999 100", east: 110).is_empty()
   expect notices_for("5", "100 100", east: 101)
     == ["This digging record covers no cell of the site: Pit, 2011-01-01, floor 5.000."]
@@ -301,7 +300,7 @@ test "a site with no surveys is refused" {
 }
 
 test "a grid that's cut short at any byte is refused, or has a notice" {
-  (file, whole) = (each("liner.asc", "surveys/2010-06-01.asc"), asc(["11.5 12.25"]))
+  (file, whole) = (each("liner.asc", "surveys/2010-06-01.asc"), asc(["10.5 12.25"]))
   size = each(0..whole.size)
   write(file, whole[..size])
 
