@@ -51,6 +51,28 @@ test "there's a notice for a survey or a record that has no effect" {
   ]
 }
 
+test "a survey in another format, or beside the liner, has a notice that it was left out" {
+  (file, reason) = each(
+    ("surveys/2018-06-01.xml", "it isn't an .asc file"),
+    ("surveys/2018-06-01.asc.aux.xml", "it isn't an .asc file"),
+    ("2018-06-01.ASC", "it isn't in surveys/"),
+    ("2010-06-01.asc", "it isn't in surveys/"),
+    ("liner.ASC", "it isn't in surveys/"),
+  )
+  before = load("site").site.column(Cell { column: 0, row: 0 })
+  write(file, asc(["30 30"]))
+  loaded = load("site")
+  expect loaded.notices == ["{file} was left out, because {reason}."]
+  expect loaded.site.column(Cell { column: 0, row: 0 }) == before
+}
+
+test "a loaded survey's sidecars have no notice, and nor do the liner's" {
+  date = each("2010-06-01", "2011-06-01")
+  for ending in ["xml", "asc.aux.xml", "PRJ", "asc.ovr"] { write("surveys/{date}.{ending}", "?") }
+  for file in ["liner.prj", "liner.asc.aux.xml", "._liner.asc"] { write(file, "?") }
+  expect load("site").notices.is_empty()
+}
+
 // The notices for one record, which covers the cells from the west edge to `east`.
 fn notices_for(floor: Str, liner: Str, east: Int = 120) -> List<Text> {
   write("liner.asc", asc([liner]))
