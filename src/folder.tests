@@ -73,6 +73,60 @@ test "a loaded survey's sidecars have no notice, and nor do the liner's" {
   expect load("site").notices.is_empty()
 }
 
+table Stem | written: Str {
+  surveyed | "2010-06-01"
+  later    | "2012-06-01"
+  longer   | "2010-06-01 copy"
+  shorter  | "2010-06"
+  liner    | "liner"
+  hidden   | ".2012-06-01"
+}
+
+table Ending | written: Str   | is_sidecar: Bool {
+  asc        | ".asc"         | false
+  prj        | ".prj"         | true
+  xml        | ".xml"         | true
+  ovr        | ".ovr"         | true
+  aux_xml    | ".asc.aux.xml" | true
+  tif        | ".tif"         | false
+  bare       | ""             | false
+}
+
+data Extra { is_in_surveys: Bool, stem: Stem, ending: Ending, is_upper: Bool }
+
+fn Extra.file(self) -> Text {
+  ending = if @is_upper { @ending.written.upper_ascii() } else { "{@ending.written}" }
+  "{if @is_in_surveys { "surveys/" } else { "" }}{@stem.written}{ending}"
+}
+
+test "whatever else is in the folders, each file that may be a survey is loaded or named" (
+  extras: List<Extra>,
+) {
+  for extra in extras { write(extra.file(), asc(["15 15"])) }
+
+  // The site is refused for a grid in surveys/ that has no date of its own.
+  loaded = load("site") catch e {
+    expect e.file.starts_with("surveys")
+    expect extras.any(extra => extra.is_in_surveys and extra.ending is :asc)
+    return
+  }
+
+  dates = loaded.site.surveys.map(survey => "{survey.date}")
+  var left_out = Set<Text>()
+  for extra in extras {
+    is_accounted_for = if extra.is_in_surveys {
+      dates.has(extra.stem.written) and (extra.ending is :asc or extra.ending.is_sidecar)
+    } else {
+      extra.ending is not :asc or extra.file() == "liner.asc"
+    }
+
+    if not is_accounted_for and extra.stem is not :hidden { left_out.add(extra.file()) }
+  }
+
+  named = loaded.notices.map(notice => "{notice.cut_text(" was left out, because ").0}")
+  expect named.sorted() == left_out.keys().sorted()
+}
+
 // The notices for one record, which covers the cells from the west edge to `east`.
 fn notices_for(floor: Str, liner: Str, east: Int = 120) -> List<Text> {
   write("liner.asc", asc([liner]))
