@@ -47,7 +47,7 @@ None.
 - A liner whose cells are smaller than 0.001 is refused, as it may be in degrees. Nothing else checks that coordinates are in the heights' unit.
 - The liner's notice of a step says how large the step is. A cell with no liner makes no step, and a cell that no survey covers still can.
 - A refused site prints the file and the reason, and exits with 1. So does one with no surveys, or two on one day.
-- A notice at the start names a missing digging.csv, a record that covers no cell, a quote that may have swallowed a record, a grid or a digging.csv that may be cut off in its last line, and any file in surveys/ that isn't a grid. Hidden files and .prj, .xml and .ovr files are passed over silently.
+- A notice at the start names a missing digging.csv, a record that covers no cell, a quote that may have swallowed a record, a grid or a digging.csv that may be cut off in its last line, and a site's folder that can't be listed.
 - A survey that's dated more than one day after today loads like any other, with a notice at the start. Today is the date in UTC. A record gets no such notice, since digging may be planned.
 - A grid's rows may wrap. But if it has as many lines of heights as ncols or nrows, there's a notice unless each is one row.
 - A spot is a whole cell, with no interpolation, and its coordinates are its center's, to three decimals. So on cells of exactly 0.001, two neighbors may share a name. Sections follow the grid's rows and columns.

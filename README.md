@@ -38,6 +38,8 @@ It's best at 80 by 24 or more. The map or the section shrinks or goes if the log
     SITE/surveys/2019-06-30.asc    one for each survey, named by its date
     SITE/digging.csv
 
+Any other file in surveys/ gets a notice at the start that it was left out, and so does any other .asc file beside the liner. Hidden files get none. Nor does a .prj, .xml or .ovr file in surveys/ that has a loaded survey's name, up to the first dot. Endings match in any capitals.
+
 The grids are ESRI ASCII rasters, which survey and mapping software can export. The northern row comes first, and the NODATA value marks a cell with no liner, or one that a survey missed. A survey may cover a different area from the liner's, but its cells have to be the same size and line up. Heights and coordinates share one unit, so a liner whose cells are smaller than 0.001 is refused as likely to be in degrees.
 
     ncols 3

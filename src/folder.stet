@@ -41,6 +41,7 @@ pub fn load(folder: Path, tolerance: Tolerance = Tolerance {}) -> Loaded {
     )
   }
 
+  note_stray_grids(folder, edit notices)
   surveys = read_surveys("{folder}/surveys", liner.extent, edit notices)
   digs = read_digs("{folder}/digging.csv", edit notices)
   site = Site.new(liner, surveys, digs, tolerance) catch e {
@@ -81,13 +82,40 @@ fn read_grid(path: Path, file: Str, edit notices: List<Text>) -> Grid {
   heights
 }
 
+fn note_stray_grids(folder: Path, edit notices: List<Text>) {
+  names = io.list_names(folder) catch e {
+    notices.push("The site's folder couldn't be checked for stray surveys: {e.reason}.")
+    return
+  }
+
+  // On a disk that ignores capitals, the liner may be listed as Liner.asc.
+  liner = names.first_where(name => name == "liner.asc")
+    else names.first_where(name => name.equals_no_case_ascii("liner.asc"))
+  for name in names {
+    if is_grid(name) and name != liner {
+      notices.push("{name} was left out, because it isn't in surveys/.")
+    }
+  }
+}
+
+fn is_hidden(name: Str) -> Bool { name.starts_with(".") }
+
+fn is_grid(name: Str) -> Bool { not is_hidden(name) and name.lower_ascii().ends_with(".asc") }
+
+// A sidecar has its grid's name, up to the first dot.
+fn is_sidecar(name: Str, grids: [Text]) -> Bool {
+  sidecar_endings.any(ending => name.lower_ascii().ends_with(ending))
+    and grids.any(grid => grid.cut('.').0 == name.cut('.').0)
+}
+
 fn read_surveys(folder: Path, liner: Extent, edit notices: List<Text>) -> List<Survey> {
   names = io.list_names(folder) catch e { fail unreadable("surveys", e) }
   today = time.date(Clock.now())
+  grids = names.filter(name => is_grid(name))  // Each is loaded, or else the site is refused.
   var surveys = List<Survey>()
   for name in names {
     (file, lower) = ("surveys/{name}", name.lower_ascii())
-    if name.starts_with(".") or sidecar_endings.any(ending => lower.ends_with(ending)) { continue }
+    if is_hidden(name) or is_sidecar(name, grids) { continue }
     stem = lower.strip_suffix(".asc") else {
       notices.push("{file} was left out, because it isn't an .asc file.")
       continue

@@ -73,6 +73,18 @@ test "a loaded survey's sidecars have no notice, and nor do the liner's" {
   expect load("site").notices.is_empty()
 }
 
+test "on a disk that ignores capitals, the liner isn't taken for a stray grid" {
+  io.rename("site/liner.asc", "site/Liner.ASC")
+  Fs.ignores_case = true
+  expect load("site").notices.is_empty()
+}
+
+test "a site whose own folder can't be listed still loads, with a notice" {
+  Fs.list.answer_next(:failed(:denied))
+  expect load("site").notices
+    == ["The site's folder couldn't be checked for stray surveys: access is denied."]
+}
+
 table Stem | written: Str {
   surveyed | "2010-06-01"
   later    | "2012-06-01"
