@@ -1,8 +1,10 @@
 import system { FakeDisk }
 import tasks
+import ./borehole
 import ./column { Change }
 import ./extent { Cell }
 import ./fixtures { asc, floors_header, records_header }
+import ./history
 
 fn disk_with_site() -> FakeDisk {
   var disk = FakeDisk.new()
@@ -160,6 +162,54 @@ test "a floor has no notice if it's blank, is on or above the liner anywhere, or
   expect notices_for("5", "-9999 100", east: 110).is_empty()
   expect notices_for("5", "100 100", east: 101)
     == ["This digging record covers no cell of the site: Pit, 2011-01-01, floor 5.000."]
+}
+
+// One spot on a liner at 100, with one record, whose cells after its note are `rest`.
+fn write_dug_spot(header: Str, rest: Str = "105") {
+  io.remove_tree("site/surveys")
+  write("liner.asc", asc(["100"]))
+  for i, height in ["100", "110", "120", "119.8", "130"] {
+    write("surveys/{2015 + i}-06-01.asc", asc([height]))
+  }
+
+  write("digging.csv", "{header}\n2018-01-01,2018-02-01,100,200,110,210,,{rest}\n")
+}
+
+const only_cell = Cell { column: 0, row: 0 }
+const up_to_note = "From, To, West, South, East, North, Note"
+
+// Each layer's thickness and whether it's a refill, from the top down.
+fn layers_of(site: Site) -> List<(Int, Bool)> {
+  column = site.column(only_cell) else panic("it has a liner")
+  borehole.layers(column).map(layer => (layer.thickness(), layer.is_refill))
+}
+
+test "a floor is read whatever its heading's capitals and spaces" {
+  start = each(records_header.trim(), up_to_note)
+  (headings, rest) =
+    each(("Floor", "105"), (" floor", "105"), (" FLOOR", "105"), ("crew,floor", "B,105"))
+  write_dug_spot("{start},{headings}", rest)
+  loaded = load("site")
+  expect layers_of(loaded.site) == [(10_200, false), (14_800, true), (5000, false)]
+  expect loaded.notices.is_empty() and history.warnings(loaded.site, only_cell).is_empty()
+}
+
+test "with no floor column, one notice names the columns that weren't read" {
+  (headings, rest, named) =
+    each((" depth", "105", "\"depth\""), ("Crew,, ,Dug to", "B,,,105", "\"Crew\", \"Dug to\""))
+  write_dug_spot("{up_to_note},{headings}", rest)
+  loaded = load("site")
+  expect loaded.notices == ["digging.csv has no floor column, and these weren't read: {named}."]
+  expect layers_of(loaded.site) == [(10_200, false), (9800, false), (10_000, false)]
+  expect history.warnings(loaded.site, only_cell) == ["Dug by 2018-06-01: may hide newer waste"]
+}
+
+test "two headings for one column are refused" {
+  write_dug_spot(
+    "{records_header.trim()},floor,{each("floor", "Floor", " floor", "NOTE")}",
+    "105,105",
+  )
+  expect refusal() == "digging.csv: two columns have the same name, on line 1"
 }
 
 // Makes the site a square of 3 by 3 cells from E 0, N 0, with no records and one survey, of 130.
