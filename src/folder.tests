@@ -1,5 +1,6 @@
 import system { FakeDisk }
 import tasks
+import unicode
 import ./borehole
 import ./column { Change }
 import ./extent { Cell }
@@ -210,6 +211,50 @@ test "two headings for one column are refused" {
     "105,105",
   )
   expect refusal() == "digging.csv: two columns have the same name, on line 1"
+}
+
+// How a heading is typed, and where its column goes. Each bit of `capitals` is for one letter.
+data Typing { capitals: u8, before: Padding, after: Padding, place: u8 }
+
+table Padding | written: Str {
+  nothing     | ""
+  spaces      | "  "
+  tab         | "\t"
+  no_break    | "\u{a0}"
+}
+
+fn Typing.heading(self, name: Str) -> Text {
+  letters = List.filled_by(name.size, at => {
+    if ((@capitals >> at) & 1) == 1 { name[at..at + 1].upper_ascii() } else { "{name[at..at + 1]}" }
+  })
+
+  "{@before.written}{letters.join("")}{@after.written}"
+}
+
+test "however the headings are typed, the floor is read, or else the columns that weren't are named" (
+  typings: [Typing; 10],
+  is_present: [Bool; 3],
+) {
+  names = "from to west south east north note floor depth crew".words().list()
+  cells = "2011-01-01,2011-01-09,100,200,110,210, Fire ,11,3,B".split(',').list()
+  columns = List
+    .filled_by(10, at => at)
+    .filter(at => at < 7 or is_present[at - 7])
+    .sorted_by(at => typings[at].place)
+  header = columns.map(at => typings[at].heading(names[at])).join(",")
+  write("digging.csv", "{header}\n{columns.map(at => cells[at]).join(",")}\n")
+
+  loaded = load("site")
+  floor = if is_present[0] { "11" } else { "" }
+  expect loaded.site.digs == digging.parse("{floors_header}{cells[..7].join(",")},{floor}\n")
+
+  unread =
+    columns.filter(at => at > 7).map(at => "\"{unicode.trim(typings[at].heading(names[at]))}\"")
+  if is_present[0] or unread.is_empty() {
+    expect loaded.notices.is_empty()
+  } else {
+    expect loaded.notices is [notice] and notice.ends_with(": {unread.join(", ")}.")
+  }
 }
 
 // Makes the site a square of 3 by 3 cells from E 0, N 0, with no records and one survey, of 130.
