@@ -40,6 +40,7 @@ None.
 - A layer is marked "gap" if a survey that's in the folder missed the spot. A year with no file widens the dates too, but has no mark.
 - If the latest survey missed a spot, its surface is the last one seen there, with a warning. There's also a warning if digging is recorded after that survey, with or without a floor.
 - Heights and floors are rounded to 0.001 of the unit, and have to be within a million units of zero. Settling rounds each boundary to 0.001, so a layer that thin may vanish.
+- The spaces around a heading include tabs and no-break spaces, and one that's only spaces is no heading. Two columns that aren't read, such as `crew` and `Crew`, are only refused if their headings are exactly the same.
 - A floor may have spaces around it, and one that's only spaces is blank. Any other value that isn't a height is refused, with its line.
 - A record gets a notice that its floor may be a depth if it covers cells that have a liner, and the floor is below the liner at all of them. The floor is still used.
 - A grid with no NODATA_value uses -9999, and `nan` is always missing.

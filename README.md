@@ -51,7 +51,7 @@ The grids are ESRI ASCII rasters, which survey and mapping software can export. 
     114.2 115.0 114.8
     113.9 -9999 114.1
 
-Each row of digging.csv is a rectangle, and the first and last days on which it was dug. The note may be blank. Use several rows for other shapes.
+Each row of digging.csv is a rectangle, and the first and last days on which it was dug. The note may be blank. Use several rows for other shapes. A heading matches whatever its capitals and the spaces around it, and two that match the same column are refused.
 
     from,to,west,south,east,north,floor,note
     2020-03-02,2020-04-15,100,200,120,220,105.5,Fire dug out
@@ -60,7 +60,7 @@ Each row of digging.csv is a rectangle, and the first and last days on which it 
 With no floor, a rise between two surveys is a new layer. A drop is digging if a record covers that spot and time, and settling otherwise. NOTES.md has the finer rules.
 
 ## Floors
-A record's `floor` is the height that its rectangle was dug down to, measured like the liner's heights. It isn't a depth, so a floor that's below the liner wherever it was dug gets a notice at the start. It may be blank, and the column may be anywhere or left out. A column with any other name, even `Floor`, isn't read.
+A record's `floor` is the height that its rectangle was dug down to, measured like the liner's heights. It isn't a depth, so a floor that's below the liner wherever it was dug gets a notice at the start. It may be blank, and the column may be anywhere or left out. If there's no floor column, a notice names every column that has a heading and wasn't read.
 
 A floor counts as reached on the record's last day. At the first survey of a spot on or after that day, the waste above the floor goes. Whatever that survey finds above what's left is a new layer, whose row ends in "refill" if the floor took any waste. If the survey is lower than what's left, the rest of the drop is settling. Where several records fall between two surveys, the deepest cut wins. `h` gives both parts of the change, as in "dug 15.000, filled 14.500", and each record's floor.
 

@@ -1,6 +1,7 @@
 // The site's records of where and when waste was dug out.
 import csv
 import time { Date }
+import unicode
 import ./column { Period }
 import ./extent { Point, rounding_error }
 import ./length { Height }
@@ -42,7 +43,30 @@ pub data Dig {
 Dig is csv.Csv
 
 pub fn parse(text: Str) -> List<Dig> {
-  csv.decode<Dig>(text, ',', csv.RecordOptions { allow_missing: ["floor"] })
+  // Only the header is rewritten, so the rows are read, and refused, just as they were typed.
+  header = csv.named_reader(text, ',')
+  var renames = List<csv.Change>()
+  for at, heading in header.names {
+    if column_for(heading) is some(name) { renames.push(:set(header.row_number, at, name)) }
+  }
+
+  renamed = csv.with_changes(text, csv.Writer.for_programs(','), renames) catch csv.MissingRow(_) {
+    panic("the header was just read")
+  }
+
+  csv.decode<Dig>(renamed, ',', csv.RecordOptions { allow_missing: ["floor"] })
+}
+
+// The column that a heading names, whatever its capitals and the spaces around it.
+fn column_for(heading: Str) -> Text? {
+  csv.column_names<Dig>().first_where(name => name.equals_no_case_ascii(unicode.trim(heading)))
+}
+
+// With no floor column, any column that isn't read may have the floors. Returns their headings.
+pub fn possible_floors(text: Str) -> List<Text> {
+  headings = csv.named_reader(text, ',').names.map(heading => "{unicode.trim(heading)}")
+  if headings.any(heading => column_for(heading) == "floor") { return [] }
+  headings.filter(heading => not heading.is_empty() and column_for(heading) is none)
 }
 
 // Returns the line of each row that may have swallowed the next. Between two stray quotes, one cell

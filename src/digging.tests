@@ -86,3 +86,15 @@ test "only the floor's column may be left out" {
   expect refusal("from,to,west,south,east,north,floor\n2015-03-01,2015-03-01,0,0,1,1,105\n")
     .starts_with("note: there's no column")
 }
+
+test "under any headings, a spreadsheet's blank rows are skipped, and a bad row has its own line" {
+  start = each("", "\u{feff}") + "\r\n\"From\",TO, West,South,East,North,Note,Floor \r\n,,,,,,,\r\n"
+  expect parse("{start}2015-03-01,2015-03-01,0,0,1,1,Fire,105\r\n") == parse(with_floor("105"))
+  expect refusal("{start}2015-03-02,2015-03-01,0,0,1,1,,\r\n")
+    == "the digging ends before it starts, on line 4"
+}
+
+test "two headings that aren't read may differ in just their capitals" {
+  text = header.replace("\n", ",crew,Crew\n")
+  expect parse(text).is_empty() and possible_floors(text) == ["crew", "Crew"]
+}

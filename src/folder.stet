@@ -149,8 +149,17 @@ fn read_digs(path: Path, edit notices: List<Text>) -> List<Dig> {
     notices.push("digging.csv doesn't end in a line break, so its last records may be cut off.")
   }
 
-  (digs, runaways) = (digging.parse(text), digging.runaway_quotes(text)) catch e {
+  (digs, unread, runaways) = (
+    digging.parse(text),
+    digging.possible_floors(text),
+    digging.runaway_quotes(text),
+  ) catch e {
     fail Refusal { file: "digging.csv", reason: "{e}" }
+  }
+
+  if not unread.is_empty() {
+    headings = unread.map(heading => "\"{heading}\"").join(", ")
+    notices.push("digging.csv has no floor column, and these weren't read: {headings}.")
   }
 
   for line in runaways {

@@ -539,7 +539,7 @@ test "whatever is typed as a remark, each row is a record or the file is doubted
   remarks: List<Remark>,
 ) {
   // The remarks go in the note, or in a column that isn't read.
-  (header, before) = each((records_header, ""), (records_header.replace("\n", ",crew\n"), ","))
+  (header, before) = each((records_header, ""), (floors_header.replace("\n", ",crew\n"), ",,"))
   rows = remarks.map(remark => "2011-01-01,2011-01-09,100,200,110,210,{before}{remark.written}\n")
   write("digging.csv", header + rows.join(""))
   if remarks.all(remark => remark is :blank | :plain | :quoted | :two_lines) {
