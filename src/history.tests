@@ -154,6 +154,14 @@ test "a dig that leaves waste has a warning, and the layers are kept" {
   expect log_of("100 110 120 110", january_2018) == ([10_000], [dug_by_2018])
 }
 
+test "an old warning of newer waste doesn't hide a later one of the other kind" {
+  records = [2017, 2019].map(year => "{year}-01-01,{year}-02-01,100,200,110,210,\n").join("")
+  expect log_of("100 110 110 130 128", records)
+    == ([18_000, 10_000], ["Dug by 2019-06-01: may hide newer waste"])
+  expect log_of("100 110 108 130 130", records)
+    == ([22_000, 8000], ["Dug with no drop by 2019-06-01: may hide newer waste"])
+}
+
 test "a dig down to the liner has no warning, and one with no drop has only its own" {
   expect log_of("100 110 120 100", january_2018) == ([], [])
   expect log_of("100 110 120 120", january_2018).1
