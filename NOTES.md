@@ -15,9 +15,10 @@ None.
 9. On a screen 80 wide and at least 10 high, I can read all of a spot's warnings and its selected layer.
 10. Once a spot is surveyed on or after a record's last day, no waste that was found before that day is left above its floor.
 11. A record never takes waste from below its floor.
-12. A site with no floors and no tolerance has exactly the layers and warnings that it had before records could have a floor.
-13. With no tolerance, or one of 0, each survey counts at its own height, so every spot reads as it did before there was the option.
+12. A site with no floors and no tolerance has exactly the layers and warnings that it had before records could have a floor, except as rule 15 says.
+13. With no tolerance, or one of 0, each survey counts at its own height.
 14. The height that counts for a survey is never further from its own than the tolerance.
+15. A warning of newer waste names the latest survey that calls for one.
 
 ## Other rules
 - The latest survey that saw a spot counts at its own height, unless the earlier ones left no waste and it's below the liner, within tolerance. Then it counts at the liner.

@@ -52,17 +52,18 @@ pub fn warnings(site: Site, cell: Cell) -> List<Text> {
     }
   }
 
-  // Digging with no floor, between two surveys that both found waste, may have been refilled.
+  // The latest survey that may hide newer waste is named, with what it found.
   claim if site.column(cell) is some(column) {
     every at in 1..column.visits.size {
       (before, now) = (column.visits[at - 1], column.visits[at])
-      if min(before.height, now.height) > column.liner
-          and (any dig in site.digs {
-            dig.floor.height is none and site.was_dug_by(dig, cell, before, now)
+      if may_hide_a_refill(site, cell, column, at)
+          and (every later in at + 1..column.visits.size {
+            not may_hide_a_refill(site, cell, column, later)
           }) {
-        any named in column.visits {
-          result.has("Dug by {named.date}: may hide newer waste")
-            or result.has("Dug with no drop by {named.date}: may hide newer waste")
+        if now.height < before.height {
+          result.has("Dug by {now.date}: may hide newer waste")
+        } else {
+          result.has("Dug with no drop by {now.date}: may hide newer waste")
         }
       }
     }
@@ -95,6 +96,16 @@ pub fn warnings(site: Site, cell: Cell) -> List<Text> {
   }
 
   found
+}
+
+// Digging with no floor, between two surveys that both found waste, may have been refilled.
+spec fn may_hide_a_refill(site: Site, cell: Cell, column: Column, at: Int) -> Bool {
+  0 < at < column.visits.size
+    and min(column.visits[at - 1].height, column.visits[at].height) > column.liner
+    and any dig in site.digs {
+      dig.floor.height is none
+        and site.was_dug_by(dig, cell, column.visits[at - 1], column.visits[at])
+    }
 }
 
 // Returns the position of the latest visit whose drop counts as settling, but is too large for it.

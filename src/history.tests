@@ -1,5 +1,7 @@
 import ./borehole
-import ./fixtures { asc, floors_header, june, site_of, small_site, spot_dug_to, spot_since_2015 }
+import ./fixtures {
+  asc, day, floors_header, june, site_of, small_site, spot_dug_to, spot_since_2015,
+}
 import ./tolerance { Margin }
 
 const only_cell = Cell { column: 0, row: 0 }
@@ -276,7 +278,7 @@ data Work { dug: Lift, filled: Lift, is_surveyed: Bool, has_floor: Bool }
 
 // The truth is the year in which each unit of waste arrived. A hole may be refilled at once,
 // and the site is full at 16.
-test "unless the log warns of newer waste, all the waste arrived within its layer's dates" (
+test "waste that's newer than any warning of newer waste arrived within its layer's dates" (
   first: Work,
   rest: List<Work>,
 ) {
@@ -291,11 +293,13 @@ test "unless the log warns of newer waste, all the waste arrived within its laye
   }
 
   site = spot_of(years)
-  if warnings(site, only_cell).any(warning => warning.ends_with("may hide newer waste")) { return }
+  warned = warnings(site, only_cell).first_where(text => text.ends_with("may hide newer waste"))
+  doubted_until = warned.map(text => day(text.cut(':').0.last_bytes(10)))
 
   layers = borehole.layers(site.column(only_cell) else panic("it has a liner"))
   for depth, year in surveyed.reversed() {
     layer = layers[borehole.find(layers, 1000 * depth) else panic("the drill passes all of it")]
+    if doubted_until is some(date) and layer.by <= date { continue }
     expect (layer.after?.year else 0) < year <= layer.by.year
   }
 }
