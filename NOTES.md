@@ -33,7 +33,7 @@ None.
 - Where several records fall between two surveys of a spot, the deepest cut wins, whatever their order.
 - A layer is marked "refill", after any "gap", if a floor took waste at the survey that found it. The mark lasts as long as the layer, and the section draws it like any other of its date.
 - `h` gives each survey's own height, each part of the change that counted, and the floor of each record that it names. It says "within tolerance" only where a different height counted.
-- A spot has at most one warning of newer waste. Only a record with no floor gives one, and it goes by the two surveys' heights, even if another record there has a floor. It's "Dug with no drop" if the digging is recorded over waste and the next survey found no drop. Otherwise it's "Dug by" if that survey found a drop, and still found waste. Each names the latest such survey, and stays whatever is found later.
+- A spot has at most one warning of newer waste. Only a record with no floor gives one, and it goes by the two surveys' heights, even if another record there has a floor. A survey calls for "Dug with no drop" if digging is recorded over waste and it found no drop, and for "Dug by" if it found a drop, and still found waste. The warning stays until a later survey calls for either kind.
 - A height below the liner counts as no waste, and never as missing. So it erases the layers under it, and the spot has a warning.
 - A drop is steep if the part of it that counts as settling is more than a quarter of the waste that any digging left, and is more than 2.000 in either unit. It's measured no lower than the liner. The warning names the survey that showed the latest one, and stays whatever is found later.
 - A record covers a cell if the cell's center is in its rectangle or on the edge. Going to a point on the line between two cells takes the one to its east or north. Within a millionth of a unit counts as on an edge or a line.

@@ -89,7 +89,7 @@ The log lists its warnings above a spot's layers, and `h` shows the surveys behi
 
 - **Steep drop by DATE with no digging recorded.** That survey found that more than a quarter of the waste had gone, and more than 2.000 in either unit. Where there's a floor, only the drop below it counts, against the waste that it left. Waste doesn't settle like that, so it or the survey before it is wrong, or a record is missing. The layers' dates may be far out.
 - **Dug by DATE: may hide newer waste.** That survey found a drop where a record has no floor, with waste left under it. The hole may have gone deeper and been partly refilled, so waste that reads as old may be newer.
-- **Dug with no drop by DATE: may hide newer waste.** Digging is recorded with no floor, but the surface was no lower, so the hole was probably refilled. This takes the place of "Dug by".
+- **Dug with no drop by DATE: may hide newer waste.** Digging is recorded with no floor, but the surface was no lower, so the hole was probably refilled. A spot has at most one of these two warnings, for the latest survey that calls for either.
 - **Below the liner on DATE: taken as no waste.** If that height is wrong, the waste that was there reads as newer than it is.
 - **Not surveyed here since DATE**, and **Dug since the last survey.** The surface may have changed since it was last seen.
 
@@ -134,7 +134,7 @@ Digging and settling:
 
 The warnings:
 - If the spot has had any steep drop, a warning names the latest.
-- If a record with no floor applies between two surveys that both found waste, there's a warning that it may hide newer waste.
+- If a record with no floor applies between two surveys that both found waste, there's a warning that it may hide newer waste. It names the latest such survey, and says whether that found a drop.
 
 The cursor, at any zoom:
 - It stays on the grid, and zooming or turning doesn't move it.
@@ -151,7 +151,7 @@ The proofs start once the files are read, and stop before anything is drawn. The
 - Reading the files, lining the grids up, and accepting good sites and refusing bad ones. Generated sites, with sloping liners, shifted surveys and digging that lasts for years, with and without floors and a tolerance, are compared with a plain model from their text to their layers.
 - Drawing. The section is compared with a plain model pixel by pixel, in both directions and at every zoom, in color and in characters, and so is the drill's line in color. The scales and the map are checked against the site too.
 - The keys and the drill log. Generated keys have to lead to the right spot and layer on the screen. At 80 by 24, the selected layer's row is whole, with its "gap" and "refill", for waste up to the deepest allowed, and from 10 rows up it fits along with all five warnings that a spot can have.
-- That a warning is given only where it's due, so never one of newer waste for a record with a floor, which survey a warning of newer waste names, and when the other warnings are given. A spot's warnings are compared with a plain model.
+- That a warning is given only where it's due, so never one of newer waste for a record with a floor, that there's at most one of those, and when the other warnings are given. A spot's warnings are compared with a plain model.
 - When each notice is given, and a spot's history, with its "within tolerance".
 - Reading `--tolerance` and passing it to the site. With a tolerance, the whole screen is compared with that of a site whose surveys found the heights that counted.
 - Size: a script runs the built program on 20 surveys of a million cells. By hand, 30 surveys of four million cells loaded in about 3 seconds and 550 MB, and a key then took about 5 ms. A tolerance adds under a second to that start.

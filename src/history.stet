@@ -1,5 +1,5 @@
 // What the surveys and the records say about one spot, and the reasons to doubt its layers.
-import ./column { Column, Visit, depth_at, left_at }
+import ./column { Column, depth_at, left_at }
 import ./digging { Dig }
 import ./extent { Cell }
 import ./site { Site }
@@ -71,10 +71,9 @@ pub fn warnings(site: Site, cell: Cell) -> List<Text> {
 
   column = site.column(cell) else return []
   latest = column.visits.last() else return []
-  digs = site.digs_at(cell)
 
   var found = List<Text>()
-  if digs.any(dig => dig.to > latest.date) {
+  if site.digs_at(cell).any(dig => dig.to > latest.date) {
     found.push("Dug since the last survey: the surface may be lower")
   }
 
@@ -87,25 +86,16 @@ pub fn warnings(site: Site, cell: Cell) -> List<Text> {
     found.push("Below the liner on {visit.date}: taken as no waste")
   }
 
-  // A floor says how deep the hole went, so it hides nothing.
-  floorless = digs.filter(dig => dig.floor.height is none)
-  if hidden_refill(column, floorless) is some(visit) {
-    found.push("Dug with no drop by {visit.date}: may hide newer waste")
-  } else if partial_dig(column, floorless) is some(visit) {
-    found.push("Dug by {visit.date}: may hide newer waste")
+  if hidden_refill(site, cell, column) is some(at) {
+    (before, now) = (column.visits[at - 1], column.visits[at])
+    if now.height < before.height {
+      found.push("Dug by {now.date}: may hide newer waste")
+    } else {
+      found.push("Dug with no drop by {now.date}: may hide newer waste")
+    }
   }
 
   found
-}
-
-// Digging with no floor, between two surveys that both found waste, may have been refilled.
-spec fn may_hide_a_refill(site: Site, cell: Cell, column: Column, at: Int) -> Bool {
-  0 < at < column.visits.size
-    and min(column.visits[at - 1].height, column.visits[at].height) > column.liner
-    and any dig in site.digs {
-      dig.floor.height is none
-        and site.was_dug_by(dig, cell, column.visits[at - 1], column.visits[at])
-    }
 }
 
 // Returns the position of the latest visit whose drop counts as settling, but is too large for it.
@@ -131,47 +121,30 @@ spec fn drops_steeply(column: Column, at: Int) -> Bool {
   0 < at < column.visits.size and 4 * after < 3 * before and after + 2000 < before
 }
 
-// Returns the latest visit that found no drop, though these records say that waste was dug out.
-fn hidden_refill(column: Column, digs: [Dig]) -> Visit? {
-  claim match result {
-    some(visit) => column.visits.has(visit)
-    none => every at in 1..column.visits.size {
-      (before, now) = (column.visits[at - 1], column.visits[at])
-      before.height <= column.liner
-        or now.height < before.height
-        or every dig in digs { dig.to <= before.date or now.date < dig.from }
-    }
+// Returns the position of the latest visit that may have found a refill, and taken it for old
+// waste.
+fn hidden_refill(site: Site, cell: Cell, column: Column) -> Size? {
+  claim if result is some(at) { may_hide_a_refill(site, cell, column, at) }
+  claim every at in (result else 0) + 1..column.visits.size {
+    not may_hide_a_refill(site, cell, column, at)
   }
 
+  // A floor says how deep the hole went, so it hides nothing.
+  floorless = site.digs_at(cell).filter(dig => dig.floor.height is none)
   for at in reverse 1..column.visits.size {
-    (before, now) = (column.visits[at - 1], column.visits[at])
-    if column.liner < before.height <= now.height and not digs_before(column, at, digs).is_empty() {
-      return now
-    }
+    lower = min(column.visits[at - 1].height, column.visits[at].height)
+    if lower > column.liner and not digs_before(column, at, floorless).is_empty() { return at }
   }
 
   none
 }
 
-// Returns the latest visit that found a drop after one of these records, with waste left in the
-// hole, which may be a refill.
-fn partial_dig(column: Column, digs: [Dig]) -> Visit? {
-  claim match result {
-    some(visit) => column.visits.has(visit)
-    none => every at in 1..column.visits.size {
-      (before, now) = (column.visits[at - 1], column.visits[at])
-      now.height <= column.liner
-        or before.height <= now.height
-        or every dig in digs { dig.to <= before.date or now.date < dig.from }
+// Digging with no floor, between two surveys that both found waste, may have been refilled.
+spec fn may_hide_a_refill(site: Site, cell: Cell, column: Column, at: Int) -> Bool {
+  0 < at < column.visits.size
+    and min(column.visits[at - 1].height, column.visits[at].height) > column.liner
+    and any dig in site.digs {
+      dig.floor.height is none
+        and site.was_dug_by(dig, cell, column.visits[at - 1], column.visits[at])
     }
-  }
-
-  for at in reverse 1..column.visits.size {
-    (before, now) = (column.visits[at - 1], column.visits[at])
-    if column.liner < now.height < before.height and not digs_before(column, at, digs).is_empty() {
-      return now
-    }
-  }
-
-  none
 }

@@ -111,11 +111,11 @@ test "a warning outlasts later surveys, and names the latest one that it's about
     == ["Steep drop by 2013-06-01 with no digging recorded"]
 }
 
-test "the latest dig that leaves waste is named, unless one had no drop" {
+test "the latest dig that leaves waste is named, whether or not an earlier one had a drop" {
   expect warnings(spot([18, 16, 14, 10, 15], "2011-01-01", "2013-01-01"), only_cell)
     == ["Dug by 2012-06-01: may hide newer waste"]
   expect warnings(spot([18, 18, 14], "2011-01-01", "2012-01-01"), only_cell)
-    == ["Dug with no drop by 2011-06-01: may hide newer waste"]
+    == ["Dug by 2012-06-01: may hide newer waste"]
 }
 
 test "digging is only warned of where it was done" {
@@ -218,7 +218,7 @@ fn spot_of(years: [Year], margin: Margin = 0) -> Site {
 // The rules for warnings, worked forward through the years, in whole units.
 fn model_warnings(years: [Year], tolerance: Int) -> List<Text> {
   var waste = 0, is_dug = false, seen: Int? = none, floors = List<Int>()
-  var steep: Text? = none, below: Text? = none, no_drop: Text? = none, dug: Text? = none
+  var steep: Text? = none, below: Text? = none, newer: Text? = none
   for i, year in years {
     if year.is_dug { is_dug = true }
     if year.floor is some(floor) { floors.push(max(floor - 10, 0)) }
@@ -234,10 +234,10 @@ fn model_warnings(years: [Year], tolerance: Int) -> List<Text> {
 
     if level < 10 { below = "Below the liner on {date}: taken as no waste" }
     if is_dug and waste > 0 and drop <= 0 {
-      no_drop = "Dug with no drop by {date}: may hide newer waste"
+      newer = "Dug with no drop by {date}: may hide newer waste"
     }
 
-    if is_dug and drop > 0 and level > 10 { dug = "Dug by {date}: may hide newer waste" }
+    if is_dug and drop > 0 and level > 10 { newer = "Dug by {date}: may hide newer waste" }
     (waste, is_dug, seen) = (waste - drop, false, i)
     floors.clear()
   }
@@ -249,7 +249,7 @@ fn model_warnings(years: [Year], tolerance: Int) -> List<Text> {
   }
 
   if last < years.size - 1 { found.push("Not surveyed here since {june(2010 + last)}") }
-  found + [steep, below, no_drop else dug].filter_map(warning => warning)
+  found + [steep, below, newer].filter_map(warning => warning)
 }
 
 test "a spot has just the warnings of a plain model" (first: Year, rest: List<Year>) {
