@@ -91,4 +91,19 @@ fn main() {
     wait_for(terminal, edit screen, "2019-06-01     29.000  no change, within tolerance")
     terminal.add("\r".bytes)
   })
+
+  // The last survey is misplaced, and the liner's north-west height has lost a digit. The survey of
+  // 2019 is now the latest, so it counts at its own height.
+  io.rename("site/surveys/2020-06-01.asc", "site/2020-06-01.asc")
+  io.save(
+    "site/liner.asc",
+    io.read_text("site/liner.asc").replace("\ncellsize 1\n10.0", "\ncellsize 1\n0.0"),
+  )
+  on_terminal("{program} site --tolerance 1", terminal => {
+    var screen = tui.Pane.new(80, 24, 0)
+    wait_for(terminal, edit screen, "A liner height may be wrong near E 0.5, N 999.5.")
+    wait_for(terminal, edit screen, "2020-06-01.asc was left out, because it isn't in surveys/.")
+    terminal.add("\r".bytes)
+    wait_for(terminal, edit screen, "19.000 m of waste")
+  })
 }
