@@ -18,7 +18,7 @@ Build it with `stet build`, and then:
     tmp/main --demo                  # a made-up site, with a refilled hole at 340 140
     tmp/main SITE                    # your own, in meters
     tmp/main SITE --unit ft          # or in feet
-    tmp/main SITE --tolerance 0.5    # passing over wobbles of up to 0.5
+    tmp/main SITE --tolerance 0.5    # passing over older surveys' wobbles of up to 0.5
 
 | Key | What it does |
 |-|-|
@@ -100,6 +100,7 @@ A survey that's dated more than one day after today, by UTC, gets a notice at th
 A spot with no warning can still be wrong:
 - A bad height that makes no steep drop goes unnoticed, such as one that's a little low, or too high in the latest survey.
 - So does damage that leaves a valid file, such as a changed digit, swapped ncols and nrows in a grid whose rows wrap, or a digging.csv that has lost whole rows.
+- A wrong liner gives a wrong depth, and has a notice only if it has a step.
 - A wrong floor misdates the waste, and has a notice only if it's below the liner wherever it was dug.
 - A grid in degrees loads if its cells are 0.001 or more.
 
@@ -136,6 +137,9 @@ The warnings:
 - If the spot has had any steep drop, a warning names the latest.
 - If a record with no floor applies between two surveys that both found waste, there's a warning that it may hide newer waste. It names the latest such survey, and says whether that found a drop.
 
+The liner:
+- The search for a step finds the largest difference between two cells that share a side, and the lower of those cells. Whether that's large enough for a notice is only tested.
+
 The cursor, at any zoom:
 - It stays on the grid, and zooming or turning doesn't move it.
 - The section runs through the cursor's spot, to scale, with west or south on the left. Where several spots share the cursor's column on the screen, the cursor's own is the one that's chosen.
@@ -152,9 +156,9 @@ The proofs start once the files are read, and stop before anything is drawn. The
 - Drawing. The section is compared with a plain model pixel by pixel, in both directions and at every zoom, in color and in characters, and so is the drill's line in color. The scales and the map are checked against the site too.
 - The keys and the drill log. Generated keys have to lead to the right spot and layer on the screen. At 80 by 24, the selected layer's row is whole, with its "gap" and "refill", for waste up to the deepest allowed, and from 10 rows up it fits along with all five warnings that a spot can have.
 - That a warning is given only where it's due, so never one of newer waste for a record with a floor, that there's at most one of those, and when the other warnings are given. A spot's warnings are compared with a plain model.
-- When each notice is given, and a spot's history, with its "within tolerance".
+- When each notice is given, and a spot's history, with its "within tolerance". Generated liners, folders and headings are checked against the notices that they should get.
 - Reading `--tolerance` and passing it to the site. With a tolerance, the whole screen is compared with that of a site whose surveys found the heights that counted.
-- Size: a script runs the built program on 20 surveys of a million cells. By hand, 30 surveys of four million cells loaded in about 3 seconds and 550 MB, and a key then took about 5 ms. A tolerance adds under a second to that start.
+- Size: a script runs the built program on 20 surveys of a million cells. By hand, 30 surveys of four million cells loaded in about 3 seconds and 550 MB, and a key then took about 5 ms. A tolerance adds nothing to that start.
 
 ## What's checked as it runs
 - The program can only read the folder that it's given.
