@@ -25,11 +25,7 @@ fn largest_drop(liner: Grid) -> Step {
 
   var found = Step { lower: Cell { column: 0, row: 0 }, drop: 0 }
   for row in 0..liner.extent.rows {
-    invariant found.drop == 0 or has_drop(liner, found.lower, found.drop)
-    invariant every done: Cell { done.row >= row or drops_at_most(liner, done, found.drop) }
-
     for column in 0..liner.extent.columns {
-      invariant found.drop == 0 or has_drop(liner, found.lower, found.drop)
       invariant every done: Cell {
         done.row > row
           or (done.row == row and done.column >= column)
