@@ -26,7 +26,7 @@ type Work = fill(Amount) | dig(Amount) | dig_to_floor(dug: Amount, refilled: Amo
 data Year { work: Work, is_surveyed: Bool }
 
 // The model knows the truth: the day on which each grain of waste, one thousandth thick, arrived.
-// With no floor, refilling a hole before any survey has seen it can't be detected (see NOTES.md),
+// With no floor, refilling a hole before any survey has seen it can't be detected (see README.md),
 // so a year of such digging is always surveyed.
 test "each grain of waste really arrived within its layer's dates" (years: List<Year>) {
   var grains = List<Date>(), heights = List<Height?>(), digs = List<Period>()

@@ -173,8 +173,8 @@ spec fn Site.explains(self, cell: Cell, before: Visit, now: Visit, liner: Int) -
     })
 }
 
-// Rule 1, from the loaded grids to the layers that the log lists. `Site.column` claims that a cell
-// with a liner has a column.
+// The layers that the log lists add up to the distance from the liner to the latest surveyed
+// surface. `Site.column` claims that a cell with a liner has a column.
 pub proof fn layers_add_up(site: Site, cell: Cell, latest: Size, surface: Height, liner: Height) {
   require site.liner.at(cell) == liner
   require latest < site.surveys.size and site.surveys[latest].at(cell) == surface
@@ -186,7 +186,7 @@ pub proof fn layers_add_up(site: Site, cell: Cell, latest: Size, surface: Height
   }
 }
 
-// Rule 5, likewise.
+// A layer's dates run from the last survey that saw the spot to the one that found the layer.
 pub proof fn dates_cover_each_gap(site: Site, cell: Cell) {
   claim if site.column(cell) is some(column) {
     every layer in borehole.layers(column) { is_dated(layer, site.surveys, cell) }
@@ -210,8 +210,8 @@ spec fn is_dated(layer: Layer, surveys: [Survey], cell: Cell) -> Bool {
     }
 }
 
-// Rule 10, likewise. Once the spot has been seen on or after the record's last day, each layer that
-// was found before that day lies wholly at or below the floor.
+// Once the spot has been seen on or after the record's last day, each layer that was found before
+// that day lies wholly at or below the floor.
 pub proof fn no_older_waste_tops_a_floor(
   site: Site,
   cell: Cell,
@@ -279,8 +279,8 @@ proof fn is_cut_by_then(
   }
 }
 
-// Rule 11. Whatever a survey counts as dug lies above the floor of a record that was dug then,
-// unless that record has none.
+// Whatever a survey counts as dug lies above the floor of a record that was dug then, unless that
+// record has none.
 pub proof fn no_record_digs_below_its_floor(site: Site, cell: Cell) {
   claim if site.column(cell) is some(column) {
     every i in 1..column.visits.size {
@@ -297,8 +297,8 @@ pub proof fn no_record_digs_below_its_floor(site: Site, cell: Cell) {
   }
 }
 
-// Rule 12. With no floors, a drop is all digging if a record has digging here between the two
-// surveys, and all settling if not. Only a rise is a layer.
+// With no floors, a drop is all digging if a record has digging here between the two surveys, and
+// all settling if not. Only a rise is a layer.
 pub proof fn with_no_floors_a_drop_is_all_one_kind(site: Site, cell: Cell) {
   require every dig in site.digs { dig.floor.height is none }
 
@@ -314,8 +314,8 @@ pub proof fn with_no_floors_a_drop_is_all_one_kind(site: Site, cell: Cell) {
   }
 }
 
-// Rules 13 and 14. However many surveys were within tolerance, the height that counts never drifts
-// further than that from the survey's own. So with no tolerance, it is the survey's own.
+// However many surveys were within tolerance, the height that counts never drifts further than that
+// from the survey's own. So with no tolerance, it is the survey's own.
 pub proof fn no_height_drifts(site: Site, cell: Cell) {
   claim if site.column(cell) is some(column) {
     every visit in column.visits {
