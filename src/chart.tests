@@ -1,4 +1,4 @@
-import ./fixtures { Viewpoint, asc, cells_of, halves, site_of, small_site, uneven_site }
+import ./fixtures { Viewpoint, cells_of, halves, small_site, spot, uneven_site }
 import ./length
 
 test "ticks fall on round numbers" {
@@ -66,7 +66,7 @@ test "at any zoom, a height is marked beside the row that has it" (from: Viewpoi
 const in_characters = Look { unit: :m, has_color: false }
 
 test "zoomed in on the surface, the scale has each thousandth once, and clear of the picture" {
-  site = site_of(asc(["5180"]), [asc(["5180.1"]), asc(["5180.101"]), asc(["5180.102"])])
+  site = spot("5180.1 5180.101 5180.102", liner: "5180")
   var app = App.new(site), frame = Frame.new((14, 14))
   app.descend(site.column(app.cell) else panic("it has a liner"), -2)
   for _ in 0..8 { app.zoom_in() }
@@ -87,8 +87,7 @@ test "the heights go down the scale, and each is beside the waste that's at that
   rows: Rows,
 ) {
   edges = List.filled_by(4, count => liner + lifts[..count].sum(lift => Int(lift)))
-  grids = edges.map(edge => asc([length.text(edge)]))
-  site = site_of(grids[0], grids[1..])
+  site = spot(edges[1..].map(edge => length.text(edge)).join(" "), liner: length.text(liner))
   app = from.app(site)
   var frame = Frame.new((20, rows + 2))
   draw(edit frame, site, app, in_characters)
@@ -104,11 +103,11 @@ test "the heights go down the scale, and each is beside the waste that's at that
     expect height < above
     above = height
 
-    // A layer is drawn as its position, since the surveys begin in 2010.
+    // A layer is drawn as its year's last digit, and the surveys begin in 2015.
     (low, high) = match picture?.bytes.first() else ' ' {
       ' ' => (edges[3], Int.max_value())
       '=' | '.' => (Int.min_value(), edges[0])
-      digit => (edges[digit - '0'], edges[digit - '0' + 1])
+      digit => (edges[digit - '5'], edges[digit - '5' + 1])
     }
 
     expect F64(low) - half_row <= F64(height) <= F64(high) + half_row

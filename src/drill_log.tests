@@ -1,10 +1,9 @@
-import ./extent { Cell }
-import ./fixtures { asc, cells_of, halves, site_of, spot_dug_to }
+import ./fixtures { cells_of, dug_in, first_column, halves, rising, spot }
 
 // Draws four rows of the table for six layers, of which the third has a gap in its surveys.
 fn table_at(selected: Size) -> List<Text> {
-  site = site_of(asc(["0"]), [1, 3, 6, -9999, 10, 15, 21].map(height => asc(["{height}"])))
-  column = site.column(Cell { column: 0, row: 0 }) else panic("it has a liner")
+  site = spot("101 103 106 -9999 110 115 121")
+  column = first_column(site)
   var frame = Frame.new((56, 5))
   look = Look { unit: :m, has_color: false }
   draw_table(edit frame, site, look, column, borehole.layers(column), selected)
@@ -14,24 +13,24 @@ fn table_at(selected: Size) -> List<Text> {
 test "the table marks the selected layer, and says if there are more above or below" {
   expect table_at(0) == [
     "      From     To  Thick  Placed, layer 1 of 6",
-    "▶ 6  0.000  6.000  6.000  2015-06-01 to 2016-06-01",
-    "  5  6.000 11.000  5.000  2014-06-01 to 2015-06-01",
-    "  ~ 11.000 15.000  4.000  2012-06-01 to 2014-06-01 gap",
-    "↓ 2 15.000 18.000  3.000  2011-06-01 to 2012-06-01",
+    "▶ 1  0.000  6.000  6.000  2020-06-01 to 2021-06-01",
+    "  0  6.000 11.000  5.000  2019-06-01 to 2020-06-01",
+    "  ~ 11.000 15.000  4.000  2017-06-01 to 2019-06-01 gap",
+    "↓ 7 15.000 18.000  3.000  2016-06-01 to 2017-06-01",
   ]
 
   expect table_at(4) == [
     "      From     To  Thick  Placed, layer 5 of 6",
-    "↑ ~ 11.000 15.000  4.000  2012-06-01 to 2014-06-01 gap",
-    "  2 15.000 18.000  3.000  2011-06-01 to 2012-06-01",
-    "▶ 1 18.000 20.000  2.000  2010-06-01 to 2011-06-01",
-    "  0 20.000 21.000  1.000             by 2010-06-01",
+    "↑ ~ 11.000 15.000  4.000  2017-06-01 to 2019-06-01 gap",
+    "  7 15.000 18.000  3.000  2016-06-01 to 2017-06-01",
+    "▶ 6 18.000 20.000  2.000  2015-06-01 to 2016-06-01",
+    "  5 20.000 21.000  1.000             by 2015-06-01",
   ]
 }
 
 test "only the selected row is highlighted, however far the table has scrolled" {
-  site = site_of(asc(["0"]), List.filled_by(6, i => asc(["{i + 1}"])))
-  column = site.column(Cell { column: 0, row: 0 }) else panic("it has a liner")
+  site = spot(rising(6))
+  column = first_column(site)
   (selected, look) = (each(0..6), Look { unit: :m, has_color: true })
   var frame = Frame.new((56, 5))
   draw_table(edit frame, site, look, column, borehole.layers(column), selected)
@@ -45,5 +44,5 @@ test "only the selected row is highlighted, however far the table has scrolled" 
 
 test "the log takes room from the map for a refill's mark only if the site has a floor" {
   look = Look { unit: :m, has_color: true }
-  expect ["", "105"].map(floor => width(spot_dug_to([floor], "100 120 119"), look)) == [56, 61]
+  expect ["", "105"].map(floor => width(spot("100 120 119", dug_in(2018, floor)), look)) == [56, 61]
 }

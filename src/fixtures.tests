@@ -48,28 +48,29 @@ pub fn site_of(
   Site.new(liner, surveys, digging.parse(header + records), Tolerance { margin })
 }
 
-// One spot on a liner at 100. Each word of `heights` is a yearly survey, beginning in 2015.
-pub fn spot_since_2015(heights: Str, records: Str = "", margin: Margin = 0) -> Site {
-  site_of(
-    asc(["100"]),
-    heights.words().map(height => asc([height])),
-    records,
-    since: 2015,
-    margin: margin,
-  )
+// The south-west cell of a site, which is all that a `spot` has, and its edges in a record.
+pub const first_cell = Cell { column: 0, row: 0 }
+pub const first_cell_edges = "100,200,110,210"
+
+// A row of digging.csv that covers `first_cell`, to go under `floors_header`.
+pub fn record(from: Str, to: Str, floor: Str = "", note: Str = "") -> Text {
+  "{from},{to},{first_cell_edges},{note},{floor}\n"
 }
 
-// The same, with a record for each of the `floors`, which lasts from 2018-01-01 to `until`.
-pub fn spot_dug_to(
-  floors: [Str],
-  heights: Str,
-  until: Str = "2018-02-01",
-  margin: Margin = 0,
-) -> Site {
-  records = floors.map(floor => "2018-01-01,{until},100,200,110,210,,{floor}\n").join("")
+// A record from January 1 to February 1.
+pub fn dug_in(year: Int, floor: Str = "") -> Text { record("{year}-01-01", "{year}-02-01", floor) }
+
+// A site of one cell. Each word of `heights` is a yearly survey, beginning in 2015, and -9999 is
+// one that missed the spot.
+pub fn spot(heights: Str, records: Str = "", margin: Margin = 0, liner: Str = "100") -> Site {
   surveys = heights.words().map(height => asc([height]))
-  site_of(asc(["100"]), surveys, records, since: 2015, header: floors_header, margin: margin)
+  site_of(asc([liner]), surveys, records, since: 2015, header: floors_header, margin: margin)
 }
+
+// The heights for a `spot` that rises by 1 at each of this many surveys.
+pub fn rising(count: Size) -> Text { List.filled_by(count, i => "{101 + i}").join(" ") }
+
+pub fn first_column(site: Site) -> Column { site.column(first_cell) else panic("it has a liner") }
 
 // In the northern row, the western cell only fills, the middle one settles and the eastern one is
 // dug. In the southern row, the western cell has no liner, the middle one is missed in 2011 and the

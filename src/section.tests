@@ -1,7 +1,7 @@
 import extra/tui { Color }
 import ./extent { Cell }
 import ./fixtures {
-  Viewpoint, asc, cells_of, halves, site_of, small_site, spot_dug_to, uneven_site,
+  Viewpoint, asc, cells_of, dug_in, halves, site_of, small_site, spot, uneven_site,
 }
 import ./span { Span }
 
@@ -46,8 +46,8 @@ test "the picture shows no liner, a gap and an old surface" {
 }
 
 test "a refill is drawn like any other layer of its date" {
-  refilled = spot_dug_to(["105"], "100 110 120 120")
-  filled = spot_dug_to([], "100 105 105 120")
+  refilled = spot("100 110 120 120", dug_in(2018, "105"))
+  filled = spot("100 105 105 120")
   has_color = each(true, false)
   expect picture(refilled, App.new(refilled), (9, 12), has_color).runs()
     == picture(filled, App.new(filled), (9, 12), has_color).runs()
@@ -68,7 +68,7 @@ test "a south-to-north section has the south on the left, and follows a sloping 
 }
 
 test "in color, the cursor has its layer's color even if that's thinner than a pixel" {
-  site = site_of(asc(["0"]), [asc(["50"]), asc(["50.001"]), asc(["100"])])
+  site = spot("150 150.001 200")
   var app = App.new(site)
   app.descend(site.column(app.cell) else panic("it has a liner"), -1)
   runs = picture(site, app, (5, 8), has_color: true).runs().join([])

@@ -1,5 +1,5 @@
 import ./column { Change }
-import ./fixtures { asc, floors_header, june, site_of, small_site }
+import ./fixtures { asc, first_column, floors_header, june, record, site_of, small_site, spot }
 import ./tolerance { Margin }
 import ./borehole
 
@@ -20,20 +20,18 @@ test "each spot is built on its own liner" {
   expect thicknesses(site, 1, 0) == [0, 3000]
 }
 
-// The surface drops in each of the four years after 2011.
-fn drops_with(dates: Str) -> List<Change> {
-  surveys = [14, 20, 19, 18, 17, 16].map(height => asc(["{height}"]))
-  site = site_of(asc(["10"]), surveys, "{dates},100,200,110,210,\n")
-  column = site.column(Cell { column: 0, row: 0 }) else panic("it has a liner")
+// The surface drops in each of the four years after 2016.
+fn drops_with(from: Str, to: Str) -> List<Change> {
+  column = first_column(spot("104 110 109 108 107 106", record(from, to)))
   column.visits[2..].map(visit => visit.change)
 }
 
 test "digging that goes on past a survey explains each drop while it lasts" {
   (settled, dug) = (Change { settled: 1000 }, Change { dug: 1000 })
-  expect drops_with("2012-09-01,2013-06-01") == [settled, dug, settled, settled]
-  expect drops_with("2012-09-01,2013-06-02") == [settled, dug, dug, settled]
-  expect drops_with("2012-06-01,2014-06-01") == [dug, dug, dug, settled]
-  expect drops_with("2013-09-01,9999-12-31") == [settled, settled, dug, dug]
+  expect drops_with("2017-09-01", "2018-06-01") == [settled, dug, settled, settled]
+  expect drops_with("2017-09-01", "2018-06-02") == [settled, dug, dug, settled]
+  expect drops_with("2017-06-01", "2019-06-01") == [dug, dug, dug, settled]
+  expect drops_with("2018-09-01", "9999-12-31") == [settled, settled, dug, dug]
 }
 
 test "there's no column where there's no liner" {
@@ -72,7 +70,7 @@ test "surveys are put in order of date" {
 test "a site needs a liner, and surveys on different days" {
   expect site_surveyed_in([]) fails Unusable.no_surveys
   expect site_surveyed_in([2012, 2010, 2012]) fails Unusable.surveyed_twice(_)
-  expect site_of(asc(["-9999"]), [asc(["1"])]) fails Unusable.no_liner
+  expect spot("101", liner: "-9999") fails Unusable.no_liner
 }
 
 test "a record has to cover the center of a cell to touch the site" {

@@ -2,7 +2,8 @@
 import ./borehole
 import ./extent { Cell }
 import ./fixtures {
-  asc, floors_header, site_of, small_site, spot_dug_to, spot_since_2015, uneven_site,
+  asc, dug_in, first_cell, first_column, floors_header, record, rising, site_of, small_site, spot,
+  uneven_site,
 }
 import ./history
 import ./length { Unit }
@@ -50,7 +51,7 @@ test "the title says which way the section runs" {
 }
 
 test "each press of up or down goes one layer" {
-  site = site_of(asc(["0"]), List.filled_by(5, i => asc(["{i + 1}"])))
+  site = spot(rising(5))
   presses = each(0..5)
   expect reading_after(up.repeat(5) + down.repeat(presses), site).starts_with("{presses}.000 ")
   expect reading_after(down.repeat(5) + up.repeat(presses), site).starts_with("{4 - presses}.000 ")
@@ -64,14 +65,9 @@ test "a spot with no liner, no survey or no waste says so" {
 }
 
 test "a long log scrolls to the selected layer" {
-  site = site_of(asc(["0"]), List.filled_by(60, i => asc(["{i + 1}"])))
-  expect reading_after(up.repeat(60), site) == "0.000 1.000 1.000 2068-06-01 to 2069-06-01"
-  expect reading_after(down.repeat(60), site) == "59.000 60.000 1.000 by 2010-06-01"
-}
-
-// One spot, whose upper layer is 1 thick and has a gap in its surveys.
-fn deep_site(liner: Int, surface: Int) -> Site {
-  site_of(asc(["{liner}"]), [surface - 1, -9999, surface].map(height => asc(["{height}"])))
+  site = spot(rising(60))
+  expect reading_after(up.repeat(60), site) == "0.000 1.000 1.000 2073-06-01 to 2074-06-01"
+  expect reading_after(down.repeat(60), site) == "59.000 60.000 1.000 by 2015-06-01"
 }
 
 test "at 80 by 24, the log is whole however deep or high the waste is" {
@@ -85,10 +81,10 @@ test "at 80 by 24, the log is whole however deep or high the waste is" {
     (-1_000_000, -999_990),
     (-1_000_000, 1_000_000),
   )
-  site = deep_site(liner, surface)
+  site = spot("{surface - 1} -9999 {surface}", liner: "{liner}")
   depth = surface - liner
-  expect reading_after(up, site) == "0.000 1.000 1.000 2010-06-01 to 2012-06-01 gap"
-  expect reading_after(down, site) == "1.000 {depth}.000 {depth - 1}.000 by 2010-06-01"
+  expect reading_after(up, site) == "0.000 1.000 1.000 2015-06-01 to 2017-06-01 gap"
+  expect reading_after(down, site) == "1.000 {depth}.000 {depth - 1}.000 by 2015-06-01"
 
   unit = each(Unit.all)
   screen = frame_after(up, site, unit: unit).text()
@@ -100,9 +96,9 @@ test "at 80 by 24, the log is whole however deep or high the waste is" {
 
 test "a row that's too wide for the screen ends in an ellipsis" {
   columns = each(30..90)
-  screen = frame_after(up, deep_site(5180, 5330), (columns, 24)).text()
+  screen = frame_after(up, spot("5329 -9999 5330", liner: "5180"), (columns, 24)).text()
   row = screen.lines().first_where(line => line.contains("▶")) else panic("a layer is selected")
-  expect row.ends_with(if columns >= 57 { "2010-06-01 to 2012-06-01 gap" } else { "…" })
+  expect row.ends_with(if columns >= 57 { "2015-06-01 to 2017-06-01 gap" } else { "…" })
 }
 
 test "zooming doesn't change what's read" {
@@ -121,67 +117,63 @@ fn warnings_on(screen: Str) -> Text {
 
 test "a steep drop is more than 2.000, in either unit" {
   unit = each(Unit.all)
-  expect warnings_on(frame_after("", spot_since_2015("100 102 104 102"), unit: unit).text()) == ""
-  expect warnings_on(frame_after("", spot_since_2015("100 102 104 101.999"), unit: unit).text())
+  expect warnings_on(frame_after("", spot("100 102 104 102"), unit: unit).text()) == ""
+  expect warnings_on(frame_after("", spot("100 102 104 101.999"), unit: unit).text())
     == "Steep drop by 2018-06-01 with no digging recorded"
 }
 
 test "at 80 by 24, all of a spot's warnings are shown in full, and so is the selected layer" {
-  surveys = [9, 14, 16, 17, 18, 19, -9999].map(height => asc(["{height}"]))
-  site = site_of(asc(["10"]), surveys, "2015-01-01,2015-07-01,100,200,110,210,\n")
+  site = spot("99 104 106 107 108 109 -9999", record("2020-01-01", "2020-07-01"))
   screen = frame_after("", site).text()
   expect screen.lines().filter_map(line => line.cut_text("! ").1) == [
     "Dug since the last survey: the surface may be lower",
-    "Not surveyed here since 2015-06-01",
-    "Below the liner on 2010-06-01: taken as no waste",
-    "Dug with no drop by 2015-06-01: may hide newer waste",
+    "Not surveyed here since 2020-06-01",
+    "Below the liner on 2015-06-01: taken as no waste",
+    "Dug with no drop by 2020-06-01: may hide newer waste",
   ]
 
-  expect reading_after(up.repeat(5), site) == "0.000 1.000 1.000 2014-06-01 to 2015-06-01"
-  expect reading_after(down.repeat(5), site) == "5.000 9.000 4.000 2010-06-01 to 2011-06-01"
+  expect reading_after(up.repeat(5), site) == "0.000 1.000 1.000 2019-06-01 to 2020-06-01"
+  expect reading_after(down.repeat(5), site) == "5.000 9.000 4.000 2015-06-01 to 2016-06-01"
 }
 
 test "at 80 by 16, the warnings don't push out the selected layer" {
-  surveys = [9, 14, 16, -9999].map(height => asc(["{height}"]))
-  site = site_of(asc(["10"]), surveys, "2012-01-01,2012-07-01,100,200,110,210,\n")
-  expect frame_after(up, site, (80, 16)).text().contains("2011-06-01 to 2012-06-01")
+  site = spot("99 104 106 -9999", record("2017-01-01", "2017-07-01"))
+  expect frame_after(up, site, (80, 16)).text().contains("2016-06-01 to 2017-06-01")
 }
 
 test "from 9 rows up, a spot with up to four warnings shows them and its selected layer" {
-  first = each(9, 11)  // below the liner, or not
-  last = each(17, -9999)
-  dug = each("2000-01-01,2000-01-01", "2012-01-01,2012-02-01", "2012-01-01,2020-01-01")
-  surveys = [first, 14, 16, last].map(height => asc(["{height}"]))
-  site = site_of(asc(["10"]), surveys, "{dug},100,200,110,210,\n")
+  first = each(99, 101)  // below the liner, or not
+  last = each(107, -9999)
+  dug = each(record("2005-01-01", "2005-01-01"), dug_in(2017), record("2017-01-01", "2025-01-01"))
+  site = spot("{first} 104 106 {last}", dug)
 
   screen = frame_after(up, site, (80, each(9..=30))).text()
-  expect warnings_on(screen) == history.warnings(site, Cell { column: 0, row: 0 }).join("\n")
+  expect warnings_on(screen) == history.warnings(site, first_cell).join("\n")
   expect selected_row(screen) == reading_after(up, site)
 }
 
 test "from 10 rows up, all five warnings and the selected layer are whole, however deep the waste" {
   (liner, lift) = each((10, 4), (-999_999, 666_666))
-  heights = [liner + lift, liner - 1, liner + lift, liner + 3 * lift, -9999]
-  records = "2013-01-01,2013-07-01,100,200,110,210,\n"
-  site = site_of(asc(["{liner}"]), heights.map(height => asc(["{height}"])), records)
+  heights = "{liner + lift} {liner - 1} {liner + lift} {liner + 3 * lift} -9999"
+  site = spot(heights, record("2018-01-01", "2018-07-01"), liner: "{liner}")
 
   (keys, layer) = each(
-    (up, "0.000 {2 * lift}.000 {2 * lift}.000 2012-06-01 to 2013-06-01"),
-    (down, "{2 * lift}.000 {3 * lift}.000 {lift}.000 2011-06-01 to 2012-06-01"),
+    (up, "0.000 {2 * lift}.000 {2 * lift}.000 2017-06-01 to 2018-06-01"),
+    (down, "{2 * lift}.000 {3 * lift}.000 {lift}.000 2016-06-01 to 2017-06-01"),
   )
   screen = frame_after(keys, site, (80, each(10..=24))).text()
   expect selected_row(screen) == layer
   expect warnings_on(screen).lines() == [
     "Dug since the last survey: the surface may be lower",
-    "Not surveyed here since 2013-06-01",
-    "Steep drop by 2011-06-01 with no digging recorded",
-    "Below the liner on 2011-06-01: taken as no waste",
-    "Dug with no drop by 2013-06-01: may hide newer waste",
+    "Not surveyed here since 2018-06-01",
+    "Steep drop by 2016-06-01 with no digging recorded",
+    "Below the liner on 2016-06-01: taken as no waste",
+    "Dug with no drop by 2018-06-01: may hide newer waste",
   ]
 }
 
 test "at 80 by 10, a partly refilled hole fits with the four other warnings" {
-  site = spot_since_2015("110 0 120 119.5 -9999", "2018-01-01,2018-07-01,100,200,110,210,\n")
+  site = spot("110 0 120 119.5 -9999", record("2018-01-01", "2018-07-01"))
   screen = frame_after("", site, (80, 10)).text()
   expect selected_row(screen) == "0.000 19.500 19.500 2016-06-01 to 2017-06-01"
   expect warnings_on(screen).lines().size == 5
@@ -190,7 +182,7 @@ test "at 80 by 10, a partly refilled hole fits with the four other warnings" {
 
 // The drill log's lines at 80 by 24: its warnings, and then each layer's thickness and dates.
 fn log_at(site: Site) -> List<Text> {
-  layers = borehole.layers(site.column(Cell { column: 0, row: 0 }) else panic("it has a liner"))
+  layers = borehole.layers(first_column(site))
   rows = List.filled_by(layers.size, at => {
     reading_after(up.repeat(layers.size) + down.repeat(at), site).words().list()[2..].join(" ")
   })
@@ -203,39 +195,42 @@ const in_2017 = "2016-06-01 to 2017-06-01"
 const in_2018 = "2017-06-01 to 2018-06-01"
 
 test "a refill is dated from its floor, and stays a refill as it settles" {
-  site = spot_dug_to(["105"], "100 110 120 119.5")
+  site = spot("100 110 120 119.5", dug_in(2018, "105"))
   expect log_at(site) == ["14.500 {in_2018} refill", "5.000 {in_2016}"]
   expect frame_after("h", site).text().contains(each("dug 15.000, filled 14.500", "floor 105.000"))
-  expect log_at(spot_dug_to(["105"], "100 110 120 119.5 117.55"))
+  expect log_at(spot("100 110 120 119.5 117.55", dug_in(2018, "105")))
     == ["13.050 {in_2018} refill", "4.500 {in_2016}"]
-  expect log_at(spot_dug_to([""], "100 110 120 119.5"))
+  expect log_at(spot("100 110 120 119.5", dug_in(2018)))
     == ["! Dug by 2018-06-01: may hide newer waste", "9.500 {in_2017}", "10.000 {in_2016}"]
 }
 
 test "a drop below the floor is settling" {
   (surface, upper, lower) =
     each(("115", "5.000", "10.000"), ("114.25", "4.750", "9.500"), ("111.25", "3.750", "7.500"))
-  expect log_at(spot_dug_to(["115"], "100 110 120 {surface}"))
+  expect log_at(spot("100 110 120 {surface}", dug_in(2018, "115")))
     == ["{upper} {in_2017}", "{lower} {in_2016}"]
-  expect log_at(spot_dug_to(["115"], "100 110 120 111.249"))
+  expect log_at(spot("100 110 120 111.249", dug_in(2018, "115")))
     == ["! Steep drop by 2018-06-01 with no digging recorded", "3.750 {in_2017}", "7.499 {in_2016}"]
 }
 
 test "a floor at or above the waste takes nothing, so new waste there is no refill" {
   floor = each("120", "125")
-  expect log_at(spot_dug_to([floor], "100 110 120 119")) == ["9.500 {in_2017}", "9.500 {in_2016}"]
-  expect log_at(spot_dug_to([floor], "100 110 120 130"))
+  expect log_at(spot("100 110 120 119", dug_in(2018, floor)))
+    == ["9.500 {in_2017}", "9.500 {in_2016}"]
+  expect log_at(spot("100 110 120 130", dug_in(2018, floor)))
     == ["10.000 {in_2018}", "10.000 {in_2017}", "10.000 {in_2016}"]
 }
 
 test "a floor at or below the liner takes everything" {
-  expect log_at(spot_dug_to([each("5", "100")], "100 110 120 119.5")) == ["19.500 {in_2018} refill"]
+  expect log_at(spot("100 110 120 119.5", dug_in(2018, each("5", "100"))))
+    == ["19.500 {in_2018} refill"]
 }
 
 test "the deepest cut wins, whatever the records' order" {
-  expect log_at(spot_dug_to(each(["112", "108"], ["108", "112"]), "100 110 120 130"))
+  (shallow, deep, blank) = (dug_in(2018, "112"), dug_in(2018, "108"), dug_in(2018))
+  expect log_at(spot("100 110 120 130", each(shallow + deep, deep + shallow)))
     == ["22.000 {in_2018} refill", "8.000 {in_2016}"]
-  expect log_at(spot_dug_to(each(["112", ""], ["", "112"]), "100 110 120 130")) == [
+  expect log_at(spot("100 110 120 130", each(shallow + blank, blank + shallow))) == [
     "! Dug with no drop by 2018-06-01: may hide newer waste",
     "18.000 {in_2018} refill",
     "2.000 {in_2017}",
@@ -244,26 +239,26 @@ test "the deepest cut wins, whatever the records' order" {
 }
 
 test "a refill is found by the first survey on or after its record's last day" {
-  expect log_at(spot_dug_to(["105"], "100 110 120 116", until: "2018-12-01")) == [
+  expect log_at(spot("100 110 120 116", record("2018-01-01", "2018-12-01", "105"))) == [
     "! Dug since the last survey: the surface may be lower",
     "6.000 {in_2017}",
     "10.000 {in_2016}",
   ]
-  expect log_at(spot_dug_to(["105"], "100 110 120 116 119", until: "2018-12-01"))
+  expect log_at(spot("100 110 120 116 119", record("2018-01-01", "2018-12-01", "105")))
     == ["14.000 2018-06-01 to 2019-06-01 refill", "5.000 {in_2016}"]
-  expect log_at(spot_dug_to(["105"], "100 110 120 116", until: "2018-06-01"))
+  expect log_at(spot("100 110 120 116", record("2018-01-01", "2018-06-01", "105")))
     == ["11.000 {in_2018} refill", "5.000 {in_2016}"]
 }
 
 test "a floor waits for a survey that sees the spot" {
-  expect log_at(spot_dug_to(["105"], "100 110 120 -9999")) == [
+  expect log_at(spot("100 110 120 -9999", dug_in(2018, "105"))) == [
     "! Dug since the last survey: the surface may be lower",
     "! Not surveyed here since 2017-06-01",
     "10.000 {in_2017}",
     "10.000 {in_2016}",
   ]
 
-  site = spot_dug_to(["105"], "100 110 120 -9999 119.5")
+  site = spot("100 110 120 -9999 119.5", dug_in(2018, "105"))
   refill = "14.500 2017-06-01 to 2019-06-01 gap refill"
   expect log_at(site) == [refill, "5.000 {in_2016}"]
   expect selected_row(frame_after(up, site, (80, each(10, 24))).text()) == "0.000 14.500 {refill}"
@@ -271,30 +266,27 @@ test "a floor waits for a survey that sees the spot" {
 
 test "from 10 rows up, a refill after a gap is whole with all five warnings, however deep" {
   (liner, lift) = each((10, 4), (5180, 50), (-999_999, 666_666))
-  heights = [liner + lift, liner - 1, liner + 2 * lift, -9999, liner + 3 * lift, -9999]
-  records = "2013-01-01,2014-07-01,100,200,110,210,,\n"
-    + "2013-01-01,2013-02-01,100,200,110,210,,{liner + lift}\n"
-  surveys = heights.map(height => asc(["{height}"]))
-  site = site_of(asc(["{liner}"]), surveys, records, header: floors_header)
+  heights = "{liner + lift} {liner - 1} {liner + 2 * lift} -9999 {liner + 3 * lift} -9999"
+  records = record("2018-01-01", "2019-07-01") + dug_in(2018, "{liner + lift}")
+  site = spot(heights, records, liner: "{liner}")
 
   screen = frame_after(up, site, (80, each(10..=24))).text()
   expect selected_row(screen)
-    == "0.000 {2 * lift}.000 {2 * lift}.000 2012-06-01 to 2014-06-01 gap refill"
+    == "0.000 {2 * lift}.000 {2 * lift}.000 2017-06-01 to 2019-06-01 gap refill"
   expect warnings_on(screen).lines().size == 5
 }
 
 const in_2019 = "2018-06-01 to 2019-06-01"
 
 // The log of a spot with these surveys, and a tolerance of 0.5.
-fn tolerant_log(heights: Str) -> List<Text> { log_at(spot_since_2015(heights, margin: 500)) }
+fn tolerant_log(heights: Str) -> List<Text> { log_at(spot(heights, margin: 500)) }
 
 test "a wobble that's within tolerance makes no layer, and thins none" {
   expect tolerant_log("100 110 {each("110.3", "110.5", "109.5")} 120")
     == ["10.000 {in_2018}", "10.000 {in_2016}"]
-  expect log_at(spot_since_2015("100 110 110.3 120"))
+  expect log_at(spot("100 110 110.3 120"))
     == ["9.700 {in_2018}", "0.300 {in_2017}", "10.000 {in_2016}"]
-  expect log_at(spot_since_2015("100 110 112 120", margin: 2000))
-    == ["10.000 {in_2018}", "10.000 {in_2016}"]
+  expect log_at(spot("100 110 112 120", margin: 2000)) == ["10.000 {in_2018}", "10.000 {in_2016}"]
 }
 
 test "a change that passes the tolerance counts in full, even if it took two surveys" {
@@ -313,9 +305,9 @@ test "a survey is only below the liner if it's further than the tolerance" {
 
 test "digging records apply at a survey that's within tolerance" {
   heights = "100 110 120 119.8 130"
-  expect log_at(spot_dug_to(["105"], heights, margin: 500))
+  expect log_at(spot(heights, dug_in(2018, "105"), margin: 500))
     == ["10.000 {in_2019}", "15.000 {in_2018} refill", "5.000 {in_2016}"]
-  expect log_at(spot_dug_to([""], heights, margin: 500)) == [
+  expect log_at(spot(heights, dug_in(2018), margin: 500)) == [
     "! Dug with no drop by 2018-06-01: may hide newer waste",
     "10.000 {in_2019}",
     "10.000 {in_2017}",
@@ -330,7 +322,7 @@ test "a survey that's within tolerance has still seen the spot" {
 }
 
 test "with a tolerance, the log gives the depth at which a drill would meet the liner" {
-  site = spot_since_2015("100 120 118", margin: 2000)
+  site = spot("100 120 118", margin: 2000)
   expect frame_after("", site).text().contains("18.000 m of waste: surface 118.000")
   expect log_at(site) == ["18.000 {in_2016}"]
 }
@@ -341,7 +333,7 @@ test "the latest survey that saw a spot counts at its own height, until there's 
     ("109.7", "9.700", ["9.700 {in_2016}"]),
   )
   (missed, warnings) = each(("", []), ("-9999", ["! Not surveyed here since 2017-06-01"]))
-  site = spot_since_2015("100 110 {surface} {missed}", margin: 500)
+  site = spot("100 110 {surface} {missed}", margin: 500)
   expect frame_after("", site).text().contains("{depth} m of waste: surface {surface}00")
   expect log_at(site).join("\n") == (warnings + layers).join("\n")
   expect not frame_after("h", site).text().contains("within tolerance")
@@ -356,7 +348,7 @@ test "the latest survey may find a thin first layer, but a dip in a bare liner i
 }
 
 test "a hole that the latest survey found open has no refill, though it's within tolerance" {
-  expect log_at(spot_dug_to(["119"], "100 110 120 119", margin: 1000))
+  expect log_at(spot("100 110 120 119", dug_in(2018, "119"), margin: 1000))
     == ["9.000 {in_2017}", "10.000 {in_2016}"]
 }
 
@@ -396,8 +388,7 @@ test "the whole screen is that of a site whose surveys found the heights that co
 }
 
 test "a spot with no waste still has its warnings" {
-  site = site_of(asc(["10"]), [asc(["9"])])
-  expect frame_after("", site).text().contains("! Below the liner on 2010-06-01")
+  expect frame_after("", spot("99")).text().contains("! Below the liner on 2015-06-01")
 }
 
 test "every notice is shown at the start" {
@@ -416,7 +407,7 @@ test "h shows the spot's history until it's closed" {
 }
 
 test "at 80 by 24, h says which survey was within tolerance" {
-  screen = frame_after("h", spot_dug_to(["105"], "100 110 120 119.8 130", margin: 500)).text()
+  screen = frame_after("h", spot("100 110 120 119.8 130", dug_in(2018, "105"), margin: 500)).text()
   expect screen.contains("119.800  dug 15.000, filled 15.000, within tolerance")
   expect screen.count("within tolerance") == 1
 }
