@@ -4,15 +4,15 @@ import ./length { Height }
 
 test "layers are listed from the surface down, and empty ones are left out" {
   expect layers(yearly([1400, 1400, 1700])) == [
-    Layer { top: 0, bottom: 300, after: june(2011), by: june(2012), survey: 2, missed: 0 },
-    Layer { top: 300, bottom: 700, after: none, by: june(2010), survey: 0, missed: 0 },
+    Layer { top: 0, bottom: 300, after: june(2016), by: june(2017), survey: 2, missed: 0 },
+    Layer { top: 300, bottom: 700, after: none, by: june(2015), survey: 0, missed: 0 },
   ]
 }
 
 test "missing surveys widen the dates to cover the gap" {
   expect layers(yearly([none, 1400, none, none, 1700, none])) == [
-    Layer { top: 0, bottom: 300, after: june(2011), by: june(2014), survey: 4, missed: 2 },
-    Layer { top: 300, bottom: 700, after: none, by: june(2011), survey: 1, missed: 1 },
+    Layer { top: 0, bottom: 300, after: june(2016), by: june(2019), survey: 4, missed: 2 },
+    Layer { top: 300, bottom: 700, after: none, by: june(2016), survey: 1, missed: 1 },
   ]
 }
 
@@ -32,7 +32,7 @@ test "each grain of waste really arrived within its layer's dates" (years: List<
   var grains = List<Date>(), heights = List<Height?>(), digs = List<Period>()
   var surveyed = List<Date>()
   for i, year in years {
-    today = day("{2010 + i}-02-01")
+    today = day("{2015 + i}-02-01")
     match year.work {
       :fill(amount) => grains.grow_by(amount, today)
       :dig(amount) => {

@@ -16,7 +16,7 @@ fn chart_lines(app: App) -> List<Text> {
 test "the scales give dates, heights and coordinates" {
   var app = App.new(small_site())
   lines = chart_lines(app)
-  expect lines[0] == "2010 2012 ▚▚ survey gap height ×1.0"
+  expect lines[0] == "2015 2017 ▚▚ survey gap height ×1.0"
   expect lines[1].starts_with("20┤") and lines[11].starts_with("10┤")
   expect lines[13] == "W └100 └110 └120 E"
 

@@ -20,24 +20,24 @@ test "a drop with no record is settling" {
 }
 
 test "a drop with a record is digging, and the refill is a new layer" {
-  column = yearly([1600, 2000, 1500, 1800], [dig("2011-09-01", "2011-09-30")])
+  column = yearly([1600, 2000, 1500, 1800], [dig("2016-09-01", "2016-09-30")])
   expect column.thicknesses == [500, 0, 0, 300]
   expect column.visits[2].change == Change { dug: 500 }
 }
 
-fn drop_in_2012(record: Period) -> Change { yearly([1600, 2000, 1500], [record]).visits[2].change }
+fn drop_in_2017(record: Period) -> Change { yearly([1600, 2000, 1500], [record]).visits[2].change }
 
 test "a survey shows the digging of its own day" {
   (settled, dug) = (Change { settled: 500 }, Change { dug: 500 })
-  expect drop_in_2012(dig("2011-01-01", "2011-06-01")) == settled
-  expect drop_in_2012(dig("2011-01-01", "2011-06-02")) == dug
-  expect drop_in_2012(dig("2012-06-01", "2012-06-01")) == dug
-  expect drop_in_2012(dig("2012-06-02", "9999-12-31")) == settled
-  expect drop_in_2012(dig("1990-01-01", "9999-12-31")) == dug
+  expect drop_in_2017(dig("2016-01-01", "2016-06-01")) == settled
+  expect drop_in_2017(dig("2016-01-01", "2016-06-02")) == dug
+  expect drop_in_2017(dig("2017-06-01", "2017-06-01")) == dug
+  expect drop_in_2017(dig("2017-06-02", "9999-12-31")) == settled
+  expect drop_in_2017(dig("1990-01-01", "9999-12-31")) == dug
 }
 
 test "digging during a gap explains the drop that's seen after it" {
-  column = yearly([1600, 2000, none, none, 1500], [dig("2011-09-01", "2011-09-30")])
+  column = yearly([1600, 2000, none, none, 1500], [dig("2016-09-01", "2016-09-30")])
   expect column.thicknesses == [500, 0, 0]
   expect column.visits.map(visit => visit.survey) == [0, 1, 4]
 }
@@ -55,7 +55,7 @@ test "a spot that no survey saw has no waste" {
 
 // The waste is 600 and then 400 thick, up to 2000, when this digging begins.
 fn dug_to(floor: Height, until: Str, surface: Height) -> Column {
-  yearly([1600, 2000, surface], [dig("2012-01-01", until, floor)])
+  yearly([1600, 2000, surface], [dig("2017-01-01", until, floor)])
 }
 
 test "the waste above a floor goes first, and the rest is a refill or settling" {
@@ -68,7 +68,7 @@ test "the waste above a floor goes first, and the rest is a refill or settling" 
     (1000, 2000, Change { dug: 1000, filled: 1000 }, [0, 0, 1000]),
     (-5, 900, Change { dug: 1000 }, [0, 0, 0]),
   )
-  column = dug_to(floor, each("2012-01-01", "2012-06-01"), surface)
+  column = dug_to(floor, each("2017-01-01", "2017-06-01"), surface)
   expect column.visits[2].change == change and column.thicknesses == thicknesses
 }
 
@@ -78,13 +78,13 @@ test "a survey before a record's last day finds digging down to the floor, and n
     (1900, Change { dug: 100 }),
     (1400, Change { dug: 500, settled: 100 }),
   )
-  expect dug_to(1500, each("2012-06-02", "9999-12-31"), surface).visits[2].change == change
+  expect dug_to(1500, each("2017-06-02", "9999-12-31"), surface).visits[2].change == change
 }
 
 test "a floor is cut just once, and not from waste that's found after it" {
-  expect yearly([1600, 2000, 2100], [dig("2011-06-01", "2011-06-01", 1500)]).thicknesses
+  expect yearly([1600, 2000, 2100], [dig("2016-06-01", "2016-06-01", 1500)]).thicknesses
     == [500, 500, 100]
-  expect yearly([none, 2000, 2100], [dig("2011-01-01", "2011-01-01", 1500)]).thicknesses
+  expect yearly([none, 2000, 2100], [dig("2016-01-01", "2016-01-01", 1500)]).thicknesses
     == [1000, 100]
 }
 
@@ -116,7 +116,7 @@ test "while there's no waste, a survey is compared with the liner" {
 }
 
 test "a survey is compared with the top from before the digging, and not with its floor" {
-  pit = dig("2012-01-01", "2012-02-01", 1500)
+  pit = dig("2017-01-01", "2017-02-01", 1500)
   expect yearly([1600, 2000, 1980, 2500], [pit], margin: 50).visits[2].change
     == Change { dug: 500, filled: 500 }
   expect yearly([1600, 2000, 1520, 2500], [pit], margin: 50).visits[2].change

@@ -1,4 +1,5 @@
-// Helpers that several files of tests share.
+// Helpers that several files of tests share. Every site's surveys are on June 1 of each year from
+// 2015.
 import time { Date }
 import extra/tui { Color, Frame, Run }
 import ./app { App }
@@ -15,9 +16,9 @@ pub fn day(text: Str) -> Date { Date.parse(text) else panic("that's a date") }
 // The day on which the tests' yearly surveys are taken.
 pub fn june(year: Int) -> Date { day("{year}-06-01") }
 
-// Builds a column on a liner at 1000, from yearly surveys that begin in 2010.
+// Builds a column on a liner at 1000, from yearly surveys.
 pub fn yearly(heights: [Height?], digs: [Period] = [], margin: Margin = 0) -> Column {
-  readings = List.filled_by(heights.size, i => Reading { date: june(2010 + i), height: heights[i] })
+  readings = List.filled_by(heights.size, i => Reading { date: june(2015 + i), height: heights[i] })
   Column.new(1000, readings, digs, Tolerance { margin })
 }
 
@@ -30,22 +31,20 @@ pub fn asc(rows: [Str], west: Int = 100, south: Int = 200) -> Text {
 pub const records_header = "from,to,west,south,east,north,note\n"
 pub const floors_header = "from,to,west,south,east,north,note,floor\n"
 
-// Builds a site from the text of its files. The surveys are yearly.
+// Builds a site from the text of its files. The records are rows under `floors_header`.
 pub fn site_of(
   liner_text: Str,
   survey_texts: [Text],
   records: Str = "",
-  since: Int = 2010,
-  header: Str = records_header,
   margin: Margin = 0,
 ) -> Site {
   liner = grid.parse(liner_text)
   var surveys = List<Survey>()
   for i, text in survey_texts {
-    surveys.push(Survey.new(june(since + i), grid.parse(text), liner.extent))
+    surveys.push(Survey.new(june(2015 + i), grid.parse(text), liner.extent))
   }
 
-  Site.new(liner, surveys, digging.parse(header + records), Tolerance { margin })
+  Site.new(liner, surveys, digging.parse(floors_header + records), Tolerance { margin })
 }
 
 // The south-west cell of a site, which is all that a `spot` has, and its edges in a record.
@@ -60,11 +59,10 @@ pub fn record(from: Str, to: Str, floor: Str = "", note: Str = "") -> Text {
 // A record from January 1 to February 1.
 pub fn dug_in(year: Int, floor: Str = "") -> Text { record("{year}-01-01", "{year}-02-01", floor) }
 
-// A site of one cell. Each word of `heights` is a yearly survey, beginning in 2015, and -9999 is
-// one that missed the spot.
+// A site of one cell. Each word of `heights` is a yearly survey, and -9999 is one that missed it.
 pub fn spot(heights: Str, records: Str = "", margin: Margin = 0, liner: Str = "100") -> Site {
   surveys = heights.words().map(height => asc([height]))
-  site_of(asc([liner]), surveys, records, since: 2015, header: floors_header, margin: margin)
+  site_of(asc([liner]), surveys, records, margin)
 }
 
 // The heights for a `spot` that rises by 1 at each of this many surveys.
@@ -73,15 +71,15 @@ pub fn rising(count: Size) -> Text { List.filled_by(count, i => "{101 + i}").joi
 pub fn first_column(site: Site) -> Column { site.column(first_cell) else panic("it has a liner") }
 
 // In the northern row, the western cell only fills, the middle one settles and the eastern one is
-// dug. In the southern row, the western cell has no liner, the middle one is missed in 2011 and the
-// eastern one in 2012.
+// dug. In the southern row, the western cell has no liner, the middle one is missed in 2016 and the
+// eastern one in 2017.
 pub fn small_site() -> Site {
   surveys = [
     asc(["14 14 14", "14 14 14"]),
     asc(["15 20 20", "20 -9999 20"]),
     asc(["16 15 15", "20 18 -9999"]),
   ]
-  dig = "2011-08-01,2011-08-20,120,210,130,220,Fire\n"
+  dig = "2016-08-01,2016-08-20,120,210,130,220,Fire,\n"
   site_of(asc(["10 10 10", "-9999 10 10"]), surveys, dig)
 }
 
@@ -94,7 +92,7 @@ fn uneven_grid(height_at: fn(Int, Int) -> Int?) -> Text {
 }
 
 // 30 cells by 17, on a sloping liner, and with no symmetry that could hide a mirrored or shifted
-// picture. Some cells have no liner, some are missed by a survey, and a trench is dug in 2012.
+// picture. Some cells have no liner, some are missed by a survey, and a trench is dug in 2017.
 pub fn uneven_site() -> Site {
   liner = uneven_grid((x, y) => if (x + 2 * y) % 19 == 0 { none } else { x / 3 + y })
   surveys = [
@@ -103,7 +101,7 @@ pub fn uneven_site() -> Site {
     uneven_grid((x, y) => 22 + (5 * x + 3 * y) % 13),
     uneven_grid((x, y) => if (3 * x + y) % 7 == 0 { none } else { 30 + (x * y) % 9 }),
   ]
-  site_of(liner, surveys, "2012-01-01,2012-02-01,150,200,250,300,\n")
+  site_of(liner, surveys, "2017-01-01,2017-02-01,150,200,250,300,,\n")
 }
 
 type Easting = Int where 0 <= it < 30

@@ -1,7 +1,6 @@
 import ./borehole
 import ./fixtures {
-  asc, day, dug_in, first_cell, first_column, floors_header, june, record, site_of, small_site,
-  spot,
+  asc, day, dug_in, first_cell, first_column, june, record, site_of, small_site, spot,
 }
 
 test "each survey says what it found" {
@@ -26,7 +25,7 @@ test "a record is named at each survey that it spans, and only where it was dug"
   ]
 
   expect lines(small_site(), Cell { column: 1, row: 1 })[0]
-    == "2012-06-01     15.000  settled 5.000"
+    == "2017-06-01     15.000  settled 5.000"
 }
 
 test "a survey gives both parts of its change, and each record's floor" {
@@ -80,9 +79,9 @@ test "a surface that may be out of date has a warning" {
 
 test "the same drop is steep outside a record's area, and may hide a refill inside it" {
   expect warnings(small_site(), Cell { column: 1, row: 1 })
-    == ["Steep drop by 2012-06-01 with no digging recorded"]
+    == ["Steep drop by 2017-06-01 with no digging recorded"]
   expect warnings(small_site(), Cell { column: 2, row: 1 })
-    == ["Dug by 2012-06-01: may hide newer waste"]
+    == ["Dug by 2017-06-01: may hide newer waste"]
 }
 
 test "a survey below the liner has a warning" {
@@ -120,8 +119,7 @@ test "the latest dig that leaves waste is named, whether or not an earlier one h
 
 test "digging is only warned of where it was done" {
   flat = asc(["14 14", "14 14"])
-  records = record("2011-01-01", "2012-01-01")
-  site = site_of(asc(["10 10", "10 10"]), [flat, flat], records, header: floors_header)
+  site = site_of(asc(["10 10", "10 10"]), [flat, flat], record("2016-01-01", "2017-01-01"))
   cell = Cell { column: each(0..2), row: each(0..2) }
   expect warnings(site, cell).size == if cell == first_cell { 2 } else { 0 }
 }

@@ -20,12 +20,12 @@ test "the picture shows filling, settling and digging" {
     "    │",
     "    │",
     "    │",
-    "222 │",
-    "1111│1111",
-    "0001◆1000",
-    "0001│1000",
-    "0000│0000",
-    "0000│0000",
+    "777 │",
+    "6666│6666",
+    "5556◆6555",
+    "5556│6555",
+    "5555│5555",
+    "5555│5555",
     "=========",
   ]
 }
@@ -35,12 +35,12 @@ test "the picture shows no liner, a gap and an old surface" {
   app.slide(-1)
   expect rows_of(picture(small_site(), app, (9, 8))) == [
     "    │ ???",
-    "    │ 111",
-    "   ~│~111",
-    "   ~│~111",
-    "   ~◆~111",
-    "   0│0000",
-    "   0│0000",
+    "    │ 666",
+    "   ~│~666",
+    "   ~│~666",
+    "   ~◆~666",
+    "   5│5555",
+    "   5│5555",
     "   ======",
   ]
 }
@@ -58,11 +58,11 @@ test "a south-to-north section has the south on the left, and follows a sloping 
   var app = App.new(site)
   app.turn()
   expect rows_of(picture(site, app, (8, 6))) == [
-    "     │11",
-    "    1│11",
-    "  000◆==",
-    "0000==..",
-    "00==....",
+    "     │66",
+    "    6│66",
+    "  555◆==",
+    "5555==..",
+    "55==....",
     "==......",
   ]
 }
@@ -131,7 +131,7 @@ fn model_selection(site: Site, from: Viewpoint) -> Size? {
 // The pixel that has the top of a spot which the latest survey missed.
 fn model_stale_top(site: Site, cell: Cell, found: [Material]) -> Size? {
   latest = try site.column(cell)?.visits.last()
-  if latest.date.year == 2013 { none } else { found.find_where(material => material != :air) }
+  if latest.date.year == 2018 { none } else { found.find_where(material => material != :air) }
 }
 
 type Width = Int where 1 <= it <= 70
@@ -188,7 +188,7 @@ test "in characters, each cell shows what's at its own spot and height" (
         :air => if mark_row == y { "?" } else { " " }
         :liner => "="
         :ground => "."
-        :waste(layer) => if layer.missed > 0 { "~" } else { "{layer.by.year - 2010}" }
+        :waste(layer) => if layer.missed > 0 { "~" } else { "{layer.by.year % 10}" }
       }
 
       expect cells[y][x].style.reverse

@@ -1,5 +1,5 @@
 import ./column { Change }
-import ./fixtures { asc, first_column, floors_header, june, record, site_of, small_site, spot }
+import ./fixtures { asc, first_column, june, record, site_of, small_site, spot }
 import ./tolerance { Margin }
 import ./borehole
 
@@ -74,8 +74,8 @@ test "a site needs a liner, and surveys on different days" {
 }
 
 test "a record has to cover the center of a cell to touch the site" {
-  records = "2010-01-01,2010-01-01,104,204,106,206,\n2010-01-01,2010-01-01,106,200,120,220,\n"
-  too_far_north = "2010-01-01,2010-01-01,100,206,120,220,\n"
+  records = "2015-01-01,2015-01-01,104,204,106,206,,\n2015-01-01,2015-01-01,106,200,120,220,,\n"
+  too_far_north = "2015-01-01,2015-01-01,100,206,120,220,,\n"
   site = site_of(asc(["1"]), [asc(["1"])], records + too_far_north)
   expect site.digs.map(dig => site.is_touched_by(dig)) == [true, false, false]
 }
@@ -89,7 +89,7 @@ test "a record covers a center that's on its edge, even if the cells are a tenth
   (low, high) = each((center - 10, center), (center, center + 10))
   area = [low, low, high, high].map(edge => length.text(edge)).join(",")
   flat = header + "1 ".repeat(81)
-  site = site_of(flat, [flat], "2010-01-01,2010-01-01,{area},\n")
+  site = site_of(flat, [flat], "2015-01-01,2015-01-01,{area},,\n")
   expect site.digs_at(Cell { column: at, row: at }).size == 1
   expect site.is_touched_by(site.digs[0])
 }
@@ -124,19 +124,13 @@ fn site_from(liner: [Base], seasons: [Season], margin: Margin = 0) -> Site {
     if season.trench is some(trench) {
       (edge, south) = (100 + 10 * trench.first, if trench.is_north { 210 } else { 200 })
       (west, east) = if trench.goes_east { (edge, 130) } else { (100, edge + 10) }
-      dates = "{2010 + i}-01-01,{2010 + i + trench.more_years}-02-01"
+      dates = "{2015 + i}-01-01,{2015 + i + trench.more_years}-02-01"
       floor = trench.floor.map(level => "{level}") else ""
       records.add("{dates},{west},{south},{east},{south + 10},,{floor}\n")
     }
   }
 
-  site_of(
-    grid_text(liner.map(base => "{base}")),
-    surveys,
-    records,
-    header: floors_header,
-    margin: margin,
-  )
+  site_of(grid_text(liner.map(base => "{base}")), surveys, records, margin)
 }
 
 fn Season.level_at(self, cell: Cell) -> Int? {
@@ -201,14 +195,14 @@ test "from its files to its layers, a site matches a plain model" (
     // Each settling moves a boundary to the nearest thousandth.
     slack = 0.5 * F64(column.visits.count(visit => visit.change.settled > 0)) + 1e-6
     for i, top in tops {
-      placed = layers.filter(layer => layer.by <= june(2010 + i)).sum(layer => layer.thickness())
+      placed = layers.filter(layer => layer.by <= june(2015 + i)).sum(layer => layer.thickness())
       expect (F64(placed) - top).abs() <= slack
     }
 
     for layer in layers {
-      found = layer.by.year - 2010
+      found = layer.by.year - 2015
       last_seen = seasons[..found].find_last_where(season => season.level_at(cell) is not none)
-      expect layer.after == last_seen.map(i => june(2010 + i))
+      expect layer.after == last_seen.map(i => june(2015 + i))
       expect layer.missed == found - 1 - (last_seen else -1)
     }
   }

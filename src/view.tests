@@ -2,8 +2,7 @@
 import ./borehole
 import ./extent { Cell }
 import ./fixtures {
-  asc, dug_in, first_cell, first_column, floors_header, record, rising, site_of, small_site, spot,
-  uneven_site,
+  asc, dug_in, first_cell, first_column, record, rising, site_of, small_site, spot, uneven_site,
 }
 import ./history
 import ./length { Unit }
@@ -36,14 +35,14 @@ fn selected_row(screen: Str) -> Text {
 test "the log gives each layer's depths and dates" {
   expect screen_after("").contains("West to east through E 115, N 215")
   expect screen_after("").contains("5.000 m of waste: surface 15.000, liner 10.000")
-  expect reading_after(each("", up)) == "0.000 3.000 3.000 2010-06-01 to 2011-06-01"
-  expect reading_after(down) == "3.000 5.000 2.000 by 2010-06-01"
+  expect reading_after(each("", up)) == "0.000 3.000 3.000 2015-06-01 to 2016-06-01"
+  expect reading_after(down) == "3.000 5.000 2.000 by 2015-06-01"
 }
 
 test "moving and sliding read other spots" {
-  expect reading_after(each(right, "tw")) == "1.000 5.000 4.000 by 2010-06-01"
+  expect reading_after(each(right, "tw")) == "1.000 5.000 4.000 by 2015-06-01"
   expect reading_after(each("s", "t{left}") + up)
-    == "0.000 4.000 4.000 2010-06-01 to 2012-06-01 gap"
+    == "0.000 4.000 4.000 2015-06-01 to 2017-06-01 gap"
 }
 
 test "the title says which way the section runs" {
@@ -107,7 +106,7 @@ test "zooming doesn't change what's read" {
 }
 
 test "a doubtful spot has a warning above its layers" {
-  expect screen_after("s{right}").contains("! Not surveyed here since 2011-06-01")
+  expect screen_after("s{right}").contains("! Not surveyed here since 2016-06-01")
 }
 
 // The warnings in the drill log, a line for each.
@@ -358,8 +357,8 @@ fn three_spots(surveys: [List<Int?>], margin: Margin) -> Site {
     asc([heights.map(height => length.text(height else -9_999_000)).join(" ")])
   })
 
-  records = "2012-01-01,2012-02-01,110,200,120,210,,11\n2011-01-01,2013-02-01,120,200,130,210,,\n"
-  site_of(asc(["10 10 10"]), texts, records, header: floors_header, margin: margin)
+  records = "2017-01-01,2017-02-01,110,200,120,210,,11\n2016-01-01,2018-02-01,120,200,130,210,,\n"
+  site_of(asc(["10 10 10"]), texts, records, margin)
 }
 
 type Measured = Int where 8000 <= it <= 16_000
@@ -402,7 +401,7 @@ test "every notice is shown at the start" {
 }
 
 test "h shows the spot's history until it's closed" {
-  expect screen_after("{right}h").contains("dug 5.000 (Fire, 2011-08-01 to 2011-08-20)")
+  expect screen_after("{right}h").contains("dug 5.000 (Fire, 2016-08-01 to 2016-08-20)")
   expect screen_after("{right}h{each("\x1b", "\r", "q")}") == screen_after(right)
 }
 
