@@ -22,10 +22,20 @@ pub fn yearly(heights: [Height?], digs: [Period] = [], margin: Margin = 0) -> Co
   Column.new(1000, readings, digs, Tolerance { margin })
 }
 
-// The text of a grid of 10 by 10 cells, whose rows are given with the northern one first.
-pub fn asc(rows: [Str], west: Int = 100, south: Int = 200) -> Text {
-  size = "ncols {rows[0].words().count()}\nnrows {rows.size}\n"
-  "{size}xllcorner {west}\nyllcorner {south}\ncellsize 10\n{rows.join("\n")}\n"
+pub fn grid_header(
+  columns: Size,
+  rows: Size,
+  west: Str = "100",
+  south: Str = "200",
+  cell_size: Str = "10",
+) -> Text {
+  "ncols {columns}\nnrows {rows}\nxllcorner {west}\nyllcorner {south}\ncellsize {cell_size}\n"
+}
+
+// The text of a grid, whose rows are given with the northern one first.
+pub fn asc(rows: [Text], west: Int = 100, south: Int = 200, cell_size: Str = "10") -> Text {
+  header = grid_header(rows[0].words().count(), rows.size, "{west}", "{south}", cell_size)
+  "{header}{rows.join("\n")}\n"
 }
 
 pub const records_header = "from,to,west,south,east,north,note\n"
@@ -61,9 +71,10 @@ pub fn dug_in(year: Int, floor: Str = "") -> Text { record("{year}-01-01", "{yea
 
 // A site of one cell. Each word of `heights` is a yearly survey, and -9999 is one that missed it.
 pub fn spot(heights: Str, records: Str = "", margin: Margin = 0, liner: Str = "100") -> Site {
-  surveys = heights.words().map(height => asc([height]))
-  site_of(asc([liner]), surveys, records, margin)
+  site_of(asc([liner]), spot_grids(heights), records, margin)
 }
+
+pub fn spot_grids(heights: Str) -> List<Text> { heights.words().map(height => asc([height])) }
 
 // The heights for a `spot` that rises by 1 at each of this many surveys.
 pub fn rising(count: Size) -> Text { List.filled_by(count, i => "{101 + i}").join(" ") }
@@ -88,7 +99,7 @@ fn uneven_grid(height_at: fn(Int, Int) -> Int?) -> Text {
     List.filled_by(30, column => "{height_at(column, 16 - y) else -9999}").join(" ")
   })
 
-  asc(rows.map(row => row[..]))
+  asc(rows)
 }
 
 // 30 cells by 17, on a sloping liner, and with no symmetry that could hide a mirrored or shifted

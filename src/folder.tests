@@ -1,25 +1,15 @@
-import system { FakeDisk }
 import tasks
 import unicode
 import ./borehole
 import ./column { Change }
+import ./disks { disk_with_site, write, write_site, write_spot }
 import ./extent { Cell }
-import ./fixtures { asc, floors_header, records_header }
+import ./fixtures {
+  asc, first_cell, first_cell_edges, first_column, floors_header, grid_header, records_header,
+}
 import ./history
 
-fn disk_with_site() -> FakeDisk {
-  var disk = FakeDisk.new()
-  disk.files["site/liner.asc"] = copy asc(["10 10"]).bytes
-  disk.files["site/surveys/2010-06-01.asc"] = copy asc(["14 14"]).bytes
-  disk.files["site/surveys/2011-06-01.ASC"] = copy asc(["12 13"]).bytes
-  disk.files["site/digging.csv"] =
-    concat([records_header, "2011-01-01,2011-01-09,100,200,110,210,\n"])
-  disk
-}
-
 with Fs, Disk, FileInfo, FileControl = disk_with_site()
-
-fn write(file: Str, text: Str) { Fs.files["site/{file}"] = copy text.bytes }
 
 fn refusal() -> Text {
   _ = load("site") catch e { return "{e.file}: {e.reason}" }
@@ -33,10 +23,10 @@ fn is_doubted(file: Str) -> Bool {
 }
 
 test "a folder is loaded, without its hidden files and sidecars" {
-  write(each("surveys/.DS_Store", "surveys/2010-06-01.prj", "surveys/2010-06-01.asc.aux.xml"), "?")
+  write(each("surveys/.DS_Store", "surveys/2015-06-01.prj", "surveys/2015-06-01.asc.aux.xml"), "?")
   loaded = load("site")
   expect loaded.notices.is_empty() and loaded.site.surveys.size == 2
-  expect loaded.site.column(Cell { column: 0, row: 0 })?.visits[1].change == Change { dug: 2000 }
+  expect loaded.site.column(first_cell)?.visits[1].change == Change { dug: 2000 }
 }
 
 test "there's a notice if there are no records" {
@@ -46,11 +36,11 @@ test "there's a notice if there are no records" {
 }
 
 test "there's a notice for a survey or a record that has no effect" {
-  write("surveys/2012-06-01.tif", "?")
-  write("digging.csv", "{records_header}2011-01-01,2011-01-01,0,0,5,5,Pit\n")
+  write("surveys/2017-06-01.tif", "?")
+  write("digging.csv", "{records_header}2016-01-01,2016-01-01,0,0,5,5,Pit\n")
   expect load("site").notices == [
-    "surveys/2012-06-01.tif was left out, because it isn't an .asc file.",
-    "This digging record covers no cell of the site: Pit, 2011-01-01.",
+    "surveys/2017-06-01.tif was left out, because it isn't an .asc file.",
+    "This digging record covers no cell of the site: Pit, 2016-01-01.",
   ]
 }
 
@@ -59,18 +49,18 @@ test "a survey in another format, or beside the liner, has a notice that it was 
     ("surveys/2018-06-01.xml", "it isn't an .asc file"),
     ("surveys/2018-06-01.asc.aux.xml", "it isn't an .asc file"),
     ("2018-06-01.ASC", "it isn't in surveys/"),
-    ("2010-06-01.asc", "it isn't in surveys/"),
+    ("2015-06-01.asc", "it isn't in surveys/"),
     ("liner.ASC", "it isn't in surveys/"),
   )
-  before = load("site").site.column(Cell { column: 0, row: 0 })
+  before = load("site").site.column(first_cell)
   write(file, asc(["30 30"]))
   loaded = load("site")
   expect loaded.notices == ["{file} was left out, because {reason}."]
-  expect loaded.site.column(Cell { column: 0, row: 0 }) == before
+  expect loaded.site.column(first_cell) == before
 }
 
 test "a loaded survey's sidecars have no notice, and nor do the liner's" {
-  date = each("2010-06-01", "2011-06-01")
+  date = each("2015-06-01", "2016-06-01")
   for ending in ["xml", "asc.aux.xml", "PRJ", "asc.ovr"] { write("surveys/{date}.{ending}", "?") }
   for file in ["liner.prj", "liner.asc.aux.xml", "._liner.asc"] { write(file, "?") }
   expect load("site").notices.is_empty()
@@ -89,12 +79,12 @@ test "a site whose own folder can't be listed still loads, with a notice" {
 }
 
 table Stem | written: Str {
-  surveyed | "2010-06-01"
-  later    | "2012-06-01"
-  longer   | "2010-06-01 copy"
-  shorter  | "2010-06"
+  surveyed | "2015-06-01"
+  later    | "2017-06-01"
+  longer   | "2015-06-01 copy"
+  shorter  | "2015-06"
   liner    | "liner"
-  hidden   | ".2012-06-01"
+  hidden   | ".2017-06-01"
 }
 
 table Ending | written: Str   | is_sidecar: Bool {
@@ -145,7 +135,7 @@ test "whatever else is in the folders, each file that may be a survey is loaded 
 // The notices for one record, which covers the cells from the west edge to `east`.
 fn notices_for(floor: Str, liner: Str, east: Int = 120) -> List<Text> {
   write("liner.asc", asc([liner]))
-  write("digging.csv", "{floors_header}2011-01-01,2011-01-01,100,200,{east},210,Pit,{floor}\n")
+  write("digging.csv", "{floors_header}2016-01-01,2016-01-01,100,200,{east},210,Pit,{floor}\n")
   load("site").notices
 }
 
@@ -153,7 +143,7 @@ test "a floor that's below the liner wherever it was dug has a notice" {
   (liner, east) = each(("100 100", 120), ("5.001 -9999", 120), ("14 4", 110))
   expect notices_for("5", liner, east) == [
     "This record's floor is below the liner, so it may be a depth: "
-      + "Pit, 2011-01-01, floor 5.000.",
+      + "Pit, 2016-01-01, floor 5.000.",
   ]
 }
 
@@ -162,54 +152,46 @@ test "a floor has no notice if it's blank, is on or above the liner anywhere, or
   expect notices_for("5", each("14 4", "4 14")).is_empty()
   expect notices_for("5", "-9999 100", east: 110).is_empty()
   expect notices_for("5", "100 100", east: 101)
-    == ["This digging record covers no cell of the site: Pit, 2011-01-01, floor 5.000."]
+    == ["This digging record covers no cell of the site: Pit, 2016-01-01, floor 5.000."]
 }
 
-// One spot on a liner at 100, with one record, whose cells after its note are `rest`.
-fn write_dug_spot(header: Str, rest: Str = "105") {
-  io.remove_tree("site/surveys")
-  write("liner.asc", asc(["100"]))
-  for i, height in ["100", "110", "120", "119.8", "130"] {
-    write("surveys/{2015 + i}-06-01.asc", asc([height]))
-  }
-
-  write("digging.csv", "{header}\n2018-01-01,2018-02-01,100,200,110,210,,{rest}\n")
+// A dig in January 2018, under this header, whose cells after its note are `rest`.
+fn dig_under(header: Str, rest: Str) -> Text {
+  "{header}\n2018-01-01,2018-02-01,{first_cell_edges},,{rest}\n"
 }
 
-const only_cell = Cell { column: 0, row: 0 }
 const up_to_note = "From, To, West, South, East, North, Note"
 
 // Each layer's thickness and whether it's a refill, from the top down.
 fn layers_of(site: Site) -> List<(Int, Bool)> {
-  column = site.column(only_cell) else panic("it has a liner")
-  borehole.layers(column).map(layer => (layer.thickness(), layer.is_refill))
+  borehole.layers(first_column(site)).map(layer => (layer.thickness(), layer.is_refill))
 }
 
 test "a floor is read whatever its heading's capitals and spaces" {
   start = each(records_header.trim(), up_to_note)
   (headings, rest) =
     each(("Floor", "105"), (" floor", "105"), (" FLOOR", "105"), ("crew,floor", "B,105"))
-  write_dug_spot("{start},{headings}", rest)
+  write_spot("100 110 120 119.8 130")
+  write("digging.csv", dig_under("{start},{headings}", rest))
   loaded = load("site")
   expect layers_of(loaded.site) == [(10_200, false), (14_800, true), (5000, false)]
-  expect loaded.notices.is_empty() and history.warnings(loaded.site, only_cell).is_empty()
+  expect loaded.notices.is_empty() and history.warnings(loaded.site, first_cell).is_empty()
 }
 
 test "with no floor column, one notice names the columns that weren't read" {
   (headings, rest, named) =
     each((" depth", "105", "\"depth\""), ("Crew,, ,Dug to", "B,,,105", "\"Crew\", \"Dug to\""))
-  write_dug_spot("{up_to_note},{headings}", rest)
+  write_spot("100 110 120 119.8 130")
+  write("digging.csv", dig_under("{up_to_note},{headings}", rest))
   loaded = load("site")
   expect loaded.notices == ["digging.csv has no floor column, and these weren't read: {named}."]
   expect layers_of(loaded.site) == [(10_200, false), (9800, false), (10_000, false)]
-  expect history.warnings(loaded.site, only_cell) == ["Dug by 2018-06-01: may hide newer waste"]
+  expect history.warnings(loaded.site, first_cell) == ["Dug by 2018-06-01: may hide newer waste"]
 }
 
 test "two headings for one column are refused" {
-  write_dug_spot(
-    "{records_header.trim()},floor,{each("floor", "Floor", " floor", "NOTE")}",
-    "105,105",
-  )
+  again = each("floor", "Floor", " floor", "NOTE")
+  write("digging.csv", dig_under("{records_header.trim()},floor,{again}", "105,105"))
   expect refusal() == "digging.csv: two columns have the same name, on line 1"
 }
 
@@ -236,7 +218,7 @@ test "however the headings are typed, the floor is read, or else the columns tha
   is_present: [Bool; 3],
 ) {
   names = "from to west south east north note floor depth crew".words().list()
-  cells = "2011-01-01,2011-01-09,100,200,110,210, Fire ,11,3,B".split(',').list()
+  cells = "2016-01-01,2016-01-09,{first_cell_edges}, Fire ,11,3,B".split(',').list()
   columns = List
     .filled_by(10, at => at)
     .filter(at => at < 7 or is_present[at - 7])
@@ -260,11 +242,7 @@ test "however the headings are typed, the floor is read, or else the columns tha
 // Makes the site a square of 3 by 3 cells from E 0, N 0, with no records and one survey, of 130.
 // The liner's rows are given with the northern one first.
 fn write_square(liner: [Text], cell_size: Str = "10") {
-  header = "ncols 3\nnrows 3\nxllcorner 0\nyllcorner 0\ncellsize {cell_size}\n"
-  write("liner.asc", "{header}{liner.join("\n")}\n")
-  io.remove("site/surveys/2011-06-01.ASC")
-  write("surveys/2010-06-01.asc", header + "130 130 130\n".repeat(3))
-  write("digging.csv", records_header)
+  write_site(asc(liner, 0, 0, cell_size), [asc(["130 130 130"; 3], 0, 0, cell_size)])
 }
 
 fn with_middle(height: Str) -> List<Text> { ["100 100 100", "100 {height} 100", "100 100 100"] }
@@ -300,11 +278,11 @@ test "a step in the liner is more than the cell size, and more than 2.000" {
 test "the liner's notice comes before all others, even those of its own file" {
   write_square(with_middle("0"))
   write("liner.asc", io.read_text("site/liner.asc").trim())
-  write("surveys/2010-06-01.tif", "?")
+  write("surveys/2015-06-01.tif", "?")
   expect load("site").notices == [
     step_notice("E 15, N 15", "100.000"),
     "liner.asc doesn't end in a line break, so its south-east height may be cut short.",
-    "surveys/2010-06-01.tif was left out, because it isn't an .asc file.",
+    "surveys/2015-06-01.tif was left out, because it isn't an .asc file.",
   ]
 }
 
@@ -366,6 +344,10 @@ test "on any day, the notices name just the surveys after tomorrow, and all are 
   later: DaysLater,
   offsets: Set<DaysAhead>,
 ) {
+  // The site's own surveys are put before any date that's drawn.
+  io.rename("site/surveys/2015-06-01.asc", "site/surveys/2010-06-01.asc")
+  io.rename("site/surveys/2016-06-01.ASC", "site/surveys/2011-06-01.ASC")
+
   _ = tasks.sleep(24h * later)
   var future = List<Text>()
   for days in offsets.keys().sorted() {
@@ -382,23 +364,23 @@ test "on any day, the notices name just the surveys after tomorrow, and all are 
 }
 
 test "digging that's planned has no notice" {
-  write("digging.csv", "{records_header}2091-01-01,2091-01-09,100,200,110,210,\n")
+  write("digging.csv", "{records_header}2091-01-01,2091-01-09,{first_cell_edges},\n")
   expect load("site").notices.is_empty()
 }
 
 test "a survey that can't be used is refused" {
   (name, text, reason) = each(
     ("june.asc", asc(["1 1"]), "its name isn't a date such as 2019-06-30"),
-    ("2012-06-01.asc", asc(["1 x"]), "line 6: \"x\" isn't a number"),
-    ("2012-06-01.asc", asc(["1 1"], 105), "its cells don't line up with the liner's"),
+    ("2017-06-01.asc", asc(["1 x"]), "line 6: \"x\" isn't a number"),
+    ("2017-06-01.asc", asc(["1 1"], 105), "its cells don't line up with the liner's"),
   )
   write("surveys/{name}", text)
   expect refusal() == "surveys/{name}: {reason}"
 }
 
 test "two surveys on one day are refused" {
-  write("surveys/2011-06-01.asc", asc(["1 1"]))
-  expect refusal() == "surveys: it has two files for 2011-06-01"
+  write("surveys/2016-06-01.asc", asc(["1 1"]))
+  expect refusal() == "surveys: it has two files for 2016-06-01"
 }
 
 test "records that can't be read aren't taken for no records" {
@@ -415,11 +397,11 @@ test "damaged records aren't taken for no records" {
   (text, reason) = each(
     ("", "from: there's no column with this name, on line 1"),
     (
-      "{records_header}2011-01-09,2011-01-01,100,200,110,210,",
+      "{records_header}2016-01-09,2016-01-01,{first_cell_edges},",
       "the digging ends before it starts, on line 2",
     ),
     (
-      "{records_header}2011-01-01,2011-01-09,100,200,110,2o0,",
+      "{records_header}2016-01-01,2016-01-09,100,200,110,2o0,",
       "north: must be a number, on line 2",
     ),
   )
@@ -434,13 +416,11 @@ test "a liner that's damaged or has no heights is refused" {
   expect refusal() == "liner.asc: {reason}"
 }
 
-// Gives the liner and both surveys nine cells of this size, in a row.
+// Makes the site a row of nine cells, whose corner is a longitude and a latitude.
 fn write_cells_of(size: Str, survey_size: Str) {
-  header = "ncols 9\nnrows 1\nxllcorner -93.25\nyllcorner 44.9\ncellsize "
-  write("liner.asc", "{header}{size}\n{"10 ".repeat(9)}\n")
-  for name in ["2010-06-01.asc", "2011-06-01.ASC"] {
-    write("surveys/{name}", "{header}{survey_size}\n{"14 ".repeat(9)}\n")
-  }
+  liner = grid_header(9, 1, "-93.25", "44.9", size) + "10 ".repeat(9) + "\n"
+  survey = grid_header(9, 1, "-93.25", "44.9", survey_size) + "14 ".repeat(9) + "\n"
+  write_site(liner, [survey, survey])
 }
 
 type Digits = Int where 1 <= it <= 9999
@@ -470,8 +450,8 @@ test "it's the liner's cells that have to be at least 0.001" {
 }
 
 test "a survey that can't be read isn't taken for a missing one" {
-  Fs.denied = ["site/surveys/2010-06-01.asc"]
-  expect refusal() == "surveys/2010-06-01.asc: access is denied"
+  Fs.denied = ["site/surveys/2015-06-01.asc"]
+  expect refusal() == "surveys/2015-06-01.asc: access is denied"
 }
 
 test "a site with no surveys is refused" {
@@ -483,7 +463,7 @@ test "a site with no surveys is refused" {
 }
 
 test "a grid that's cut short at any byte is refused, or has a notice" {
-  (file, whole) = (each("liner.asc", "surveys/2010-06-01.asc"), asc(["10.5 12.25"]))
+  (file, whole) = (each("liner.asc", "surveys/2015-06-01.asc"), asc(["10.5 12.25"]))
   size = each(0..whole.size)
   write(file, whole[..size])
 
@@ -497,7 +477,7 @@ test "a grid that's cut short at any byte is refused, or has a notice" {
 }
 
 test "records that are cut off in a note have a notice" {
-  write("digging.csv", "{records_header}2010-01-01,2010-01-09,100,200,110,210,Fi")
+  write("digging.csv", "{records_header}2015-01-01,2015-01-09,{first_cell_edges},Fi")
   expect load("site").notices
     == ["digging.csv doesn't end in a line break, so its last records may be cut off."]
 }
@@ -505,9 +485,9 @@ test "records that are cut off in a note have a notice" {
 // Nothing can show a cut that falls just after a line break.
 test "records that are cut short anywhere else are refused or have a notice, in any column order" {
   whole = each(
-    records_header + "2011-01-01,2011-01-09,100,200,110,210.25,Fire\n".repeat(2),
-    records_header + "2011-01-01,2011-01-09,100,200,110,210.25,\"Fire, east\"\r\n".repeat(2),
-    "note,from,to,west,south,east,north\n" + ",2011-01-01,2011-01-09,100,20,110,2100\n".repeat(2),
+    records_header + "2016-01-01,2016-01-09,100,200,110,210.25,Fire\n".repeat(2),
+    records_header + "2016-01-01,2016-01-09,100,200,110,210.25,\"Fire, east\"\r\n".repeat(2),
+    "note,from,to,west,south,east,north\n" + ",2016-01-01,2016-01-09,100,20,110,2100\n".repeat(2),
   )
   kept = whole[..each(0..=whole.size)]
   write("digging.csv", kept)
@@ -519,8 +499,11 @@ test "records that are cut short anywhere else are refused or have a notice, in 
 }
 
 test "a record that's swallowed by ditto marks has a notice" {
-  (first, second) = ("2010-01-01,2010-01-09", "2011-01-01,2011-01-09")
-  write("digging.csv", "{records_header}{first},100,200,110,210,\"\n{second},100,200,110,210,\"\n")
+  (first, second) = ("2015-01-01,2015-01-09", "2016-01-01,2016-01-09")
+  write(
+    "digging.csv",
+    "{records_header}{first},{first_cell_edges},\"\n{second},{first_cell_edges},\"\n",
+  )
   expect load("site").notices
     == ["digging.csv has a quote on line 2 that runs on, and may hide the records after it."]
 }
@@ -540,7 +523,8 @@ test "whatever is typed as a remark, each row is a record or the file is doubted
 ) {
   // The remarks go in the note, or in a column that isn't read.
   (header, before) = each((records_header, ""), (floors_header.replace("\n", ",crew\n"), ",,"))
-  rows = remarks.map(remark => "2011-01-01,2011-01-09,100,200,110,210,{before}{remark.written}\n")
+  rows =
+    remarks.map(remark => "2016-01-01,2016-01-09,{first_cell_edges},{before}{remark.written}\n")
   write("digging.csv", header + rows.join(""))
   if remarks.all(remark => remark is :blank | :plain | :quoted | :two_lines) {
     expect not is_doubted("digging.csv")
@@ -551,17 +535,16 @@ test "whatever is typed as a remark, each row is a record or the file is doubted
 
 test "a survey with ncols and nrows swapped has a notice" {
   swapped = asc(["11 12 13", "14 15 16"]).replace("ncols 3\nnrows 2", "ncols 2\nnrows 3")
-  write("surveys/2010-06-01.asc", swapped)
+  write("surveys/2015-06-01.asc", swapped)
   expect load("site").notices
-    == ["surveys/2010-06-01.asc may have heights in the wrong cells: line 6 has 3, but ncols is 2."]
+    == ["surveys/2015-06-01.asc may have heights in the wrong cells: line 6 has 3, but ncols is 2."]
 }
 
 type Side = Int where 1 <= it <= 6
 
 // A grid with this header, whose lines have these counts of heights.
 fn laid_out(columns: Side, rows: Side, counts: [Int]) -> Text {
-  header = "ncols {columns}\nnrows {rows}\nxllcorner 100\nyllcorner 200\ncellsize 10\n"
-  header + counts.map(count => "12 ".repeat(count) + "\n").join("")
+  grid_header(columns, rows) + counts.map(count => "12 ".repeat(count) + "\n").join("")
 }
 
 test "a grid with a row on each line is doubted unless every row fits the header" (
@@ -575,7 +558,7 @@ test "a grid with a row on each line is doubted unless every row fits the header
   counts[from % rows] -= 1
   counts[to % rows] += 1
 
-  file = each("liner.asc", "surveys/2010-06-01.asc")
+  file = each("liner.asc", "surveys/2015-06-01.asc")
   (ncols, nrows) = each((columns, rows), (rows, columns))
   if counts.has(0) { return }  // That leaves fewer lines than rows, as wrapping can.
   write(file, laid_out(ncols, nrows, counts) + each("", "\n"))

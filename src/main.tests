@@ -1,16 +1,9 @@
 // These tests run the real main on a fake terminal. Time is simulated, so waiting takes no time.
 import sockets { FakeSignals }
-import system { FakeDisk, FakeEnv, FakeLog, FakeStdin, FakeStdout }
+import system { FakeEnv, FakeLog, FakeStdin, FakeStdout }
 import unix { FakeTerminal }
-import ./fixtures { asc, floors_header, records_header }
-
-fn disk_with_site() -> FakeDisk {
-  var disk = FakeDisk.new()
-  disk.files["site/liner.asc"] = copy asc(["10"]).bytes
-  disk.files["site/surveys/2010-06-01.asc"] = copy asc(["14.5"]).bytes
-  disk.files["site/digging.csv"] = copy records_header.bytes
-  disk
-}
+import ./disks { disk_with_site, write, write_site, write_spot }
+import ./fixtures { asc, dug_in, grid_header, record }
 
 with Env = FakeEnv { vars: Map(), arguments: ["site", "--unit", "ft"] },
   Fs, Disk, FileInfo, FileControl = disk_with_site(),
@@ -23,6 +16,7 @@ with Env = FakeEnv { vars: Map(), arguments: ["site", "--unit", "ft"] },
 test "q quits, and the terminal is put back" {
   // If the q were lost, the program would rightly keep running.
   run_as_written()
+  write_spot("104.5")
   Stdin.after(2s, "q")
   expect main() == 0 and Terminal.mode is :normal
   expect Stdout.out.contains("4.500 ft of waste")
@@ -60,23 +54,21 @@ test "it says so if there's no terminal" {
 }
 
 test "a damaged file is named, and nothing is drawn" {
-  Fs.files["site/surveys/2010-06-01.asc"] = copy asc(["high"]).bytes
+  write("surveys/2015-06-01.asc", asc(["high"]))
   expect main() == 1 and Stdout.out.is_empty()
-  expect Log.lines == ["landfill: surveys/2010-06-01.asc: line 6: expected a name and a number"]
+  expect Log.lines == ["landfill: surveys/2015-06-01.asc: line 6: expected a name and a number"]
 }
 
 test "a floor that isn't a height is refused" {
-  record = "2018-01-01,2018-02-01,100,200,110,210,,{each("deep", "nan", "2000000")}\n"
-  Fs.files["site/digging.csv"] = concat([floors_header, record])
+  write_spot("104.5", dug_in(2018, each("deep", "nan", "2000000")))
   expect main() == 1 and Stdout.out.is_empty()
   expect Log.lines
     == ["landfill: digging.csv: floor: must be a height, within a million units of zero, on line 2"]
 }
 
 test "a site in degrees is refused" {
-  in_degrees = "ncols 2\nnrows 1\nxllcorner -93.25\nyllcorner 44.9\ncellsize 0.00002\n10 10\n"
-  Fs.files["site/liner.asc"] = copy in_degrees.bytes
-  Fs.files["site/surveys/2010-06-01.asc"] = copy in_degrees.bytes
+  in_degrees = grid_header(2, 1, "-93.25", "44.9", cell_size: "0.00002") + "10 10\n"
+  write_site(in_degrees, [in_degrees])
   Stdin.after(1s, "q")
   expect main() == 1 and Stdout.out.is_empty()
   expect Log.lines == [
@@ -92,8 +84,7 @@ test "it needs either a site or the demo" {
 
 test "the tolerance applies to a site in either unit, and is 0 unless it's given" {
   run_as_written()
-  Fs.files["site/surveys/2011-06-01.asc"] = copy asc(["14.8"]).bytes
-  Fs.files["site/surveys/2012-06-01.asc"] = copy asc(["15"]).bytes
+  write_spot("104.5 104.8 105")
   (option, layers) = each(
     ("", 3),
     ("--tolerance 0", 3),
@@ -134,11 +125,10 @@ test "a notice is shown before anything else" {
 
 test "at 80 by 24, the liner's notice is in sight above 24 others" {
   run_as_written()
-  Fs.files["site/liner.asc"] = copy asc(["100 100 100", "100 0 100", "100 100 100"], 0, 0).bytes
-  io.remove("site/surveys/2010-06-01.asc")
+  write_site(asc(["100 100 100", "100 0 100", "100 100 100"], 0, 0), [])
   for year in 2015..2027 {
     for ending in ["asc", "tif", "tfw"] {
-      Fs.files["site/surveys/{year}-06-01.{ending}"] = copy asc(["130 130 130"; 3], 0, 0).bytes
+      write("surveys/{year}-06-01.{ending}", asc(["130 130 130"; 3], 0, 0))
     }
   }
 
@@ -150,18 +140,17 @@ test "at 80 by 24, the liner's notice is in sight above 24 others" {
 
 test "a floor that may be a depth has a notice, and is still used" {
   run_as_written()
-  Fs.files["site/surveys/2011-06-01.asc"] = copy asc(["14"]).bytes
-  Fs.files["site/digging.csv"] =
-    concat([floors_header, "2011-01-01,2011-02-01,100,200,110,210,Pit,5\n"])
+  write_spot("104.5 104", record("2016-01-01", "2016-02-01", floor: "5", note: "Pit"))
   Stdin.after(1s, "\r")
   Stdin.after(2s, "q")
   expect main() == 0 and Stdout.out.contains("may be a depth")
-  expect Stdout.out.contains("0.000  4.000  4.000  2010-06-01 to 2011-06-01 refill")
+  expect Stdout.out.contains("0.000  4.000  4.000  2015-06-01 to 2016-06-01 refill")
 }
 
 test "a survey in the future has a notice, and is then the latest surface" {
   run_as_written()
-  Fs.files["site/surveys/2091-06-01.asc"] = copy asc(["17"]).bytes
+  write_spot("104.5")
+  write("surveys/2091-06-01.asc", asc(["107"]))
   Stdin.after(1s, "\r")
   Stdin.after(2s, "q")
   expect main() == 0

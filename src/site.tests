@@ -1,5 +1,5 @@
 import ./column { Change }
-import ./fixtures { asc, first_column, june, record, site_of, small_site, spot }
+import ./fixtures { asc, first_column, grid_header, june, record, site_of, small_site, spot }
 import ./tolerance { Margin }
 import ./borehole
 
@@ -84,7 +84,7 @@ test "a record has to cover the center of a cell to touch the site" {
 test "a record covers a center that's on its edge, even if the cells are a tenth across" {
   (corner, at) = (each(0, 500_100_100), each(0..9))
   start = length.text(corner)
-  header = "ncols 9\nnrows 9\nxllcorner {start}\nyllcorner {start}\ncellsize 0.1\n"
+  header = grid_header(9, 9, start, start, cell_size: "0.1")
   center = corner + 100 * at + 50
   (low, high) = each((center - 10, center), (center, center + 10))
   area = [low, low, high, high].map(edge => length.text(edge)).join(",")
@@ -113,7 +113,7 @@ data Season { levels: [Level; 6], east: Shift, north: Shift, trench: Trench? }
 
 fn grid_text(words: [Text], east: Shift = 0, north: Shift = 0) -> Text {
   rows = [words[3..].join(" "), words[..3].join(" ")]
-  asc([rows[0], rows[1]], 100 + 10 * east, 200 + 10 * north)
+  asc(rows, 100 + 10 * east, 200 + 10 * north)
 }
 
 fn site_from(liner: [Base], seasons: [Season], margin: Margin = 0) -> Site {
