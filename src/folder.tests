@@ -1,13 +1,10 @@
 import tasks
 import unicode
-import ./borehole
 import ./column { Change }
 import ./disks { disk_with_site, write, write_site, write_spot }
 import ./extent { Cell }
-import ./fixtures {
-  asc, first_cell, first_cell_edges, first_column, floors_header, grid_header, records_header,
-}
-import ./history
+import ./fixtures { asc, first_cell, first_cell_edges, floors_header, grid_header, records_header }
+import ./screens { in_2016, in_2017, in_2018, in_2019, log_of }
 
 with Fs, Disk, FileInfo, FileControl = disk_with_site()
 
@@ -162,11 +159,6 @@ fn dig_under(header: Str, rest: Str) -> Text {
 
 const up_to_note = "From, To, West, South, East, North, Note"
 
-// Each layer's thickness and whether it's a refill, from the top down.
-fn layers_of(site: Site) -> List<(Int, Bool)> {
-  borehole.layers(first_column(site)).map(layer => (layer.thickness(), layer.is_refill))
-}
-
 test "a floor is read whatever its heading's capitals and spaces" {
   start = each(records_header.trim(), up_to_note)
   (headings, rest) =
@@ -174,8 +166,8 @@ test "a floor is read whatever its heading's capitals and spaces" {
   write_spot("100 110 120 119.8 130")
   write("digging.csv", dig_under("{start},{headings}", rest))
   loaded = load("site")
-  expect layers_of(loaded.site) == [(10_200, false), (14_800, true), (5000, false)]
-  expect loaded.notices.is_empty() and history.warnings(loaded.site, first_cell).is_empty()
+  expect loaded.notices.is_empty()
+  expect log_of(loaded.site) == ["10.200 {in_2019}", "14.800 {in_2018} refill", "5.000 {in_2016}"]
 }
 
 test "with no floor column, one notice names the columns that weren't read" {
@@ -185,8 +177,12 @@ test "with no floor column, one notice names the columns that weren't read" {
   write("digging.csv", dig_under("{up_to_note},{headings}", rest))
   loaded = load("site")
   expect loaded.notices == ["digging.csv has no floor column, and these weren't read: {named}."]
-  expect layers_of(loaded.site) == [(10_200, false), (9800, false), (10_000, false)]
-  expect history.warnings(loaded.site, first_cell) == ["Dug by 2018-06-01: may hide newer waste"]
+  expect log_of(loaded.site) == [
+    "! Dug by 2018-06-01: may hide newer waste",
+    "10.200 {in_2019}",
+    "9.800 {in_2017}",
+    "10.000 {in_2016}",
+  ]
 }
 
 test "two headings for one column are refused" {

@@ -2,6 +2,7 @@ import ./borehole
 import ./fixtures {
   asc, day, dug_in, first_cell, first_column, june, record, site_of, small_site, spot,
 }
+import ./screens { in_2016, in_2017, in_2018, in_2019, log_of }
 
 test "each survey says what it found" {
   site = spot("99 104 -9999 103 103 101", record("2020-01-01", "2020-01-01", note: "Pit"))
@@ -124,46 +125,49 @@ test "digging is only warned of where it was done" {
   expect warnings(site, cell).size == if cell == first_cell { 2 } else { 0 }
 }
 
-// The thicknesses from the top down, and the warnings.
-fn log_of(heights: Str, records: Str = "") -> (List<Int>, List<Text>) {
-  site = spot(heights, records)
-  (borehole.layers(first_column(site)).map(layer => layer.thickness()), warnings(site, first_cell))
-}
-
 const steep_by_2018 = "Steep drop by 2018-06-01 with no digging recorded"
 const steep_by_2019 = "Steep drop by 2019-06-01 with no digging recorded"
 
 test "a height that's far too low or too high has a warning, and the layers are kept" {
-  expect log_of("100 110 120 100.5 119.5") == ([19_000, 250, 250], [steep_by_2018])
-  expect log_of("100 110 120 0 119.5")
-    == ([19_500], [steep_by_2018, "Below the liner on 2018-06-01: taken as no waste"])
-  expect log_of("100 110 120 150 119.5") == ([11_700, 3900, 3900], [steep_by_2019])
+  expect log_of(spot("100 110 120 100.5 119.5"))
+    == ["! {steep_by_2018}", "19.000 {in_2019}", "0.250 {in_2017}", "0.250 {in_2016}"]
+  expect log_of(spot("100 110 120 0 119.5")) == [
+    "! {steep_by_2018}",
+    "! Below the liner on 2018-06-01: taken as no waste",
+    "19.500 {in_2019}",
+  ]
+  expect log_of(spot("100 110 120 150 119.5"))
+    == ["! {steep_by_2019}", "11.700 {in_2018}", "3.900 {in_2017}", "3.900 {in_2016}"]
 }
 
 test "a steep drop is more than a quarter of the waste, even across a gap" {
-  expect log_of("100 110 120 115").1.is_empty()
-  expect log_of("100 110 120 114.999").1 == [steep_by_2018]
-  expect log_of("100 110 120 -9999 114.999").1 == [steep_by_2019]
+  expect warnings(spot("100 110 120 115"), first_cell).is_empty()
+  expect warnings(spot("100 110 120 114.999"), first_cell) == [steep_by_2018]
+  expect warnings(spot("100 110 120 -9999 114.999"), first_cell) == [steep_by_2019]
 }
 
 const dug_by_2018 = "Dug by 2018-06-01: may hide newer waste"
 
 test "a dig that leaves waste has a warning, and the layers are kept" {
-  expect log_of("100 110 120 119.5", dug_in(2018)) == ([9500, 10_000], [dug_by_2018])
-  expect log_of("100 110 120 110", dug_in(2018)) == ([10_000], [dug_by_2018])
+  expect log_of(spot("100 110 120 119.5", dug_in(2018)))
+    == ["! {dug_by_2018}", "9.500 {in_2017}", "10.000 {in_2016}"]
+  expect log_of(spot("100 110 120 110", dug_in(2018))) == ["! {dug_by_2018}", "10.000 {in_2016}"]
 }
 
 test "an old warning of newer waste doesn't hide a later one of the other kind" {
   records = dug_in(2017) + dug_in(2019)
-  expect log_of("100 110 110 130 128", records)
-    == ([18_000, 10_000], ["Dug by 2019-06-01: may hide newer waste"])
-  expect log_of("100 110 108 130 130", records)
-    == ([22_000, 8000], ["Dug with no drop by 2019-06-01: may hide newer waste"])
+  expect log_of(spot("100 110 110 130 128", records))
+    == ["! Dug by 2019-06-01: may hide newer waste", "18.000 {in_2018}", "10.000 {in_2016}"]
+  expect log_of(spot("100 110 108 130 130", records)) == [
+    "! Dug with no drop by 2019-06-01: may hide newer waste",
+    "22.000 {in_2018}",
+    "8.000 {in_2016}",
+  ]
 }
 
 test "a dig down to the liner has no warning, and one with no drop has only its own" {
-  expect log_of("100 110 120 100", dug_in(2018)) == ([], [])
-  expect log_of("100 110 120 120", dug_in(2018)).1
+  expect log_of(spot("100 110 120 100", dug_in(2018))).is_empty()
+  expect warnings(spot("100 110 120 120", dug_in(2018)), first_cell)
     == ["Dug with no drop by 2018-06-01: may hide newer waste"]
 }
 

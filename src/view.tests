@@ -1,4 +1,3 @@
-// A Session runs the view with no terminal.
 import ./borehole
 import ./extent { Cell }
 import ./fixtures {
@@ -6,30 +5,16 @@ import ./fixtures {
 }
 import ./history
 import ./length { Unit }
-import ./tolerance { Margin }
-
-const up = "\x1b[A"
-const down = "\x1b[B"
-const right = "\x1b[C"
-const left = "\x1b[D"
-
-fn frame_after(keys: Str, site: Site, size: (Int, Int) = (80, 24), unit: Unit = :m) -> tui.Frame {
-  look = Look { unit, has_color: true }
-  var state = State.new(site, []), session = ui.Session.new(size)
-  session.send_keys(keys)
-  session.render((edit provider) => with ui.View = edit provider { show(site, look, edit state) })
+import ./screens {
+  Screen, down, frame_after, in_2016, in_2017, in_2018, in_2019, left, log_of, right, selected_row,
+  up, warnings_on,
 }
+import ./tolerance { Margin }
 
 fn screen_after(keys: Str) -> Text { frame_after(keys, small_site()).text() }
 
 fn reading_after(keys: Str, site: Site = small_site()) -> Text {
   selected_row(frame_after(keys, site).text())
-}
-
-// The words of the selected row of the drill log.
-fn selected_row(screen: Str) -> Text {
-  (_, rest) = screen.cut_text("▶")
-  (rest else panic("a layer is selected")).lines()[0].replace("▀", "").words().list().join(" ")
 }
 
 test "the log gives each layer's depths and dates" {
@@ -109,11 +94,6 @@ test "a doubtful spot has a warning above its layers" {
   expect screen_after("s{right}").contains("! Not surveyed here since 2016-06-01")
 }
 
-// The warnings in the drill log, a line for each.
-fn warnings_on(screen: Str) -> Text {
-  screen.lines().filter_map(line => line.cut_text("! ").1).join("\n")
-}
-
 test "a steep drop is more than 2.000, in either unit" {
   unit = each(Unit.all)
   expect warnings_on(frame_after("", spot("100 102 104 102"), unit: unit).text()) == ""
@@ -179,57 +159,43 @@ test "at 80 by 10, a partly refilled hole fits with the four other warnings" {
   expect warnings_on(screen).ends_with("Dug by 2018-06-01: may hide newer waste")
 }
 
-// The drill log's lines at 80 by 24: its warnings, and then each layer's thickness and dates.
-fn log_at(site: Site) -> List<Text> {
-  layers = borehole.layers(first_column(site))
-  rows = List.filled_by(layers.size, at => {
-    reading_after(up.repeat(layers.size) + down.repeat(at), site).words().list()[2..].join(" ")
-  })
-
-  warnings_on(frame_after("", site).text()).lines().map(line => "! {line}") + rows
-}
-
-const in_2016 = "2015-06-01 to 2016-06-01"
-const in_2017 = "2016-06-01 to 2017-06-01"
-const in_2018 = "2017-06-01 to 2018-06-01"
-
 test "a refill is dated from its floor, and stays a refill as it settles" {
   site = spot("100 110 120 119.5", dug_in(2018, "105"))
-  expect log_at(site) == ["14.500 {in_2018} refill", "5.000 {in_2016}"]
+  expect log_of(site) == ["14.500 {in_2018} refill", "5.000 {in_2016}"]
   expect frame_after("h", site).text().contains(each("dug 15.000, filled 14.500", "floor 105.000"))
-  expect log_at(spot("100 110 120 119.5 117.55", dug_in(2018, "105")))
+  expect log_of(spot("100 110 120 119.5 117.55", dug_in(2018, "105")))
     == ["13.050 {in_2018} refill", "4.500 {in_2016}"]
-  expect log_at(spot("100 110 120 119.5", dug_in(2018)))
+  expect log_of(spot("100 110 120 119.5", dug_in(2018)))
     == ["! Dug by 2018-06-01: may hide newer waste", "9.500 {in_2017}", "10.000 {in_2016}"]
 }
 
 test "a drop below the floor is settling" {
   (surface, upper, lower) =
     each(("115", "5.000", "10.000"), ("114.25", "4.750", "9.500"), ("111.25", "3.750", "7.500"))
-  expect log_at(spot("100 110 120 {surface}", dug_in(2018, "115")))
+  expect log_of(spot("100 110 120 {surface}", dug_in(2018, "115")))
     == ["{upper} {in_2017}", "{lower} {in_2016}"]
-  expect log_at(spot("100 110 120 111.249", dug_in(2018, "115")))
+  expect log_of(spot("100 110 120 111.249", dug_in(2018, "115")))
     == ["! Steep drop by 2018-06-01 with no digging recorded", "3.750 {in_2017}", "7.499 {in_2016}"]
 }
 
 test "a floor at or above the waste takes nothing, so new waste there is no refill" {
   floor = each("120", "125")
-  expect log_at(spot("100 110 120 119", dug_in(2018, floor)))
+  expect log_of(spot("100 110 120 119", dug_in(2018, floor)))
     == ["9.500 {in_2017}", "9.500 {in_2016}"]
-  expect log_at(spot("100 110 120 130", dug_in(2018, floor)))
+  expect log_of(spot("100 110 120 130", dug_in(2018, floor)))
     == ["10.000 {in_2018}", "10.000 {in_2017}", "10.000 {in_2016}"]
 }
 
 test "a floor at or below the liner takes everything" {
-  expect log_at(spot("100 110 120 119.5", dug_in(2018, each("5", "100"))))
+  expect log_of(spot("100 110 120 119.5", dug_in(2018, each("5", "100"))))
     == ["19.500 {in_2018} refill"]
 }
 
 test "the deepest cut wins, whatever the records' order" {
   (shallow, deep, blank) = (dug_in(2018, "112"), dug_in(2018, "108"), dug_in(2018))
-  expect log_at(spot("100 110 120 130", each(shallow + deep, deep + shallow)))
+  expect log_of(spot("100 110 120 130", each(shallow + deep, deep + shallow)))
     == ["22.000 {in_2018} refill", "8.000 {in_2016}"]
-  expect log_at(spot("100 110 120 130", each(shallow + blank, blank + shallow))) == [
+  expect log_of(spot("100 110 120 130", each(shallow + blank, blank + shallow))) == [
     "! Dug with no drop by 2018-06-01: may hide newer waste",
     "18.000 {in_2018} refill",
     "2.000 {in_2017}",
@@ -238,19 +204,19 @@ test "the deepest cut wins, whatever the records' order" {
 }
 
 test "a refill is found by the first survey on or after its record's last day" {
-  expect log_at(spot("100 110 120 116", record("2018-01-01", "2018-12-01", "105"))) == [
+  expect log_of(spot("100 110 120 116", record("2018-01-01", "2018-12-01", "105"))) == [
     "! Dug since the last survey: the surface may be lower",
     "6.000 {in_2017}",
     "10.000 {in_2016}",
   ]
-  expect log_at(spot("100 110 120 116 119", record("2018-01-01", "2018-12-01", "105")))
+  expect log_of(spot("100 110 120 116 119", record("2018-01-01", "2018-12-01", "105")))
     == ["14.000 2018-06-01 to 2019-06-01 refill", "5.000 {in_2016}"]
-  expect log_at(spot("100 110 120 116", record("2018-01-01", "2018-06-01", "105")))
+  expect log_of(spot("100 110 120 116", record("2018-01-01", "2018-06-01", "105")))
     == ["11.000 {in_2018} refill", "5.000 {in_2016}"]
 }
 
 test "a floor waits for a survey that sees the spot" {
-  expect log_at(spot("100 110 120 -9999", dug_in(2018, "105"))) == [
+  expect log_of(spot("100 110 120 -9999", dug_in(2018, "105"))) == [
     "! Dug since the last survey: the surface may be lower",
     "! Not surveyed here since 2017-06-01",
     "10.000 {in_2017}",
@@ -259,7 +225,7 @@ test "a floor waits for a survey that sees the spot" {
 
   site = spot("100 110 120 -9999 119.5", dug_in(2018, "105"))
   refill = "14.500 2017-06-01 to 2019-06-01 gap refill"
-  expect log_at(site) == [refill, "5.000 {in_2016}"]
+  expect log_of(site) == [refill, "5.000 {in_2016}"]
   expect selected_row(frame_after(up, site, (80, each(10, 24))).text()) == "0.000 14.500 {refill}"
 }
 
@@ -275,17 +241,15 @@ test "from 10 rows up, a refill after a gap is whole with all five warnings, how
   expect warnings_on(screen).lines().size == 5
 }
 
-const in_2019 = "2018-06-01 to 2019-06-01"
-
 // The log of a spot with these surveys, and a tolerance of 0.5.
-fn tolerant_log(heights: Str) -> List<Text> { log_at(spot(heights, margin: 500)) }
+fn tolerant_log(heights: Str) -> List<Text> { log_of(spot(heights, margin: 500)) }
 
 test "a wobble that's within tolerance makes no layer, and thins none" {
   expect tolerant_log("100 110 {each("110.3", "110.5", "109.5")} 120")
     == ["10.000 {in_2018}", "10.000 {in_2016}"]
-  expect log_at(spot("100 110 110.3 120"))
+  expect log_of(spot("100 110 110.3 120"))
     == ["9.700 {in_2018}", "0.300 {in_2017}", "10.000 {in_2016}"]
-  expect log_at(spot("100 110 112 120", margin: 2000)) == ["10.000 {in_2018}", "10.000 {in_2016}"]
+  expect log_of(spot("100 110 112 120", margin: 2000)) == ["10.000 {in_2018}", "10.000 {in_2016}"]
 }
 
 test "a change that passes the tolerance counts in full, even if it took two surveys" {
@@ -304,9 +268,9 @@ test "a survey is only below the liner if it's further than the tolerance" {
 
 test "digging records apply at a survey that's within tolerance" {
   heights = "100 110 120 119.8 130"
-  expect log_at(spot(heights, dug_in(2018, "105"), margin: 500))
+  expect log_of(spot(heights, dug_in(2018, "105"), margin: 500))
     == ["10.000 {in_2019}", "15.000 {in_2018} refill", "5.000 {in_2016}"]
-  expect log_at(spot(heights, dug_in(2018), margin: 500)) == [
+  expect log_of(spot(heights, dug_in(2018), margin: 500)) == [
     "! Dug with no drop by 2018-06-01: may hide newer waste",
     "10.000 {in_2019}",
     "10.000 {in_2017}",
@@ -323,7 +287,7 @@ test "a survey that's within tolerance has still seen the spot" {
 test "with a tolerance, the log gives the depth at which a drill would meet the liner" {
   site = spot("100 120 118", margin: 2000)
   expect frame_after("", site).text().contains("18.000 m of waste: surface 118.000")
-  expect log_at(site) == ["18.000 {in_2016}"]
+  expect log_of(site) == ["18.000 {in_2016}"]
 }
 
 test "the latest survey that saw a spot counts at its own height, until there's another" {
@@ -334,7 +298,7 @@ test "the latest survey that saw a spot counts at its own height, until there's 
   (missed, warnings) = each(("", []), ("-9999", ["! Not surveyed here since 2017-06-01"]))
   site = spot("100 110 {surface} {missed}", margin: 500)
   expect frame_after("", site).text().contains("{depth} m of waste: surface {surface}00")
-  expect log_at(site).join("\n") == (warnings + layers).join("\n")
+  expect log_of(site).join("\n") == (warnings + layers).join("\n")
   expect not frame_after("h", site).text().contains("within tolerance")
   expect tolerant_log("100 110 {surface} 120") == ["10.000 {in_2018}", "10.000 {in_2016}"]
 }
@@ -347,7 +311,7 @@ test "the latest survey may find a thin first layer, but a dip in a bare liner i
 }
 
 test "a hole that the latest survey found open has no refill, though it's within tolerance" {
-  expect log_at(spot("100 110 120 119", dug_in(2018, "119"), margin: 1000))
+  expect log_of(spot("100 110 120 119", dug_in(2018, "119"), margin: 1000))
     == ["9.000 {in_2017}", "10.000 {in_2016}"]
 }
 
@@ -391,12 +355,8 @@ test "a spot with no waste still has its warnings" {
 }
 
 test "every notice is shown at the start" {
-  site = small_site()
-  var state = State.new(site, ["First notice", "Second notice"]), session = ui.Session.new((80, 24))
-  frame = session.render((edit provider) => with ui.View = edit provider {
-    show(site, Look { unit: :m, has_color: true }, edit state)
-  })
-
+  var screen = Screen.new(small_site(), notices: ["First notice", "Second notice"])
+  frame = screen.render()
   expect frame.text().contains("First notice") and frame.text().contains("Second notice")
 }
 
@@ -522,14 +482,10 @@ test "no keys or size of screen make the view panic" (
   rows: Side,
   has_color: Bool,
 ) {
-  site = small_site()
-  var state = State.new(site, []), session = ui.Session.new((columns, rows / 3))
+  var screen = Screen.new(small_site(), (columns, rows / 3), Look { unit: :ft, has_color })
   for choice in choices.first_items(25) {
-    _ = session.render((edit provider) => with ui.View = edit provider {
-      show(site, Look { unit: :ft, has_color }, edit state)
-    })
-
-    events = session.active_events()
-    if not events.is_empty() { session.send_event(events[choice % events.size]) }
+    _ = screen.render()
+    events = screen.session.active_events()
+    if not events.is_empty() { screen.session.send_event(events[choice % events.size]) }
   }
 }
