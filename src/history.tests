@@ -2,7 +2,8 @@ import ./borehole
 import ./fixtures {
   asc, day, dug_in, first_cell, first_column, june, record, site_of, small_site, spot,
 }
-import ./screens { in_2016, in_2017, in_2018, in_2019, log_of }
+import ./length { Unit }
+import ./screens { frame_after, in_2016, in_2017, in_2018, in_2019, log_of, warnings_on }
 
 test "each survey says what it found" {
   site = spot("99 104 -9999 103 103 101", record("2020-01-01", "2020-01-01", note: "Pit"))
@@ -138,6 +139,13 @@ test "a height that's far too low or too high has a warning, and the layers are 
   ]
   expect log_of(spot("100 110 120 150 119.5"))
     == ["! {steep_by_2019}", "11.700 {in_2018}", "3.900 {in_2017}", "3.900 {in_2016}"]
+}
+
+test "a steep drop is more than 2.000, in either unit" {
+  unit = each(Unit.all)
+  expect warnings_on(frame_after("", spot("100 102 104 102"), unit: unit).text()) == ""
+  expect warnings_on(frame_after("", spot("100 102 104 101.999"), unit: unit).text())
+    == "Steep drop by 2018-06-01 with no digging recorded"
 }
 
 test "a steep drop is more than a quarter of the waste, even across a gap" {

@@ -22,9 +22,3 @@ pub Tolerance is FromText {
 pub fn Tolerance.counted(self, measured: Height, top: Height) -> Height {
   if (measured - top).abs() <= @margin { top } else { measured }
 }
-
-test "a tolerance is rounded like any height, and then has to be from 0 to 2" {
-  expect ["0", "0.5", "0.4996", "2", "2.0004", "-0.0004"].map(text => Tolerance.read(text)?.margin)
-    == [0, 500, 500, 2000, 2000, 0]
-  expect Tolerance.read(each("-0.001", "2.0006", "1e30", "inf", "0,5", "")) is none
-}

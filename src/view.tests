@@ -1,3 +1,5 @@
+// The keys, the layout and the boxes. What a floor or a tolerance does to the log is in
+// floors.tests and tolerance.tests.
 import ./borehole
 import ./extent { Cell }
 import ./fixtures {
@@ -5,11 +7,7 @@ import ./fixtures {
 }
 import ./history
 import ./length { Unit }
-import ./screens {
-  Screen, down, frame_after, in_2016, in_2017, in_2018, in_2019, left, log_of, right, selected_row,
-  up, warnings_on,
-}
-import ./tolerance { Margin }
+import ./screens { Screen, down, frame_after, left, right, selected_row, up, warnings_on }
 
 fn screen_after(keys: Str) -> Text { frame_after(keys, small_site()).text() }
 
@@ -94,13 +92,6 @@ test "a doubtful spot has a warning above its layers" {
   expect screen_after("s{right}").contains("! Not surveyed here since 2016-06-01")
 }
 
-test "a steep drop is more than 2.000, in either unit" {
-  unit = each(Unit.all)
-  expect warnings_on(frame_after("", spot("100 102 104 102"), unit: unit).text()) == ""
-  expect warnings_on(frame_after("", spot("100 102 104 101.999"), unit: unit).text())
-    == "Steep drop by 2018-06-01 with no digging recorded"
-}
-
 test "at 80 by 24, all of a spot's warnings are shown in full, and so is the selected layer" {
   site = spot("99 104 106 107 108 109 -9999", record("2020-01-01", "2020-07-01"))
   screen = frame_after("", site).text()
@@ -159,76 +150,6 @@ test "at 80 by 10, a partly refilled hole fits with the four other warnings" {
   expect warnings_on(screen).ends_with("Dug by 2018-06-01: may hide newer waste")
 }
 
-test "a refill is dated from its floor, and stays a refill as it settles" {
-  site = spot("100 110 120 119.5", dug_in(2018, "105"))
-  expect log_of(site) == ["14.500 {in_2018} refill", "5.000 {in_2016}"]
-  expect frame_after("h", site).text().contains(each("dug 15.000, filled 14.500", "floor 105.000"))
-  expect log_of(spot("100 110 120 119.5 117.55", dug_in(2018, "105")))
-    == ["13.050 {in_2018} refill", "4.500 {in_2016}"]
-  expect log_of(spot("100 110 120 119.5", dug_in(2018)))
-    == ["! Dug by 2018-06-01: may hide newer waste", "9.500 {in_2017}", "10.000 {in_2016}"]
-}
-
-test "a drop below the floor is settling" {
-  (surface, upper, lower) =
-    each(("115", "5.000", "10.000"), ("114.25", "4.750", "9.500"), ("111.25", "3.750", "7.500"))
-  expect log_of(spot("100 110 120 {surface}", dug_in(2018, "115")))
-    == ["{upper} {in_2017}", "{lower} {in_2016}"]
-  expect log_of(spot("100 110 120 111.249", dug_in(2018, "115")))
-    == ["! Steep drop by 2018-06-01 with no digging recorded", "3.750 {in_2017}", "7.499 {in_2016}"]
-}
-
-test "a floor at or above the waste takes nothing, so new waste there is no refill" {
-  floor = each("120", "125")
-  expect log_of(spot("100 110 120 119", dug_in(2018, floor)))
-    == ["9.500 {in_2017}", "9.500 {in_2016}"]
-  expect log_of(spot("100 110 120 130", dug_in(2018, floor)))
-    == ["10.000 {in_2018}", "10.000 {in_2017}", "10.000 {in_2016}"]
-}
-
-test "a floor at or below the liner takes everything" {
-  expect log_of(spot("100 110 120 119.5", dug_in(2018, each("5", "100"))))
-    == ["19.500 {in_2018} refill"]
-}
-
-test "the deepest cut wins, whatever the records' order" {
-  (shallow, deep, blank) = (dug_in(2018, "112"), dug_in(2018, "108"), dug_in(2018))
-  expect log_of(spot("100 110 120 130", each(shallow + deep, deep + shallow)))
-    == ["22.000 {in_2018} refill", "8.000 {in_2016}"]
-  expect log_of(spot("100 110 120 130", each(shallow + blank, blank + shallow))) == [
-    "! Dug with no drop by 2018-06-01: may hide newer waste",
-    "18.000 {in_2018} refill",
-    "2.000 {in_2017}",
-    "10.000 {in_2016}",
-  ]
-}
-
-test "a refill is found by the first survey on or after its record's last day" {
-  expect log_of(spot("100 110 120 116", record("2018-01-01", "2018-12-01", "105"))) == [
-    "! Dug since the last survey: the surface may be lower",
-    "6.000 {in_2017}",
-    "10.000 {in_2016}",
-  ]
-  expect log_of(spot("100 110 120 116 119", record("2018-01-01", "2018-12-01", "105")))
-    == ["14.000 2018-06-01 to 2019-06-01 refill", "5.000 {in_2016}"]
-  expect log_of(spot("100 110 120 116", record("2018-01-01", "2018-06-01", "105")))
-    == ["11.000 {in_2018} refill", "5.000 {in_2016}"]
-}
-
-test "a floor waits for a survey that sees the spot" {
-  expect log_of(spot("100 110 120 -9999", dug_in(2018, "105"))) == [
-    "! Dug since the last survey: the surface may be lower",
-    "! Not surveyed here since 2017-06-01",
-    "10.000 {in_2017}",
-    "10.000 {in_2016}",
-  ]
-
-  site = spot("100 110 120 -9999 119.5", dug_in(2018, "105"))
-  refill = "14.500 2017-06-01 to 2019-06-01 gap refill"
-  expect log_of(site) == [refill, "5.000 {in_2016}"]
-  expect selected_row(frame_after(up, site, (80, each(10, 24))).text()) == "0.000 14.500 {refill}"
-}
-
 test "from 10 rows up, a refill after a gap is whole with all five warnings, however deep" {
   (liner, lift) = each((10, 4), (5180, 50), (-999_999, 666_666))
   heights = "{liner + lift} {liner - 1} {liner + 2 * lift} -9999 {liner + 3 * lift} -9999"
@@ -239,115 +160,6 @@ test "from 10 rows up, a refill after a gap is whole with all five warnings, how
   expect selected_row(screen)
     == "0.000 {2 * lift}.000 {2 * lift}.000 2017-06-01 to 2019-06-01 gap refill"
   expect warnings_on(screen).lines().size == 5
-}
-
-// The log of a spot with these surveys, and a tolerance of 0.5.
-fn tolerant_log(heights: Str) -> List<Text> { log_of(spot(heights, margin: 500)) }
-
-test "a wobble that's within tolerance makes no layer, and thins none" {
-  expect tolerant_log("100 110 {each("110.3", "110.5", "109.5")} 120")
-    == ["10.000 {in_2018}", "10.000 {in_2016}"]
-  expect log_of(spot("100 110 110.3 120"))
-    == ["9.700 {in_2018}", "0.300 {in_2017}", "10.000 {in_2016}"]
-  expect log_of(spot("100 110 112 120", margin: 2000)) == ["10.000 {in_2018}", "10.000 {in_2016}"]
-}
-
-test "a change that passes the tolerance counts in full, even if it took two surveys" {
-  expect tolerant_log("100 110 110.501 120")
-    == ["9.499 {in_2018}", "0.501 {in_2017}", "10.000 {in_2016}"]
-  expect tolerant_log("100 110 109.499 120") == ["10.501 {in_2018}", "9.499 {in_2016}"]
-  expect tolerant_log("100 110 110.4 110.8 120")
-    == ["9.200 {in_2019}", "0.800 {in_2018}", "10.000 {in_2016}"]
-}
-
-test "a survey is only below the liner if it's further than the tolerance" {
-  expect tolerant_log("99.7 100.4 110") == ["10.000 {in_2017}"]
-  expect tolerant_log("99.4 100.4 110")
-    == ["! Below the liner on 2015-06-01: taken as no waste", "10.000 {in_2017}"]
-}
-
-test "digging records apply at a survey that's within tolerance" {
-  heights = "100 110 120 119.8 130"
-  expect log_of(spot(heights, dug_in(2018, "105"), margin: 500))
-    == ["10.000 {in_2019}", "15.000 {in_2018} refill", "5.000 {in_2016}"]
-  expect log_of(spot(heights, dug_in(2018), margin: 500)) == [
-    "! Dug with no drop by 2018-06-01: may hide newer waste",
-    "10.000 {in_2019}",
-    "10.000 {in_2017}",
-    "10.000 {in_2016}",
-  ]
-}
-
-test "a survey that's within tolerance has still seen the spot" {
-  expect tolerant_log("100 110 110.3 -9999 120")
-    == ["10.000 2017-06-01 to 2019-06-01 gap", "10.000 {in_2016}"]
-  expect tolerant_log("100 110 110.3 110") == ["10.000 {in_2016}"]
-}
-
-test "with a tolerance, the log gives the depth at which a drill would meet the liner" {
-  site = spot("100 120 118", margin: 2000)
-  expect frame_after("", site).text().contains("18.000 m of waste: surface 118.000")
-  expect log_of(site) == ["18.000 {in_2016}"]
-}
-
-test "the latest survey that saw a spot counts at its own height, until there's another" {
-  (surface, depth, layers) = each(
-    ("110.3", "10.300", ["0.300 {in_2017}", "10.000 {in_2016}"]),
-    ("109.7", "9.700", ["9.700 {in_2016}"]),
-  )
-  (missed, warnings) = each(("", []), ("-9999", ["! Not surveyed here since 2017-06-01"]))
-  site = spot("100 110 {surface} {missed}", margin: 500)
-  expect frame_after("", site).text().contains("{depth} m of waste: surface {surface}00")
-  expect log_of(site).join("\n") == (warnings + layers).join("\n")
-  expect not frame_after("h", site).text().contains("within tolerance")
-  expect tolerant_log("100 110 {surface} 120") == ["10.000 {in_2018}", "10.000 {in_2016}"]
-}
-
-test "the latest survey may find a thin first layer, but a dip in a bare liner is passed over" {
-  expect tolerant_log("100 100.3") == ["0.300 {in_2016}"]
-  expect tolerant_log("100 {each("99.7", "99.5", "100.3 99.7")}").is_empty()
-  expect tolerant_log("100 99.499") == ["! Below the liner on 2016-06-01: taken as no waste"]
-  expect tolerant_log("101 100.3 99.9") == ["! Below the liner on 2017-06-01: taken as no waste"]
-}
-
-test "a hole that the latest survey found open has no refill, though it's within tolerance" {
-  expect log_of(spot("100 110 120 119", dug_in(2018, "119"), margin: 1000))
-    == ["9.000 {in_2017}", "10.000 {in_2016}"]
-}
-
-// A row of three spots on a liner at 10, with a pit in the middle one and a trench in the last.
-fn three_spots(surveys: [List<Int?>], margin: Margin) -> Site {
-  texts = surveys.map(heights => {
-    asc([heights.map(height => length.text(height else -9_999_000)).join(" ")])
-  })
-
-  records = "2017-01-01,2017-02-01,110,200,120,210,,11\n2016-01-01,2018-02-01,120,200,130,210,,\n"
-  site_of(asc(["10 10 10"]), texts, records, margin)
-}
-
-type Measured = Int where 8000 <= it <= 16_000
-type Surveys = List<[Measured?; 3]> where 1 <= it.size <= 8
-
-test "the whole screen is that of a site whose surveys found the heights that counted" (
-  surveys: Surveys,
-  margin: Margin,
-) {
-  measured = surveys.map(heights => heights.map(height => height.map(own => Int(own))))
-  var counted = copy measured
-  for spot in 0..3 {
-    var top = 10_000
-    latest = measured.find_last_where(heights => heights[spot] is not none)
-    for at, edit heights in counted {
-      own = heights[spot] else continue
-      is_passed_over =
-        (own - top).abs() <= margin and (at != latest or (own < top and top == 10_000))
-      if is_passed_over { heights[spot] = top } else { top = max(own, 10_000) }
-    }
-  }
-
-  keys = each(left, down, right + "+")
-  expect frame_after(keys, three_spots(measured, margin)).runs()
-    == frame_after(keys, three_spots(counted, 0)).runs()
 }
 
 test "a spot with no waste still has its warnings" {
@@ -363,12 +175,6 @@ test "every notice is shown at the start" {
 test "h shows the spot's history until it's closed" {
   expect screen_after("{right}h").contains("dug 5.000 (Fire, 2016-08-01 to 2016-08-20)")
   expect screen_after("{right}h{each("\x1b", "\r", "q")}") == screen_after(right)
-}
-
-test "at 80 by 24, h says which survey was within tolerance" {
-  screen = frame_after("h", spot("100 110 120 119.8 130", dug_in(2018, "105"), margin: 500)).text()
-  expect screen.contains("119.800  dug 15.000, filled 15.000, within tolerance")
-  expect screen.count("within tolerance") == 1
 }
 
 test "h shows the history of the spot under the cursor" {
