@@ -2,6 +2,7 @@
 import io
 import system { FakeDisk }
 import ./fixtures { asc, first_cell_edges, floors_header, june, records_header, spot_grids }
+import ./folder
 
 // Two cells, surveyed twice, of which the western one is dug. It has no notices.
 pub fn disk_with_site() -> FakeDisk {
@@ -32,4 +33,10 @@ pub fn write_site(liner: Str, surveys: [Text], records: Str = "") {
 // Replaces the site with the files of the one that `spot` would build.
 pub fn write_spot(heights: Str, records: Str = "") {
   write_site(asc(["100"]), spot_grids(heights), records)
+}
+
+// The file and the reason for which the site is refused.
+pub fn refusal() -> Text {
+  _ = folder.load("site") catch e { return "{e.file}: {e.reason}" }
+  "accepted"
 }
