@@ -59,6 +59,22 @@ test "a damaged file is named, and nothing is drawn" {
   expect Log.lines == ["landfill: surveys/2015-06-01.asc: line 6: expected a name and a number"]
 }
 
+test "only the first fault is named: a survey's, the records', and then an empty liner's" {
+  survey = asc(["110 110 110"; 3])
+  write_site(asc(["-9999 -9999 -9999"; 3]), [survey], record("2016-02-01", "2016-01-01"))
+  write("surveys/june.asc", survey)
+  expect main() == 1
+  io.remove("site/surveys/june.asc")
+  expect main() == 1
+  io.remove("site/digging.csv")
+  expect main() == 1
+  expect Log.lines == [
+    "landfill: surveys/june.asc: its name isn't a date such as 2019-06-30",
+    "landfill: digging.csv: the digging ends before it starts, on line 2",
+    "landfill: liner.asc: every height is missing",
+  ]
+}
+
 test "a floor that isn't a height is refused" {
   write_spot("104.5", dug_in(2018, each("deep", "nan", "2000000")))
   expect main() == 1 and Stdout.out.is_empty()

@@ -2,7 +2,8 @@
 import extra/term_ui as ui
 import extra/tui { Frame }
 import ./borehole
-import ./fixtures { first_column }
+import ./extent { Cell }
+import ./fixtures { first_cell }
 import ./length { Unit }
 import ./paint { Look }
 import ./site { Site }
@@ -47,15 +48,17 @@ pub fn warnings_on(screen: Str) -> Text {
   screen.lines().filter_map(line => line.cut_text("! ").1).join("\n")
 }
 
-// The drill log of a `spot`, at 80 by 24: its warnings, and then each layer's thickness and dates.
-pub fn log_of(site: Site) -> List<Text> {
-  count = borehole.layers(first_column(site)).size
+// A cell's drill log at 80 by 24: its warnings, and then each layer's thickness and dates.
+pub fn log_of(site: Site, cell: Cell = first_cell) -> List<Text> {
+  center = site.extent().center_of(cell)
+  go = "g{center.east} {center.north}\r"
+  count = borehole.layers(site.column(cell) else panic("it has a liner")).size
   rows = List.filled_by(count, at => {
-    screen = frame_after(up.repeat(count) + down.repeat(at), site).text()
+    screen = frame_after(go + up.repeat(count) + down.repeat(at), site).text()
     selected_row(screen).words().list()[2..].join(" ")
   })
 
-  warnings_on(frame_after("", site).text()).lines().map(line => "! {line}") + rows
+  warnings_on(frame_after(go, site).text()).lines().map(line => "! {line}") + rows
 }
 
 // The dates in the log of a layer that was found in that year, with no gap.
