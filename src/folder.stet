@@ -5,6 +5,7 @@ import ./digging { Dig }
 import ./extent { Extent }
 import ./grid { Grid }
 import ./length
+import ./notices as notice
 import ./site { Site, Survey }
 import ./step
 import ./tolerance { Tolerance }
@@ -52,16 +53,7 @@ pub fn load(folder: Path, tolerance: Tolerance = Tolerance {}) -> Loaded {
     }
   }
 
-  for dig in site.digs {
-    if not site.is_touched_by(dig) {
-      notices.push("This digging record covers no cell of the site: {dig.title()}.")
-    }
-
-    if site.is_undercut_by(dig) {
-      notices.push("This record's floor is below the liner, so it may be a depth: {dig.title()}.")
-    }
-  }
-
+  for dig in site.digs { notices.append(notice.of_record(dig, site.liner)) }
   Loaded { site, notices }
 }
 

@@ -3,8 +3,9 @@ import io
 import tasks
 import time
 import ./disks { disk_with_site, refusal, write, write_site }
-import ./extent { Cell }
-import ./fixtures { asc, first_cell, first_cell_edges, floors_header, grid_header, records_header }
+import ./fixtures {
+  asc, first_cell, first_cell_edges, floors_header, grid_header, records_header, site_of,
+}
 import ./folder { load }
 import ./length
 
@@ -256,6 +257,13 @@ test "digging that's planned has no notice" {
   expect load("site").notices.is_empty()
 }
 
+test "a record has to cover the center of a cell" {
+  records = "2015-01-01,2015-01-01,104,204,106,206,,\n2015-01-01,2015-01-01,106,200,120,220,,\n"
+  too_far_north = "2015-01-01,2015-01-01,100,206,120,220,,\n"
+  site = site_of(asc(["1"]), [asc(["1"])], records + too_far_north)
+  expect site.digs.map(dig => covers_a_cell(dig, site.extent())) == [true, false, false]
+}
+
 // The notices for one record, which covers the cells from the west edge to `east`.
 fn notices_for(floor: Str, liner: Str, east: Int = 120) -> List<Text> {
   write("liner.asc", asc([liner]))
@@ -277,6 +285,28 @@ test "a floor has no notice if it's blank, is on or above the liner anywhere, or
   expect notices_for("5", "-9999 100", east: 110).is_empty()
   expect notices_for("5", "100 100", east: 101)
     == ["This digging record covers no cell of the site: Pit, 2016-01-01, floor 5.000."]
+}
+
+type Base = Int where 0 <= it <= 4
+type Level = Int where 0 <= it <= 9
+type Across = Int where 0 <= it <= 2
+
+// The site is 3 cells by 2. The dig covers one row, from the cell `first` to its east or west end.
+test "a floor is below the liner just if it's so at each cell that was dug" (
+  bases: [Base; 6],
+  first: Across,
+  is_north: Bool,
+  goes_east: Bool,
+  floor: Level?,
+) {
+  rows = [bases[..3], bases[3..]].map(row => row.map(base => "{base}").join(" "))
+  (from, to) = if goes_east { (Int(first), 3) } else { (0, first + 1) }
+  (row, south) = if is_north { (bases[..3], 210) } else { (bases[3..], 200) }
+  edges = "{100 + 10 * from},{south},{100 + 10 * to},{south + 10}"
+  written = floor.map(level => "{level}") else ""
+  site = site_of(asc(rows), [asc(rows)], "2015-01-01,2015-02-01,{edges},,{written}\n")
+  expect is_floor_below(site.digs[0], site.liner)
+    == (floor is some(height) and row[from..to].all(base => height < base))
 }
 
 // A grid that may be damaged, which gets a notice unless it's refused.

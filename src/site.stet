@@ -144,38 +144,3 @@ pub fn Site.depth(self, cell: Cell) -> Thickness? {
 pub fn Site.is_current(self, column: Column) -> Bool {
   column.visits.last()?.survey == @surveys.size - 1
 }
-
-// Whether the record covers any cell. One that doesn't probably has the wrong coordinates.
-pub fn Site.is_touched_by(self, dig: Dig) -> Bool {
-  not @columns_under(dig).is_empty() and not @rows_under(dig).is_empty()
-}
-
-// Whether the record covers cells that have a liner, and its floor is below the liner at them all.
-pub fn Site.is_undercut_by(self, dig: Dig) -> Bool {
-  floor = dig.floor.height else return false
-  columns = @columns_under(dig)
-  var has_liner = false
-  for row in @rows_under(dig) {
-    for column in columns {
-      base = @liner.at(Cell { column, row }) else continue
-      if base <= floor { return false }
-      has_liner = true
-    }
-  }
-
-  has_liner
-}
-
-fn Site.columns_under(self, dig: Dig) -> List<Int> {
-  extent = @extent()
-  List
-    .filled_by(extent.columns, column => column)
-    .filter(column => dig.has_easting(extent.center_of(Cell { column, row: 0 }).east))
-}
-
-fn Site.rows_under(self, dig: Dig) -> List<Int> {
-  extent = @extent()
-  List
-    .filled_by(extent.rows, row => row)
-    .filter(row => dig.has_northing(extent.center_of(Cell { column: 0, row }).north))
-}

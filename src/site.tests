@@ -2,6 +2,7 @@ import ./column { Change }
 import ./fixtures { asc, first_column, grid_header, june, record, site_of, small_site, spot }
 import ./tolerance { Margin }
 import ./borehole
+import ./notices
 
 fn thicknesses(site: Site, column: Int, row: Int) -> List<Thickness>? {
   site.column(Cell { column, row })?.thicknesses
@@ -73,13 +74,6 @@ test "a site needs a liner, and surveys on different days" {
   expect spot("101", liner: "-9999") fails Unusable.no_liner
 }
 
-test "a record has to cover the center of a cell to touch the site" {
-  records = "2015-01-01,2015-01-01,104,204,106,206,,\n2015-01-01,2015-01-01,106,200,120,220,,\n"
-  too_far_north = "2015-01-01,2015-01-01,100,206,120,220,,\n"
-  site = site_of(asc(["1"]), [asc(["1"])], records + too_far_north)
-  expect site.digs.map(dig => site.is_touched_by(dig)) == [true, false, false]
-}
-
 // Floats can't hold tenths exactly, so these centers come out a hair to either side of the edge.
 test "a record covers a center that's on its edge, even if the cells are a tenth across" {
   (corner, at) = (each(0, 500_100_100), each(0..9))
@@ -91,7 +85,7 @@ test "a record covers a center that's on its edge, even if the cells are a tenth
   flat = header + "1 ".repeat(81)
   site = site_of(flat, [flat], "2015-01-01,2015-01-01,{area},,\n")
   expect site.digs_at(Cell { column: at, row: at }).size == 1
-  expect site.is_touched_by(site.digs[0])
+  expect notices.of_record(site.digs[0], site.liner).is_empty()
 }
 
 test "the map's depth is the column's" {
@@ -219,15 +213,4 @@ test "the relief is that of the site's columns" (
   expect columns.map(column => column.liner).min() == site.relief.lowest
   expect columns.map(column => column.surface()).max() == site.relief.highest
   expect columns.map(column => column.depth).max() == site.relief.deepest
-}
-
-test "a floor undercuts the site just if it's below the liner at each cell that was dug" (
-  liner: [Base; 6],
-  first: Season,
-  trench: Trench,
-) {
-  site = site_from(liner, [Season { ..first, trench }])
-  dug = List.filled_by(6, at => at).filter(at => trench.has(Cell { column: at % 3, row: at / 3 }))
-  expect site.is_undercut_by(site.digs[0])
-    == (trench.floor is some(floor) and dug.all(at => floor < liner[at]))
 }
