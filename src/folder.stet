@@ -3,6 +3,7 @@ import io
 import time { Date }
 import ./digging { Dig }
 import ./extent { Extent }
+import ./file_names
 import ./grid { Grid }
 import ./length
 import ./notices as notice
@@ -15,9 +16,6 @@ pub data Refusal { file: Text, reason: Text }
 
 // The notices tell the user about anything that was accepted, but may not be what she meant.
 pub data Loaded { site: Site, notices: List<Text> }
-
-// Mapping software writes these beside a grid.
-const sidecar_endings = [".prj", ".xml", ".ovr"]
 
 // A spot is named to a thousandth, so smaller cells couldn't be told apart.
 const min_cell_size = 0.001
@@ -80,50 +78,35 @@ fn note_stray_grids(folder: Path, edit notices: List<Text>) {
     return
   }
 
-  // On a disk that ignores capitals, the liner may be listed as Liner.asc.
-  liner = names.first_where(name => name == "liner.asc")
-    else names.first_where(name => name.equals_no_case_ascii("liner.asc"))
-  for name in names {
-    if is_grid(name) and name != liner {
-      notices.push("{name} was left out, because it isn't in surveys/.")
-    }
+  for name in file_names.stray_grids(names) {
+    notices.push("{name} was left out, because it isn't in surveys/.")
   }
-}
-
-fn is_hidden(name: Str) -> Bool { name.starts_with(".") }
-
-fn is_grid(name: Str) -> Bool { not is_hidden(name) and name.lower_ascii().ends_with(".asc") }
-
-// A sidecar has its grid's name, up to the first dot.
-fn is_sidecar(name: Str, grids: [Text]) -> Bool {
-  sidecar_endings.any(ending => name.lower_ascii().ends_with(ending))
-    and grids.any(grid => grid.cut('.').0 == name.cut('.').0)
 }
 
 fn read_surveys(folder: Path, liner: Extent, edit notices: List<Text>) -> List<Survey> {
   names = io.list_names(folder) catch e { fail unreadable("surveys", e) }
   today = time.date(Clock.now())
-  grids = names.filter(name => is_grid(name))  // Each is loaded, or else the site is refused.
   var surveys = List<Survey>()
-  for name in names {
-    (file, lower) = ("surveys/{name}", name.lower_ascii())
-    if is_hidden(name) or is_sidecar(name, grids) { continue }
-    stem = lower.strip_suffix(".asc") else {
-      notices.push("{file} was left out, because it isn't an .asc file.")
-      continue
+  for at, kind in file_names.kinds(names) {
+    file = "surveys/{names[at]}"
+    match kind {
+      :ignored => {}
+      :not_a_grid => notices.push("{file} was left out, because it isn't an .asc file.")
+      :undated_grid => fail Refusal { file, reason: "its name isn't a date such as 2019-06-30" }
+      :survey(date) => {
+        // `today` is in UTC, so it may already be tomorrow at the site.
+        if time.days_between(today, date) > 1 {
+          notices.push("{file} is dated in the future. If that's a slip, every depth may be wrong.")
+        }
+
+        heights = read_grid("{folder}/{names[at]}", file, edit notices)
+        survey = Survey.new(date, heights, liner) catch e {
+          fail Refusal { file, reason: e.message }
+        }
+
+        surveys.push(survey)
+      }
     }
-
-    date = Date.parse(stem)
-      else fail Refusal { file, reason: "its name isn't a date such as 2019-06-30" }
-
-    // `today` is in UTC, so it may already be tomorrow at the site.
-    if time.days_between(today, date) > 1 {
-      notices.push("{file} is dated in the future. If that's a slip, every depth may be wrong.")
-    }
-
-    heights = read_grid("{folder}/{name}", file, edit notices)
-    survey = Survey.new(date, heights, liner) catch e { fail Refusal { file, reason: e.message } }
-    surveys.push(survey)
   }
 
   surveys
