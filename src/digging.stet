@@ -62,11 +62,15 @@ fn column_for(heading: Str) -> Text? {
   csv.column_names<Dig>().first_where(name => name.equals_no_case_ascii(unicode.trim(heading)))
 }
 
-// With no floor column, any column that isn't read may have the floors. Returns their headings.
-pub fn possible_floors(text: Str) -> List<Text> {
-  headings = csv.named_reader(text, ',').names.map(heading => "{unicode.trim(heading)}")
-  if headings.any(heading => column_for(heading) == "floor") { return [] }
-  headings.filter(heading => not heading.is_empty() and column_for(heading) is none)
+// Whether a file has a floor column, and the headings of the columns that aren't read.
+pub data Headings { has_floor: Bool, unread: List<Text> }
+
+pub fn headings(text: Str) -> Headings {
+  typed = csv.named_reader(text, ',').names.map(heading => "{unicode.trim(heading)}")
+  Headings {
+    has_floor: typed.any(heading => column_for(heading) == "floor"),
+    unread: typed.filter(heading => not heading.is_empty() and column_for(heading) is none),
+  }
 }
 
 // Returns the line of each row that may have swallowed the next. Between two stray quotes, one cell

@@ -96,5 +96,6 @@ test "under any headings, a spreadsheet's blank rows are skipped, and a bad row 
 
 test "two headings that aren't read may differ in just their capitals" {
   text = header.replace("\n", ",crew,Crew\n")
-  expect parse(text).is_empty() and possible_floors(text) == ["crew", "Crew"]
+  expect parse(text).is_empty()
+  expect headings(text) == Headings { has_floor: false, unread: ["crew", "Crew"] }
 }

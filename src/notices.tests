@@ -1,13 +1,11 @@
 // The notices that a site gets as it's loaded.
 import io
 import tasks
-import time
 import ./disks { disk_with_site, refusal, write, write_site }
 import ./fixtures {
   asc, first_cell, first_cell_edges, floors_header, grid_header, records_header, site_of,
 }
 import ./folder { load }
-import ./length
 
 with Fs, Disk, FileInfo, FileControl = disk_with_site()
 
