@@ -99,11 +99,8 @@ pub fn Column.new(
     invariant are_counted(column.visits, liner, tolerance, latest)
 
     measured = reading.height else continue
-
-    // The latest survey gives the depth to the liner, so no tolerance may move it. A dip in a bare
-    // liner is no waste either way.
-    is_exact = survey == latest and (column.depth > 0 or measured >= liner)
-    height = if is_exact { measured } else { tolerance.counted(measured, column.surface()) }
+    is_latest = survey == latest
+    height = tolerance.counted(measured, is_latest, column.surface(), liner)
     column.record(survey, reading.date, measured, height, digs)
   }
 

@@ -18,7 +18,19 @@ pub Tolerance is FromText {
   }
 }
 
-// The height that counts for a survey which measured this, where the earlier ones left `top`.
-pub fn Tolerance.counted(self, measured: Height, top: Height) -> Height {
+// The height that counts for a survey, at a spot where the earlier ones left waste up to `top`.
+// That's the liner if they left none.
+pub fn Tolerance.counted(
+  self,
+  measured: Height,
+  is_latest: Bool,
+  top: Height,
+  liner: Height,
+) -> Height {
+  // The latest survey gives the depth to the liner, so no tolerance may move it. But a dip in a
+  // bare liner is no waste either way.
+  is_dip_in_bare_liner = top == liner and measured < liner
+  if is_latest and not is_dip_in_bare_liner { return measured }
+
   if (measured - top).abs() <= @margin { top } else { measured }
 }
