@@ -121,7 +121,7 @@ pub fn App.selected(self, column: Column, layers: [Layer]) -> Size? {
     at < layers.size and layers[at].top <= @depth_in(column) < layers[at].bottom
   }
 
-  claim if borehole.reach(layers, column.depth) { (result is none) == (column.depth == 0) }
+  claim if borehole.run_down_to(layers, column.depth) { (result is none) == (column.depth == 0) }
 
   borehole.find(layers, @depth_in(column))
 }

@@ -21,7 +21,7 @@ pub fn Layer.thickness(self) -> Int { @bottom - @top }
 
 pub fn layers(column: Column) -> List<Layer> {
   claim result.sum(layer => layer.bottom - layer.top) == column.depth
-  claim reach(result, column.depth)
+  claim run_down_to(result, column.depth)
   claim every layer in result {
     any at in 0..column.visits.size { is_layer_of(layer, column, at) }
   }
@@ -34,7 +34,7 @@ pub fn layers(column: Column) -> List<Layer> {
   var found = List<Layer>(), top: Thickness = 0
   for at, thickness in reverse column.thicknesses {
     invariant top == column.thicknesses[at..].sum()
-    invariant reach(found, top)
+    invariant run_down_to(found, top)
 
     if thickness == 0 { continue }
     visit = column.visits[at]
@@ -57,7 +57,7 @@ pub fn layers(column: Column) -> List<Layer> {
 }
 
 // The layers run from the surface to `depth`, with no gap or overlap.
-pub spec fn reach(found: [Layer], depth: Int) -> Bool {
+pub spec fn run_down_to(found: [Layer], depth: Int) -> Bool {
   depth == (found.last()?.bottom else 0) and every i in 0..found.size {
     found[i].top < found[i].bottom and found[i].top == if i > 0 { found[i - 1].bottom } else { 0 }
   }

@@ -5,7 +5,7 @@ import ./stack
 import ./tolerance { Tolerance }
 
 // One survey's height at the spot, which is none if the survey missed it.
-pub data Reading { date: Date, height: Height? }
+pub data Reading { date: Date, measured: Height? }
 
 // The first and last days of some recorded digging, and the height that it reached, if that's
 // known.
@@ -16,8 +16,8 @@ pub data Period { from: Date, to: Date, floor: Height? = none }
 pub data Change { dug: Thickness = 0, settled: Thickness = 0, filled: Thickness = 0 }
 
 // A survey that saw the spot. `survey` is its position among all of the site's surveys. `measured`
-// is its own height, and `height` is the one that counted, which the layers and warnings go by.
-pub data Visit { survey: Size, date: Date, measured: Height, height: Height, change: Change }
+// is its own height, and `counted` is the one that the layers and warnings go by.
+pub data Visit { survey: Size, date: Date, measured: Height, counted: Height, change: Change }
 
 // `thicknesses[i]` is what's left of the waste that `visits[i]` was the first to see.
 pub type Column {
@@ -31,7 +31,7 @@ pub type Column {
     every earlier in 0..later { @visits[earlier].survey < @visits[later].survey }
   }
   claim @thicknesses.sum() == @depth
-  claim @depth == if @visits.last() is some(latest) { max(latest.height - @liner, 0) } else { 0 }
+  claim @depth == if @visits.last() is some(latest) { max(latest.counted - @liner, 0) } else { 0 }
   claim every i in 0..@visits.size { @thicknesses[..i + 1].sum() == top_of(i, @visits, @liner) }
 
   // However much is dug or settles later, a layer never has more waste than its survey found.
@@ -40,7 +40,7 @@ pub type Column {
   }
 
 pub spec fn depth_at(visit: Int, visits: [Visit], liner: Int) -> Int {
-  if 0 <= visit < visits.size { max(visits[visit].height - liner, 0) } else { 0 }
+  if 0 <= visit < visits.size { max(visits[visit].counted - liner, 0) } else { 0 }
 }
 
 // How much of the previous visit's waste was left by the digging before this one.
@@ -93,15 +93,15 @@ pub fn Column.new(
   claim are_counted(result.visits, liner, tolerance, result.visits.last()?.survey)
   claim follow_the_records(result.visits, liner, digs)
 
-  latest = readings.find_last_where(reading => reading.height is not none)
+  latest = readings.find_last_where(reading => reading.measured is not none)
   var column = Column { liner }
   for survey, reading in readings {
     invariant are_counted(column.visits, liner, tolerance, latest)
 
-    measured = reading.height else continue
+    measured = reading.measured else continue
     is_latest = survey == latest
-    height = tolerance.counted(measured, is_latest, column.surface(), liner)
-    column.record(survey, reading.date, measured, height, digs)
+    counted = tolerance.counted(measured, is_latest, column.surface(), liner)
+    column.record(survey, reading.date, measured, counted, digs)
   }
 
   column
@@ -111,10 +111,12 @@ pub fn Column.new(
 pub spec fn are_visits_of(visits: [Visit], readings: [Reading]) -> Bool {
   (every i in 0..visits.size {
     visits[i].survey < readings.size
-      and readings[visits[i].survey] == Reading { date: visits[i].date, height: visits[i].measured }
+      and readings[visits[i].survey]
+        == Reading { date: visits[i].date, measured: visits[i].measured }
       and survey_after(visits, i) <= visits[i].survey
-      and every k in survey_after(visits, i)..visits[i].survey { readings[k].height is none }
-  }) and every k in survey_after(visits, visits.size)..readings.size { readings[k].height is none }
+      and every k in survey_after(visits, i)..visits[i].survey { readings[k].measured is none }
+  })
+    and every k in survey_after(visits, visits.size)..readings.size { readings[k].measured is none }
 }
 
 // The position of the survey that follows the first `count` visits.
@@ -129,7 +131,7 @@ pub spec fn are_counted(visits: [Visit], liner: Int, tolerance: Tolerance, lates
     top = liner + depth_at(i - 1, visits, liner)
     is_near = top - tolerance.margin <= visits[i].measured <= top + tolerance.margin
     may_move = visits[i].survey != latest or (top == liner and visits[i].measured < liner)
-    visits[i].height == if is_near and may_move { top } else { visits[i].measured }
+    visits[i].counted == if is_near and may_move { top } else { visits[i].measured }
   }
 }
 
@@ -141,13 +143,13 @@ spec fn follow_the_records(visits: [Visit], liner: Int, digs: [Period]) -> Bool 
 
 spec fn is_explained(visit: Visit, previous: Visit?, liner: Int, digs: [Period]) -> Bool {
   last = previous else return visit.change.dug == 0 and makes_up_the_rest(visit, liner, liner)
-  cut = max(last.height, liner) - visit.change.dug
+  cut = max(last.counted, liner) - visit.change.dug
   makes_up_the_rest(visit, cut, liner)
     and (every dig in digs {
-      not comes_between(dig, last, visit) or cut <= reach(dig, visit, liner)
+      not comes_between(dig, last, visit) or cut <= cut_height(dig, visit, liner)
     })
     and (visit.change.dug == 0 or any dig in digs {
-      comes_between(dig, last, visit) and cut == reach(dig, visit, liner)
+      comes_between(dig, last, visit) and cut == cut_height(dig, visit, liner)
     })
 }
 
@@ -156,8 +158,8 @@ spec fn comes_between(dig: Period, earlier: Visit, later: Visit) -> Bool {
 }
 
 // The height down to which one record takes the waste, at this visit.
-pub spec fn reach(dig: Period, visit: Visit, liner: Int) -> Int {
-  surface = max(visit.height, liner)
+pub spec fn cut_height(dig: Period, visit: Visit, liner: Int) -> Int {
+  surface = max(visit.counted, liner)
   match dig.floor {
     none => surface
     some(floor) => if visit.date < dig.to and surface > floor { surface } else { max(floor, liner) }
@@ -166,7 +168,7 @@ pub spec fn reach(dig: Period, visit: Visit, liner: Int) -> Int {
 
 // From the height that the digging left, the surface was reached by settling or by filling.
 pub spec fn makes_up_the_rest(visit: Visit, cut: Int, liner: Int) -> Bool {
-  rise = max(visit.height, liner) - cut
+  rise = max(visit.counted, liner) - cut
   visit.change.filled == max(rise, 0) and visit.change.settled == max(-rise, 0)
 }
 
@@ -175,13 +177,13 @@ fn Column.record(
   survey: Size,
   date: Date,
   measured: Height,
-  height: Height,
+  counted: Height,
   digs: [Period],
 ) {
   proved require every visit in @visits { visit.survey < survey }
   claim @liner == old @liner
   claim @visits.last() is some(visit)
-    and visit == Visit { survey, date, measured, height, change: visit.change }
+    and visit == Visit { survey, date, measured, counted, change: visit.change }
     and is_explained(visit, (old @visits).last(), @liner, digs)
     and @visits == old @visits + [visit]
 
@@ -200,35 +202,36 @@ fn Column.record(
   claim @thicknesses.last() == max(@depth - (old @depth - @visits[count].change.dug), 0)
 
   // A survey below the liner finds no waste. `is_below_liner` reports it.
-  depth: Thickness = max(height - @liner, 0)
-  left = @left_by(digs, date, height)
+  depth: Thickness = max(counted - @liner, 0)
+  left = @left_by(digs, date, counted)
   (settled, filled) = (max(left - depth, 0), max(depth - left, 0))
   dug = @depth - left
   if dug > 0 { @thicknesses = stack.dug(@thicknesses, left) }
   if settled > 0 { @thicknesses = stack.settled(@thicknesses, left, depth) }
 
   @thicknesses.push(filled)
-  @visits.push(Visit { survey, date, measured, height, change: Change { dug, settled, filled } })
+  @visits.push(Visit { survey, date, measured, counted, change: Change { dug, settled, filled } })
+
   @depth = depth
 }
 
 // How much of the waste is left by the digging before this survey. The deepest cut wins.
-fn Column.left_by(self, digs: [Period], date: Date, height: Height) -> Thickness {
+fn Column.left_by(self, digs: [Period], date: Date, surface: Height) -> Thickness {
   last = @visits.last() else return 0
   var left = @depth
   for dig in digs {
     if dig.falls_between(last.date, date) {
-      left = min(left, max(dig.cut_by(date, height) - @liner, 0))
+      left = min(left, max(dig.cut_by(date, surface) - @liner, 0))
     }
   }
 
   left
 }
 
-pub fn Column.is_below_liner(self, visit: Visit) -> Bool { visit.height < @liner }
+pub fn Column.is_below_liner(self, visit: Visit) -> Bool { visit.counted < @liner }
 
 // How deep the waste was when this visit saw it.
-pub fn Column.depth_on(self, visit: Visit) -> Thickness { max(visit.height - @liner, 0) }
+pub fn Column.depth_on(self, visit: Visit) -> Thickness { max(visit.counted - @liner, 0) }
 
 // The top of the waste, or the liner if there's none.
 pub fn Column.surface(self) -> Height { @liner + @depth }

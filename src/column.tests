@@ -95,7 +95,7 @@ test "the order of the records doesn't matter" (heights: List<Height?>, digs: Li
 // The heights that count with a tolerance of 50, once a later survey has seen the spot.
 fn counted(heights: [Height?]) -> List<Height> {
   visits = yearly(heights + [5000], margin: 50).visits
-  visits[..visits.size - 1].map(visit => visit.height)
+  visits[..visits.size - 1].map(visit => visit.counted)
 }
 
 test "a survey that's no further from the top than the tolerance counts as finding that top" {
@@ -138,6 +138,6 @@ test "each visit keeps its own height, and counts at one within the tolerance of
   readings = heights.map(height => height.map(near => Height(near)))
   for visit in yearly(readings, digs, margin).visits {
     expect visit.measured == heights[visit.survey]
-    expect (visit.height - visit.measured).abs() <= margin
+    expect (visit.counted - visit.measured).abs() <= margin
   }
 }

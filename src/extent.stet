@@ -34,7 +34,7 @@ pub table Mismatch | message: Str {
 }
 
 // Exported coordinates are rounded, so two grids may disagree by this fraction of a cell.
-const tolerance = 0.01
+const max_misalignment = 0.01
 
 pub fn Extent.has(self, cell: Cell) -> Bool {
   0 <= cell.column < @columns and 0 <= cell.row < @rows
@@ -64,7 +64,7 @@ fn Extent.cells_in(self, distance: F64) -> F64 {
 // Returns the cell of `liner` on which this extent's south-west cell lies, which may be outside it.
 pub fn Extent.offset_in(self, liner: Extent) -> Cell {
   drift = (@cell_size - liner.cell_size).abs() * F64(max(@columns, @rows))
-  if drift > tolerance * liner.cell_size { fail Mismatch.cell_size }
+  if drift > max_misalignment * liner.cell_size { fail Mismatch.cell_size }
 
   growth = @cell_size / liner.cell_size - 1.0
   east = (@corner.east - liner.corner.east) / liner.cell_size
@@ -81,6 +81,9 @@ fn whole_cells(cells: F64, growth: F64, count: Count, liner_count: Count) -> Int
   whole = cells.round().to_int(1 - count, liner_count - 1) else fail Mismatch.elsewhere
   near_error = cells - F64(whole)
   far_error = near_error + growth * F64(count)
-  if near_error.abs() > tolerance or far_error.abs() > tolerance { fail Mismatch.alignment }
+  if near_error.abs() > max_misalignment or far_error.abs() > max_misalignment {
+    fail Mismatch.alignment
+  }
+
   whole
 }

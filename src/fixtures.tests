@@ -18,7 +18,8 @@ pub fn june(year: Int) -> Date { day("{year}-06-01") }
 
 // Builds a column on a liner at 1000, from yearly surveys.
 pub fn yearly(heights: [Height?], digs: [Period] = [], margin: Margin = 0) -> Column {
-  readings = List.filled_by(heights.size, i => Reading { date: june(2015 + i), height: heights[i] })
+  readings =
+    List.filled_by(heights.size, i => Reading { date: june(2015 + i), measured: heights[i] })
   Column.new(1000, readings, digs, Tolerance { margin })
 }
 

@@ -6,7 +6,7 @@ import ./site { Site }
 import ./length
 
 // A drop of up to 2.000, in either unit, is never steep, however thin the waste is.
-const max_gentle_drop = 2000
+const steep_drop_threshold = 2000
 
 // One line for each survey, with the latest first.
 pub fn lines(site: Site, cell: Cell) -> List<Text> {
@@ -29,7 +29,7 @@ fn describe(column: Column, at: Size, digs: [Dig]) -> Text {
     .map(((word, amount)) => "{word} {length.text(amount)}")
 
   var text = if parts.is_empty() { "no change" } else { parts.join(", ") }
-  if visit.height != visit.measured { text.add(", within tolerance") }
+  if visit.counted != visit.measured { text.add(", within tolerance") }
   if column.is_below_liner(visit) { text.add(", below the liner") }
   for dig in digs_before(column, at, digs) { text.add(" ({dig.title()})") }
   text
@@ -60,7 +60,7 @@ pub fn warnings(site: Site, cell: Cell) -> List<Text> {
           and (every later in at + 1..column.visits.size {
             not may_hide_a_refill(site, cell, column, later)
           }) {
-        if now.height < before.height {
+        if now.counted < before.counted {
           result.has("Dug by {now.date}: may hide newer waste")
         } else {
           result.has("Dug with no drop by {now.date}: may hide newer waste")
@@ -88,7 +88,7 @@ pub fn warnings(site: Site, cell: Cell) -> List<Text> {
 
   if hidden_refill(site, cell, column) is some(at) {
     (before, now) = (column.visits[at - 1], column.visits[at])
-    if now.height < before.height {
+    if now.counted < before.counted {
       found.push("Dug by {now.date}: may hide newer waste")
     } else {
       found.push("Dug with no drop by {now.date}: may hide newer waste")
@@ -107,7 +107,7 @@ fn steep_drop(column: Column) -> Size? {
     visit = column.visits[at]
     left = column.depth_on(column.visits[at - 1]) - visit.change.dug
     drop = left - column.depth_on(visit)
-    if 4 * drop > left and drop > max_gentle_drop { return at }
+    if 4 * drop > left and drop > steep_drop_threshold { return at }
   }
 
   none
@@ -132,7 +132,7 @@ fn hidden_refill(site: Site, cell: Cell, column: Column) -> Size? {
   // A floor says how deep the hole went, so it hides nothing.
   floorless = site.digs_at(cell).filter(dig => dig.floor.height is none)
   for at in reverse 1..column.visits.size {
-    lower = min(column.visits[at - 1].height, column.visits[at].height)
+    lower = min(column.visits[at - 1].counted, column.visits[at].counted)
     if lower > column.liner and not digs_before(column, at, floorless).is_empty() { return at }
   }
 
@@ -142,7 +142,7 @@ fn hidden_refill(site: Site, cell: Cell, column: Column) -> Size? {
 // Digging with no floor, between two surveys that both found waste, may have been refilled.
 spec fn may_hide_a_refill(site: Site, cell: Cell, column: Column, at: Int) -> Bool {
   0 < at < column.visits.size
-    and min(column.visits[at - 1].height, column.visits[at].height) > column.liner
+    and min(column.visits[at - 1].counted, column.visits[at].counted) > column.liner
     and any dig in site.digs {
       dig.floor.height is none
         and site.was_dug_by(dig, cell, column.visits[at - 1], column.visits[at])

@@ -119,7 +119,7 @@ pub fn Site.column(self, cell: Cell) -> Column? {
   }
 
   base = try @liner.at(cell)
-  readings = @surveys.map(survey => Reading { date: survey.date, height: survey.at(cell) })
+  readings = @surveys.map(survey => Reading { date: survey.date, measured: survey.at(cell) })
   column = Column.new(base, readings, @periods_at(cell), @tolerance)
   proof visits_are_sightings(column.visits, readings, @surveys, cell)
   column

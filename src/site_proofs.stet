@@ -117,7 +117,7 @@ pub proof fn no_record_digs_below_its_floor(site: Site, cell: Cell) {
       now.change.dug == 0 or any dig in site.digs {
         site.was_dug_by(dig, cell, before, now)
           and if dig.floor.height is some(floor) {
-            floor <= before.height - now.change.dug
+            floor <= before.counted - now.change.dug
           } else {
             true
           }
@@ -134,7 +134,7 @@ pub proof fn with_no_floors_a_drop_is_all_one_kind(site: Site, cell: Cell) {
   claim if site.column(cell) is some(column) {
     every i in 1..column.visits.size {
       (before, now) = (column.visits[i - 1], column.visits[i])
-      rise = max(now.height, column.liner) - max(before.height, column.liner)
+      rise = max(now.counted, column.liner) - max(before.counted, column.liner)
       was_dug = any dig in site.digs { site.was_dug_by(dig, cell, before, now) }
       now.change.filled == max(rise, 0)
         and now.change.dug == (if was_dug { max(-rise, 0) } else { 0 })
@@ -149,7 +149,7 @@ pub proof fn no_height_drifts(site: Site, cell: Cell) {
   claim if site.column(cell) is some(column) {
     every visit in column.visits {
       site.surveys[visit.survey].at(cell) is some(own)
-        and (visit.height - own).abs() <= site.tolerance.margin
+        and (visit.counted - own).abs() <= site.tolerance.margin
     }
   }
 }
@@ -161,7 +161,7 @@ pub proof fn no_wobble_is_a_layer(site: Site, cell: Cell) {
     every at in 0..column.visits.size {
       (visit, is_latest) = (column.visits[at], at == column.visits.size - 1)
       (is_latest or visit.change.dug > 0 or not 0 < visit.change.filled <= site.tolerance.margin)
-        and (visit.height >= column.liner or visit.measured < column.liner)
+        and (visit.counted >= column.liner or visit.measured < column.liner)
     }
   }
 }
@@ -181,7 +181,7 @@ spec fn are_sightings(visits: [Visit], surveys: [Survey], cell: Cell) -> Bool {
 proof fn visits_are_sightings(visits: [Visit], readings: [Reading], surveys: [Survey], cell: Cell) {
   require column.are_visits_of(visits, readings) and readings.size == surveys.size
   require every k in 0..surveys.size {
-    readings[k].date == surveys[k].date and readings[k].height == surveys[k].at(cell)
+    readings[k].date == surveys[k].date and readings[k].measured == surveys[k].at(cell)
   }
 
   claim are_sightings(visits, surveys, cell)
@@ -197,12 +197,12 @@ pub spec fn Site.was_dug_by(self, dig: Dig, cell: Cell, before: Visit, now: Visi
 }
 
 spec fn Site.explains(self, cell: Cell, before: Visit, now: Visit, liner: Int) -> Bool {
-  cut = max(before.height, liner) - now.change.dug
+  cut = max(before.counted, liner) - now.change.dug
   column.makes_up_the_rest(now, cut, liner)
     and (every dig in @digs {
-      not @was_dug_by(dig, cell, before, now) or cut <= column.reach(dig.period(), now, liner)
+      not @was_dug_by(dig, cell, before, now) or cut <= column.cut_height(dig.period(), now, liner)
     })
     and (now.change.dug == 0 or any dig in @digs {
-      @was_dug_by(dig, cell, before, now) and cut == column.reach(dig.period(), now, liner)
+      @was_dug_by(dig, cell, before, now) and cut == column.cut_height(dig.period(), now, liner)
     })
 }

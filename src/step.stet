@@ -4,7 +4,7 @@ import ./grid { Grid }
 import ./length { Thickness }
 
 // A difference of up to 2.000, in either unit, is never a step, however small the cells are.
-const max_gentle_drop = 2000
+const step_threshold = 2000
 
 // The cell `lower` is `drop` below one that shares a side with it.
 pub data Step { lower: Cell, drop: Thickness }
@@ -15,7 +15,7 @@ pub fn largest(liner: Grid) -> Step? {
 
   // Dividing rounds as reading the cell size did, so a drop of just that size isn't more.
   is_steep = F64(steepest.drop) / 1000.0 > liner.extent.cell_size
-  if is_steep and steepest.drop > max_gentle_drop { steepest } else { none }
+  if is_steep and steepest.drop > step_threshold { steepest } else { none }
 }
 
 // On a level liner, the drop is 0.
