@@ -8,8 +8,8 @@ import ./extent { Count }
 import ./paint { Look }
 import ./site { Site }
 import ./span { Span }
-import ./history
 import ./length
+import ./warnings
 
 // The warnings are worded to fit in this many columns.
 const min_width = 56
@@ -38,7 +38,7 @@ pub fn width(site: Site, look: Look) -> Int {
 }
 
 // The rows for the summary, the spot's warnings, the table's heading and the selected layer.
-pub fn min_height(site: Site, app: App) -> Size { history.warnings(site, app.cell).size + 3 }
+pub fn min_height(site: Site, app: App) -> Size { warnings.of_spot(site, app.cell).size + 3 }
 
 pub fn show(site: Site, app: App, look: Look) {
   column = site.column(app.cell) else return ui.label("There's no liner here.")
@@ -46,7 +46,7 @@ pub fn show(site: Site, app: App, look: Look) {
 
   ui.label(summary(column.depth, column.surface(), column.liner, look), style: Style { bold: true })
 
-  for warning in history.warnings(site, app.cell) {
+  for warning in warnings.of_spot(site, app.cell) {
     ui.label("! {warning}", style: Style { color: :yellow })
   }
 

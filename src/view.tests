@@ -10,6 +10,7 @@ import ./length { Unit }
 import ./screens {
   Screen, down, frame_after, in_2016, in_2017, in_2018, left, right, selected_row, up, warnings_on,
 }
+import ./warnings
 
 fn screen_after(keys: Str) -> Text { frame_after(keys, small_site()).text() }
 
@@ -272,7 +273,7 @@ test "from 9 rows up, a spot with any mix of up to four warnings reads as it doe
   site = spot("{first} 104 106 {last}", dug)
 
   screen = frame_after(up, site, (80, each(9..=30))).text()
-  expect warnings_on(screen) == history.warnings(site, first_cell).join("\n")
+  expect warnings_on(screen) == warnings.of_spot(site, first_cell).join("\n")
   expect selected_row(screen) == reading_after(up, site)
 }
 
