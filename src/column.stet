@@ -39,6 +39,11 @@ pub type Column {
     @thicknesses[i] <= max(depth_at(i, @visits, @liner) - left_at(i, @visits, @liner), 0)
   }
 
+  // Whatever the digging doesn't explain of a drop is settling.
+  claim every i in 0..@visits.size {
+    @visits[i].change.settled == max(left_at(i, @visits, @liner) - depth_at(i, @visits, @liner), 0)
+  }
+
 pub spec fn depth_at(visit: Int, visits: [Visit], liner: Int) -> Int {
   if 0 <= visit < visits.size { max(visits[visit].counted - liner, 0) } else { 0 }
 }

@@ -69,10 +69,9 @@ fn steep_drop(column: Column) -> Size? {
   claim every at in (result else 0) + 1..column.visits.size { not drops_steeply(column, at) }
 
   for at in reverse 1..column.visits.size {
-    visit = column.visits[at]
-    left = column.depth_on(column.visits[at - 1]) - visit.change.dug
-    drop = left - column.depth_on(visit)
-    if 4 * drop > left and drop > steep_drop_threshold { return at }
+    change = column.visits[at].change
+    left = column.depth_on(column.visits[at - 1]) - change.dug
+    if 4 * change.settled > left and change.settled > steep_drop_threshold { return at }
   }
 
   none
