@@ -22,16 +22,13 @@ These are the ones that neither SPEC.md nor README.md gives.
 Layers and warnings:
 - Settling under new fill can't be told from less fill, so only the net change between two surveys counts.
 - Settling rounds each boundary to 0.001, so a layer that thin may vanish.
-- Waste that a spot's first survey finds has no earliest date, and reads "by" that survey. To give it one, add a copy of the liner as a survey on the day that the site opened.
-- A layer is marked "gap" if a survey that's in the folder missed the spot. A year with no file widens the dates too, but has no mark.
 - The mark "refill" comes after any "gap", and lasts as long as the layer. The section draws a refill like any other layer of its date.
 - With a tolerance, a survey is compared with the top of the waste before any digging is cut from it, and never with a floor.
 - A warning of newer waste goes by the two surveys' heights, even if another record there has a floor.
 - A steep drop is measured no lower than the liner.
 - A height below the liner is never taken as missing, so it erases the spot's layers. Its warning names the latest such survey.
-- If the latest survey missed a spot, its surface is the last one seen there, with a warning. There's also a warning if digging is recorded after that survey, with or without a floor.
 
-Spots and steps:
+Spots and the cursor:
 - A spot is a whole cell, with no interpolation, and its coordinates are its center's, to three decimals. So on cells of exactly 0.001, two neighbors may share a name. Sections follow the grid's rows and columns.
 - A record covers a cell if the cell's center is in its rectangle or on the edge. Going to a point on the line between two cells takes the one to its east or north. Within a millionth of a unit counts as on an edge or a line.
 - The cursor's step is one cell, or about a hundredth of what's shown if that's more. Zoom doubles up to 256x, where a step is always one cell.
@@ -39,13 +36,14 @@ Spots and steps:
 Reading a site:
 - Heights and floors are rounded to 0.001 of the unit, and have to be within a million units of zero.
 - The tolerance is rounded before its range is checked, so 2.0004 is taken as 2. A bad one exits with 2.
-- A grid with no NODATA_value uses -9999, and `nan` is always missing.
+- A height of `nan` is always missing, whatever the NODATA_value.
 - Grids line up if they're within a hundredth of a cell at every edge, and their cells' sizes differ by no more than that over the survey's longer side. They're never resampled, and a survey that doesn't overlap the liner's grid is refused.
 - The spaces around a heading include tabs and no-break spaces, and one that's only spaces is no heading. Two columns that aren't read, such as `crew` and `Crew`, are only refused if their headings are exactly the same.
 - A floor may have spaces around it, and one that's only spaces is blank. Any other value that isn't a height is refused, with its line.
-- A refused site prints the file and the reason, and exits with 1. So does one with no surveys, or two on one day.
+- A site with no surveys, two on one day, or no height in its liner is refused. A refusal names only the first fault that's found, and exits with 1.
 
 Notices:
+- They come in this order: a step in the liner, the liner's file, the grids beside it, the files in surveys/ by name, digging.csv, and its records by row.
 - A notice names a missing digging.csv, a record that covers no cell, a quote that may have swallowed a record, and a grid or a digging.csv that may be cut off in its last line.
 - A site whose own folder can't be listed still loads, with a notice.
 - A grid's rows may wrap. But if it has as many lines of heights as ncols or nrows, there's a notice unless each is one row.

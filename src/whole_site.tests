@@ -1,5 +1,4 @@
-// Whole sites, from their files to the screen, where several rules meet. All but the demo are 3 by
-// 3 cells of 10 from E 0, N 0.
+// Whole sites, from their files to the screen, where several rules meet.
 import io
 import ./demo
 import ./disks { disk_with_site, write, write_site }
@@ -12,6 +11,7 @@ import ./tolerance { Margin, Tolerance }
 
 with Fs, Disk, FileInfo, FileControl = disk_with_site()
 
+// The sites that are made here are 3 by 3 cells of 10, from E 0, N 0.
 fn level(height: Str) -> Text { asc(["{height} {height} {height}"; 3], 0, 0) }
 
 // A liner at 100, but for its middle cell.
@@ -40,7 +40,28 @@ fn history_of(site: Site) -> List<Text> {
     .map(line => line.words().list().join(" "))
 }
 
-test "the demo starts over a gap, and has a refill where the README says" {
+const readme: [u8] = embed "../README.md"
+
+fn between(text: Str, start: Str, end: Str) -> Str {
+  (text.cut_text(start).1 else panic("it has {start}")).cut_text(end).0
+}
+
+test "the README's example has no notice, and gives the log that it shows" {
+  page = readme.utf8() else panic("it's text")
+  io.remove_tree("site")
+  io.make_folders("site/surveys")
+  for command in page.split_text("cat > example/").list()[1..] {
+    write(command.cut(' ').0, between(command, "<<END\n", "END\n"))
+  }
+
+  well = between(page, "Press `g`, type `", "`")
+  screen = frame_after("g{well}\r", load_with_no_notice()).text()
+  log = between(page, "```text\n", "```").lines()
+  expect log.size == 5 and screen.contains("through E 125, N 205,")
+  for line in log { expect screen.contains(line) }
+}
+
+test "the demo starts over a gap, and has a refilled hole at 340 140" {
   site = demo.site()
   start = frame_after("", site).text()
   expect start.contains("through E 242, N 142,") and start.contains("layer 5 of 7")
